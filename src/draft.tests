@@ -1,0 +1,63 @@
+const sample = """
+  :: Gate
+  The gate
+    stands   open.
+
+  [[Take the lamp -> Great Hall]] needs key; unless hurt; sets lamp, warm
+  Nobody is here.
+  [[Gate]]
+
+  :: Great Hall
+  """
+
+test "a draft has passages, choices and flags" {
+  lamp = Choice {
+    label: "Take the lamp",
+    target: 1,
+    needs: ["key"],
+    unless: ["hurt"],
+    sets: ["lamp", "warm"],
+  }
+
+  expect parse(sample).passages == [
+    Passage {
+      name: "Gate",
+      text: "The gate stands open. Nobody is here.",
+      choices: [lamp, Choice { label: "Gate", target: 0 }],
+    },
+    Passage { name: "Great Hall", text: "" },
+  ]
+}
+
+test "an editor's line endings, byte-order mark and way of writing accents don't matter" {
+  expect parse("\u{feff}" + sample.replace("\n", "\r\n")) == parse(sample)
+  expect parse(":: A\ncafe\u{301}") == parse(":: A\ncaf\u{e9}")
+}
+
+test "a mistake is reported with its line" {
+  expect parse("\n") fails Error { line_number: 1, problem: :no_passages }
+  expect parse("\nOnce\n:: A") fails Error { line_number: 2, problem: :outside_passage }
+  expect parse(":: A\n::") fails Error { line_number: 2, problem: :no_name }
+  expect parse(":: A\n:: B\n:: A") fails Error { line_number: 3, problem: :repeated_name }
+  expect parse(":: A\n[[B]]") fails Error { line_number: 2, problem: :unknown_target }
+  expect parse(":: A\n[[A]]\n[[A -> A]]") fails Error { line_number: 3, problem: :repeated_label }
+}
+
+test "a misplaced choice is never taken for prose" {
+  line = each("Go [[A]]", "[[A", "[[ -> A]]", "[[A]] [[Stay -> A]]")
+  expect parse(":: A\n{line}") fails Error { line_number: 2, problem: :bad_choice }
+}
+
+test "mistyped flags are refused" {
+  flags = each("set a", "sets", "sets a,", "sets a b", "needs a sets b", "and then")
+  expect parse(":: A\n[[A]] {flags}") fails Error { line_number: 2, problem: :bad_flags }
+}
+
+test "a damaged draft is read, or refused at one of its lines" (position: u16, insert: Text) {
+  at = Int(position) % sample.size
+  damaged = "{sample.first_bytes(at)}{insert}{sample.last_bytes(sample.size - at - 1)}"
+  _ = parse(damaged) catch e {
+    expect 1 <= e.line_number <= damaged.lines().size
+    return
+  }
+}

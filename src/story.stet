@@ -1,0 +1,30 @@
+// One draft of a branching story.
+
+// A passage's position in its draft.
+pub type Place = Size
+
+// A story begins at its first passage.
+pub const start: Place = 0
+
+pub data Choice {
+  label: Text,
+  target: Place,
+  needs: List<Text> = [],   // The choice is open only once all of these flags are set,
+  unless: List<Text> = [],  // and only while none of these is.
+  sets: List<Text> = [],
+}
+
+pub data Passage { name: Text, text: Text, choices: List<Choice> = [] }
+
+pub data Story { passages: List<Passage> } where is_well_formed(passages)
+
+// There's a passage to start at, and every choice leads to a passage.
+fn is_well_formed(passages: [Passage]) -> Bool {
+  passages.size > 0
+    and passages.all(passage => passage.choices.all(choice => choice.target < passages.size))
+}
+
+// A label names one choice, since a draft that repeats a label within a passage is refused.
+pub fn Passage.choice(self, label: Str) -> read Choice? {
+  @choices.first_where(choice => choice.label == label)
+}
