@@ -1,0 +1,64 @@
+// The rules of play: which choices are legal, where they lead and which flags they set.
+import ./story { Choice, Place, Story, start }
+
+// Where a path of choice labels ends, or none if one of its choices isn't legal.
+pub spec fn end_of(story: Story, path: [Text]) -> Place? {
+  claim if result is some(place) { place < story.passages.size }
+
+  label = path.last() else return start
+  earlier = path[..path.size - 1]
+  choice = try story.passages[try end_of(story, earlier)].choice(label)
+  is_open = (every flag in choice.needs { has_set(story, earlier, flag) })
+    and (every flag in choice.unless { not has_set(story, earlier, flag) })
+  if is_open { choice.target } else { none }
+}
+
+// Whether one of the choices on a legal path sets this flag.
+pub spec fn has_set(story: Story, path: [Text], flag: Text) -> Bool {
+  label = path.last() else return false
+  earlier = path[..path.size - 1]
+  place = end_of(story, earlier) else return false
+  choice = story.passages[place].choice(label) else return false
+  choice.sets.has(flag) or has_set(story, earlier, flag)
+}
+
+pub type Refusal = no_such_choice | lacks_flag(Text) | has_flag(Text)
+
+// A reading in progress. It can only move on by `choose`.
+pub type Reading {
+  pub readonly story: read Story,
+  pub readonly path: List<Text>,
+  pub readonly place: Place,
+  pub readonly flags: Set<Text>,
+}
+  claim end_of(@story, @path) == @place
+  claim every flag: Text { @flags.has(flag) == has_set(@story, @path, flag) }
+
+pub fn Reading.new(story: Story) -> Reading {
+  claim identical(result.story, story) and result.path.is_empty()
+
+  Reading { story, path: [], place: start, flags: Set() }
+}
+
+// Takes the choice with this label, or says why it isn't legal.
+pub fn Reading.choose(edit self, label: Text) -> Refusal? {
+  claim identical(@story, old @story)
+  claim (result is none) == (end_of(@story, old @path + [label]) is not none)
+  claim @path == if result is none { old @path + [label] } else { old @path }
+
+  choice = @story.passages[@place].choice(label) else return :no_such_choice
+  if refusal(choice, @flags) is some(reason) { return reason }
+  @path.push(label)
+  @place = choice.target
+  @flags.extend(choice.sets)
+  none
+}
+
+fn refusal(choice: Choice, flags: Set<Text>) -> Refusal? {
+  if choice.needs.first_where(flag => not flags.has(flag)) is some(flag) {
+    return :lacks_flag(flag)
+  }
+
+  if choice.unless.first_where(flag => flags.has(flag)) is some(flag) { return :has_flag(flag) }
+  none
+}
