@@ -1,0 +1,48 @@
+import ./helpers { drafts_of }
+
+// The new draft lists Left and Right the other way round, and rewords the choice of Right.
+fn fork_links() -> Both<Links> {
+  old_draft = """
+    :: Fork / [[Go left -> Left]] / [[Go right -> Right]]
+    :: Left / [[Back -> Fork]] / [[Wait -> Left]]
+    :: Right
+    """
+  new_draft = """
+    :: Fork / [[Go left -> Left]] / [[Turn right -> Right]]
+    :: Right
+    :: Left / [[Back -> Fork]] / [[Wait -> Left]]
+    """
+
+  drafts = drafts_of(old_draft, new_draft)
+  Both { old: Links(drafts.old), new: Links(drafts.new) }
+}
+
+fn paired_forks() -> Pairs {
+  var pairs = Pairs()
+  pairs.add(Both { old: 0, new: 0 })
+  pairs
+}
+
+test "until a neighbor is paired, only the openings share anything" {
+  expect shared_weights(fork_links(), Pairs(), :old, 0) == [2, 0, 0]
+  expect shared_weights(fork_links(), Pairs(), :old, 1) == [0, 0, 0]
+}
+
+test "a link counts for half if its label differs" {
+  expect shared_weights(fork_links(), paired_forks(), :old, 1) == [0, 1, 4]
+  expect shared_weights(fork_links(), paired_forks(), :old, 2) == [0, 1, 1]
+  expect shared_weights(fork_links(), paired_forks(), :new, 2) == [0, 4, 1]
+}
+
+test "a pair isn't evidence for itself" {
+  var pairs = paired_forks()
+  pairs.add(Both { old: 1, new: 2 })
+  expect shared_weights(fork_links(), pairs, :old, 1) == [0, 1, 4]
+  expect fork_links().old.neighbors(1) == [0, 0]
+}
+
+test "the way in is the same only if its label is" {
+  expect has_same_way_in(fork_links(), Pairs(), Both { old: 0, new: 0 })
+  expect has_same_way_in(fork_links(), paired_forks(), Both { old: 1, new: 2 })
+  expect not has_same_way_in(fork_links(), paired_forks(), Both { old: 2, new: 1 })
+}
