@@ -1,11 +1,33 @@
 // Pairs the passages of two drafts. Their names and their order are never used as evidence.
-import ./pairs { Both, Pairs }
-import ./story { Story }
+//
+// Unchanged passages are paired first. Then two passages are paired when each is clearly the
+// other's best match by wording and links. Each new pair is evidence about its neighbors, so the
+// pairing spreads along the links.
+import ./links { Links, has_same_way_in, shared_weights, whole_link }
+import ./pairs { Both, Pairs, Side }
+import ./story { Place, Story }
 import ./twins { Twins }
+import ./wording { Percent, Wording }
 
-pub fn pair_passages(drafts: Both<Story>) -> Pairs {
+// A match scores its likeness in percent, and this much for each unit of shared link weight.
+const link_points = 15
+
+// A best match has to beat the next best by this much. It's less than `link_points`, so that one
+// link can settle a tie in wording.
+const clear_lead = 10
+
+// The pairs, and how alike the wording is in each pair that took a search, by its old passage.
+pub data Matching { pairs: Pairs, likenesses: Map<Place, Percent> }
+
+pub fn pair_passages(drafts: Both<Story>) -> Matching {
   twins = Both { old: Twins(drafts.old), new: Twins(drafts.new) }
-  pair_unchanged(drafts.old, twins)
+  links = Both { old: Links(drafts.old), new: Links(drafts.new) }
+  pairs = pair_unchanged(drafts.old, twins)
+  search = Search { drafts, twins, links, wording: Wording(drafts, pairs) }
+
+  var matching = Matching { pairs, likenesses: Map() }
+  for standard in Standard.all { search.pair_all(edit matching, standard) }
+  matching
 }
 
 // Pairs each text that appears exactly once in each draft.
@@ -19,4 +41,94 @@ fn pair_unchanged(old_draft: Story, twins: Both<Twins>) -> Pairs {
   }
 
   pairs
+}
+
+// Links alone are the weaker evidence, so they wait until wording has paired all that it can.
+type Standard = some_wording | links_alone
+
+data Evidence { likeness: Percent, link_weight: Int, has_same_way_in: Bool }
+
+// Neighbors alone aren't enough, or a new branch would be paired with the one that it replaced.
+fn Evidence.meets(self, standard: Standard) -> Bool {
+  if @likeness >= 50 or (@likeness >= 25 and @link_weight > 0) { return true }
+  standard is :links_alone and (@has_same_way_in or @link_weight >= 3 * whole_link)
+}
+
+type Search {
+  drafts: read Both<Story>,
+  twins: read Both<Twins>,
+  links: read Both<Links>,
+  wording: Wording,
+}
+
+data Match { place: Place, likeness: Percent, link_weight: Int }
+
+// A new pair mostly helps its neighbors, so they're tried next. It also takes a rival away from
+// other passages, so all are tried again when the spreading stops.
+fn Search.pair_all(self, edit matching: Matching, standard: Standard) {
+  everything = List.filled_by(@drafts.old.passages.size, place => Place(place))
+  loop {
+    var added = @pair_round(edit matching, everything, standard)
+    if added.is_empty() { return }
+    while not added.is_empty() {
+      neighbors = Set.of(added.flat_map(place => @links.old.neighbors(place)))
+      added = @pair_round(edit matching, neighbors.keys(), standard)
+    }
+  }
+}
+
+// Tries these old passages, and returns those that it paired. They're all judged before any is
+// paired, so that their order can't matter.
+fn Search.pair_round(
+  self,
+  edit matching: Matching,
+  places: [Place],
+  standard: Standard,
+) -> List<Place> {
+  found = places.filter_map(place => (place, try @mutual_match(matching.pairs, place, standard)))
+  for (place, best) in found {
+    matching.pairs.add(Both { old: place, new: best.place })
+    matching.likenesses[place] = best.likeness
+  }
+
+  found.map(((place, _)) => place)
+}
+
+fn Search.mutual_match(self, pairs: Pairs, place: Place, standard: Standard) -> Match? {
+  if pairs.partner(:old, place) is not none { return none }
+  best = try @best_match(pairs, :old, place)
+  pair = Both { old: place, new: best.place }
+  evidence = Evidence {
+    likeness: best.likeness,
+    link_weight: best.link_weight,
+    has_same_way_in: has_same_way_in(@links, pairs, pair),
+  }
+
+  if not evidence.meets(standard) { return none }
+  if @best_match(pairs, :new, pair.new)?.place != place { return none }
+  if @has_twin(:old, pair.old) or @has_twin(:new, pair.new) { return none }
+  best
+}
+
+fn Search.has_twin(self, side: Side, place: Place) -> Bool {
+  @twins.on(side).only_holder(@drafts.on(side).passages[place].text) is none
+}
+
+// The unpaired passage of the other draft that's clearly the most like this one.
+fn Search.best_match(self, pairs: Pairs, side: Side, place: Place) -> Match? {
+  likenesses = @wording.likenesses(side, place)
+  weights = shared_weights(@links, pairs, side, place)
+  scores = List.filled_by(weights.size, other => {
+    score = likenesses[other] + link_points * weights[other]
+    if score > 0 and pairs.partner(side.other(), other) is none { score } else { 0 }
+  })
+
+  best = try clear_winner(scores)
+  Match { place: best, likeness: likenesses[best], link_weight: weights[best] }
+}
+
+fn clear_winner(scores: [Int]) -> Place? {
+  best = try scores.find_max_by(score => score)
+  contenders = scores.count(score => score > scores[best] - clear_lead)
+  if scores[best] > 0 and contenders == 1 { best } else { none }
 }

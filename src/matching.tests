@@ -3,7 +3,7 @@ import ./helpers { drafts_of }
 // Lists the pairs by name, in the old draft's order.
 fn paired(old_source: Str, new_source: Str) -> Text {
   drafts = drafts_of(old_source, new_source)
-  pairs = pair_passages(drafts)
+  pairs = pair_passages(drafts).pairs
   var names = List<Text>()
   for place, passage in drafts.old.passages {
     partner = pairs.partner(:old, place) else continue
@@ -34,4 +34,79 @@ test "twins with no links are left unpaired, even if their names are unchanged" 
   expect paired(two, two) == "A=A"
   expect paired(one, two) == "A=A"
   expect paired(two, one) == "A=A"
+}
+
+expect clear_winner([3, 40, 30]) == 1
+expect clear_winner([3, 40, 31]) is none
+expect clear_winner([40, 40]) is none
+expect clear_winner([0]) is none
+
+test "an edited passage is paired by its wording, with no help from links" {
+  old_draft = """
+    :: A / The gate.
+    :: B / A walrus in a waistcoat is pouring the tea.
+    :: C / Rain drums on the tin roof.
+    """
+  new_draft = """
+    :: A / The gate.
+    :: Y / Cold rain hammers on the tin roof.
+    :: X / A walrus in a red waistcoat pours the tea.
+    """
+
+  expect paired(old_draft, new_draft) == "A=A B=X C=Y"
+}
+
+test "a faint likeness counts only with a shared neighbor" {
+  old_draft = ":: A / Gate. / [[Enter -> B]] / :: B / Dust covers every portrait here."
+  rewritten = ":: X / Each portrait wears thick dust."
+  expect paired(old_draft, ":: A / Gate. / [[Go in -> X]] / {rewritten}") == "A=A B=X"
+  expect paired(old_draft, ":: A / Gate. / {rewritten}") == "A=A"
+}
+
+test "passages that share no words are paired along the choices that lead to them" {
+  old_draft = """
+    :: A / One. / [[Left -> B]] / [[Right -> C]]
+    :: B / Two. / [[On -> D]]
+    :: C / Three.
+    :: D / Four.
+    """
+  new_draft = """
+    :: W / Un. / [[Right -> Y]] / [[Left -> X]]
+    :: Z / Quatre.
+    :: Y / Trois.
+    :: X / Deux. / [[On -> Z]]
+    """
+
+  expect paired(old_draft, new_draft) == "A=W B=X C=Y D=Z"
+}
+
+test "a rewritten crossroads is known by its ways out" {
+  roads = ":: N / Ice. / :: S / Sand. / :: E / Sea."
+  old_draft = ":: A / Gate. / [[Walk -> B]] / :: B / Crossroads. / [[N]] / [[S]] / [[E]] / {roads}"
+  new_draft = ":: A / Gate. / [[Ride -> X]] / :: X / A signpost. / [[N]] / [[S]] / [[E]] / {roads}"
+  expect paired(old_draft, new_draft) == "A=A B=X N=N S=S E=E"
+}
+
+test "a new branch isn't paired with the one that it replaced" {
+  old_draft = ":: A / Fork. / [[Swim -> B]] / :: B / Cold water. / [[On -> C]] / :: C / Camp."
+  new_draft = ":: A / Fork. / [[Climb -> B]] / :: B / Sheer rock. / [[On -> C]] / :: C / Camp."
+  expect paired(old_draft, new_draft) == "A=A C=C"
+}
+
+test "an inserted passage doesn't take the place of the edited one after it" {
+  old_draft = ":: A / Gate. / [[On -> B]] / :: B / A walrus is pouring the tea."
+  new_draft = """
+    :: A / Gate. / [[On -> B]]
+    :: B / Stairs creak. / [[Up -> X]]
+    :: X / A walrus is spilling the tea.
+    """
+
+  expect paired(old_draft, new_draft) == "A=A B=X"
+}
+
+test "two equally good matches are both refused" {
+  old_draft = ":: A / Gate. / :: B / The door is shut."
+  new_draft = ":: A / Gate. / :: B / The door is red. / :: C / The door is blue."
+  expect paired(old_draft, new_draft) == "A=A"
+  expect paired(new_draft, old_draft) == "A=A"
 }
