@@ -6,7 +6,7 @@
 import ./links { Links, has_same_way_in, shared_weights, whole_link }
 import ./pairs { Both, Pairs, Side }
 import ./story { Place, Story }
-import ./twins { Twins }
+import ./twins { Twins, are_twins_told_apart, is_told_apart }
 import ./wording { Percent, Wording }
 
 // A match scores its likeness in percent, and this much for each unit of shared link weight.
@@ -20,14 +20,39 @@ const clear_lead = 10
 pub data Matching { pairs: Pairs, likenesses: Map<Place, Percent> }
 
 pub fn pair_passages(drafts: Both<Story>) -> Matching {
+  claim are_twins_told_apart(drafts.old, drafts.new, links_of(drafts), result.pairs)
+
   twins = Both { old: Twins(drafts.old), new: Twins(drafts.new) }
-  links = Both { old: Links(drafts.old), new: Links(drafts.new) }
+  links = links_of(drafts)
   pairs = pair_unchanged(drafts.old, twins)
-  search = Search { drafts, twins, links, wording: Wording(drafts, pairs) }
+  search = Search { old_draft: drafts.old, twins, links, wording: Wording(drafts, pairs) }
 
   var matching = Matching { pairs, likenesses: Map() }
   for standard in Standard.all { search.pair_all(edit matching, standard) }
+  unpair_doubtful_twins(edit matching.pairs, twins, links)
+  prove identical(links, links_of(drafts))
+  prove identical(twins.old.story, drafts.old) and identical(twins.new.story, drafts.new)
   matching
+}
+
+fn links_of(drafts: Both<Story>) -> Both<Links> {
+  Both { old: Links(drafts.old), new: Links(drafts.new) }
+}
+
+// A twin that stood out when it was paired may no longer, now that more of its neighbors are known.
+// Dropping its pair takes evidence from others, so this repeats until all that remain hold up.
+fn unpair_doubtful_twins(edit pairs: Pairs, twins: Both<Twins>, links: Both<Links>) {
+  claim are_twins_told_apart(twins.old.story, twins.new.story, links, pairs)
+
+  loop {
+    doubtful = pairs.forward.filter((from, to) => not is_told_apart(twins, links, pairs, Both {
+      old: from,
+      new: to,
+    }))
+
+    if doubtful.is_empty() { return }
+    for from, to in doubtful { pairs.remove(Both { old: from, new: to }) }
+  }
 }
 
 // Pairs each text that appears exactly once in each draft.
@@ -55,7 +80,7 @@ fn Evidence.meets(self, standard: Standard) -> Bool {
 }
 
 type Search {
-  drafts: read Both<Story>,
+  old_draft: read Story,
   twins: read Both<Twins>,
   links: read Both<Links>,
   wording: Wording,
@@ -66,7 +91,7 @@ data Match { place: Place, likeness: Percent, link_weight: Int }
 // A new pair mostly helps its neighbors, so they're tried next. It also takes a rival away from
 // other passages, so all are tried again when the spreading stops.
 fn Search.pair_all(self, edit matching: Matching, standard: Standard) {
-  everything = List.filled_by(@drafts.old.passages.size, place => Place(place))
+  everything = List.filled_by(@old_draft.passages.size, place => Place(place))
   loop {
     var added = @pair_round(edit matching, everything, standard)
     if added.is_empty() { return }
@@ -106,12 +131,8 @@ fn Search.mutual_match(self, pairs: Pairs, place: Place, standard: Standard) -> 
 
   if not evidence.meets(standard) { return none }
   if @best_match(pairs, :new, pair.new)?.place != place { return none }
-  if @has_twin(:old, pair.old) or @has_twin(:new, pair.new) { return none }
+  if not is_told_apart(@twins, @links, pairs, pair) { return none }
   best
-}
-
-fn Search.has_twin(self, side: Side, place: Place) -> Bool {
-  @twins.on(side).only_holder(@drafts.on(side).passages[place].text) is none
 }
 
 // The unpaired passage of the other draft that's clearly the most like this one.

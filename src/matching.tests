@@ -110,3 +110,67 @@ test "two equally good matches are both refused" {
   expect paired(old_draft, new_draft) == "A=A"
   expect paired(new_draft, old_draft) == "A=A"
 }
+
+test "twins are told apart by the choices that lead to them, and not by their names" {
+  twins = ":: B / You die. / :: C / You die."
+  old_draft = ":: A / Gate. / [[Jump -> B]] / [[Drink -> C]] / {twins}"
+  new_draft = ":: A / Gate. / [[Jump -> C]] / [[Drink -> B]] / {twins}"
+  expect paired(old_draft, new_draft) == "A=A B=C C=B"
+}
+
+test "twins are told apart by where they lead" {
+  rest = ":: N / Ice. / :: S / Sand."
+  old_draft = ":: A / Gate. / [[a -> B]] / [[b -> C]] / :: B / Fog. / [[N]] / :: C / Fog. / [[S]]"
+  new_draft = ":: A / Gate. / [[c -> B]] / [[d -> C]] / :: B / Fog. / [[S]] / :: C / Fog. / [[N]]"
+  expect paired("{old_draft} / {rest}", "{new_draft} / {rest}") == "A=A B=C C=B N=N S=S"
+}
+
+test "twins whose links are equally alike are left unpaired" {
+  twins = ":: B / You die. / :: C / You die."
+  old_draft = ":: A / Gate. / [[Jump -> B]] / [[Drink -> C]] / {twins}"
+  new_draft = ":: A / Gate. / [[Leap -> B]] / [[Sip -> C]] / {twins}"
+  expect paired(old_draft, new_draft) == "A=A"
+}
+
+test "the last twin isn't paired just because the others are taken" {
+  twins = ":: B / You die. / :: C / You die."
+  old_draft = ":: A / Gate. / [[Jump -> B]] / [[Drink -> C]] / {twins}"
+  new_draft = ":: A / Gate. / [[Jump -> B]] / [[Sing -> C]] / {twins}"
+  expect paired(old_draft, new_draft) == "A=A B=B"
+}
+
+test "a twin that was rewritten follows its links, and leaves the old text to the other" {
+  gate = ":: A / Gate. / [[Jump -> B]] / [[Drink -> C]]"
+  old_draft = "{gate} / :: B / You die. / :: C / You die."
+  new_draft = "{gate} / :: B / A haystack! / :: C / You die."
+  expect paired(old_draft, new_draft) == "A=A B=B C=C"
+  expect paired(new_draft, old_draft) == "A=A B=B C=C"
+}
+
+test "a twin is unpaired again if later pairs contradict its links" {
+  // At first only the way in is known, and it favors B. The rewritten End then favors C as much.
+  old_draft = """
+    :: A / Gate. / [[In -> B]]
+    :: B / Fog. / [[Out -> End]]
+    :: End / The ship sails at dawn.
+    """
+  new_draft = """
+    :: A / Gate. / [[In -> B]]
+    :: B / Fog.
+    :: C / Fog. / [[Out -> End]]
+    :: End / The ship sails at noon.
+    """
+
+  expect paired(old_draft, new_draft) == "A=A End=End"
+}
+
+test "a maze of identical rooms is paired from its entrance" {
+  maze = """
+    :: A / Twisty. / [[N -> B]] / [[S -> C]]
+    :: B / Twisty. / [[N -> D]] / [[S -> A]]
+    :: C / Twisty. / [[N -> A]] / [[S -> D]]
+    :: D / Twisty. / [[N -> D]]
+    """
+
+  expect paired(maze, maze) == "A=A B=B C=C D=D"
+}

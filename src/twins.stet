@@ -1,16 +1,92 @@
 // Twins are passages of one draft that have identical text.
+import ./links { Links, shared_weights }
+import ./pairs { Both, Pairs, Side }
 import ./story { Place, Story }
 
-pub type Twins { by_text: Map<Text, List<Place>> }
+pub type Twins { pub readonly story: read Story, by_text: Map<Text, List<Place>> }
+  claim every place, passage in @story.passages {
+    @by_text.get(passage.text) is some(holders) and holders.has(place)
+  }
 
 pub fn Twins.new(story: Story) -> Twins {
-  var by_text = Map<Text, List<Place>>()
-  for place, passage in story.passages { by_text.get_or_insert(passage.text, []).push(place) }
-  Twins { by_text }
+  claim identical(result.story, story)
+
+  places = List.filled_by(story.passages.size, place => Place(place))
+  Twins { story, by_text: places.group_by(place => story.passages[place].text) }
 }
 
 // The passage with this text, if there's exactly one.
 pub fn Twins.only_holder(self, text: Str) -> Place? {
   [place] = try @by_text.get(text) else return none
   place
+}
+
+// The spec's rule: passages with identical text are told apart by their links or left unpaired.
+pub spec fn are_twins_told_apart(
+  old_draft: Story,
+  new_draft: Story,
+  links: Both<Links>,
+  pairs: Pairs,
+) -> Bool {
+  opaque
+
+  every from, to in pairs.forward {
+    outlinks_its_twins(old_draft, links, pairs, :old, from, to)
+      and outlinks_its_twins(new_draft, links, pairs, :new, to, from)
+  }
+}
+
+// Whether `place` shares more links with `partner`, in the other draft, than any of its twins does.
+spec fn outlinks_its_twins(
+  story: Story,
+  links: Both<Links>,
+  pairs: Pairs,
+  side: Side,
+  place: Place,
+  partner: Place,
+) -> Bool {
+  text = story.passages.get(place)?.text else return false
+  every twin, passage in story.passages {
+    if twin != place and passage.text == text {
+      weights = shared_weights(links, pairs, side.other(), partner)
+      max(twin, place) < weights.size and weights[twin] < weights[place]
+    }
+  }
+}
+
+// Whether links single this pair out from every pair that has a twin in place of one of the two.
+pub fn is_told_apart(
+  twins: Both<Twins>,
+  links: Both<Links>,
+  pairs: Pairs,
+  pair: Both<Place>,
+) -> Bool {
+  claim if result {
+    outlinks_its_twins(twins.old.story, links, pairs, :old, pair.old, pair.new)
+  }
+
+  claim if result {
+    outlinks_its_twins(twins.new.story, links, pairs, :new, pair.new, pair.old)
+  }
+
+  twins.old.stands_out(links, pairs, :old, pair.old, pair.new)
+    and twins.new.stands_out(links, pairs, :new, pair.new, pair.old)
+}
+
+fn Twins.stands_out(
+  self,
+  links: Both<Links>,
+  pairs: Pairs,
+  side: Side,
+  place: Place,
+  partner: Place,
+) -> Bool {
+  claim if result {
+    outlinks_its_twins(@story, links, pairs, side, place, partner)
+  }
+
+  holders = @by_text.get(@story.passages[place].text) else panic("every text is listed")
+  if holders.size == 1 { return true }
+  weights = shared_weights(links, pairs, side.other(), partner)
+  holders.all(twin => twin == place or weights[twin] < weights[place])
 }
