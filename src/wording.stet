@@ -93,7 +93,7 @@ fn count_uses(words: [List<Word>], vocabulary_size: Size) -> List<Int> {
 
 // Case and punctuation are ignored. In a script without spaces, each two adjacent characters stand
 // for a word.
-fn distinct_words(text: Str) -> Set<Text> {
+pub fn distinct_words(text: Str) -> Set<Text> {
   folded = unicode.fold_full(text)
   var words = Set<Text>()
   for run in unicode.split_where(folded, c => c.is_space() or unicode.is_punctuation_or_symbol(c)) {
