@@ -1,0 +1,72 @@
+// Readers' saves, and their JSON form.
+import json { Json }
+import ./play { Reading, Refusal, end_of, has_set }
+import ./story { Place, Story }
+
+// The path is the labels of the choices that the reader took. It decides the passage and the flags,
+// so a recorded save may leave those out. An updated save always has them.
+pub data Save { reader: Text, path: List<Text>, passage: Text? = none, flags: List<Text>? = none }
+
+pub data SaveFile { saves: List<Save> }
+
+pub SaveFile is Json { is_saved = true }
+
+pub fn decode(source: [u8]) -> SaveFile { json.decode_saved<SaveFile>(source) }
+
+// The spec's rule: the save is reached by legal choices, with exactly the flags that they set.
+pub spec fn is_reachable(story: Story, save: Save) -> Bool {
+  end_of(story, save.path) is some(place)
+    and save.passage == story.passages[place].name
+    and save.flags is some(flags)
+    and every flag: Text { flags.has(flag) == has_set(story, save.path, flag) }
+}
+
+pub fn Save.of(reader: Str, reading: Reading) -> Save {
+  claim is_reachable(reading.story, result)
+  claim result.reader == reader and result.path == reading.path
+
+  Save {
+    reader,
+    path: reading.path,
+    passage: reading.story.passages[reading.place].name,
+    flags: reading.flags.keys().sorted(),
+  }
+}
+
+// One choice of a recorded path.
+pub data Step { from: Place, label: Text, to: Place }
+
+// A recorded path, as it runs through the draft that it was recorded in.
+pub data Route { steps: List<Step>, end: Place, flags: Set<Text> }
+
+// Why a save can't have come from a draft.
+pub type Misfit = illegal_choice(index: Size, Place, Refusal) | ends_elsewhere(Place) | other_flags
+
+pub fn Save.route(self, story: Story) -> Route {
+  claim if succeeds { is_route_of(story, @path, result.steps) }
+
+  var reading = Reading(story), steps = List<Step>()
+  for index, label in @path {
+    invariant identical(reading.story, story) and reading.path == @path[..index]
+    invariant is_route_of(story, @path[..index], steps)
+
+    from = reading.place
+    if reading.choose(label) is some(refusal) { fail Misfit.illegal_choice(index, from, refusal) }
+    steps.push(Step { from, label, to: reading.place })
+  }
+
+  if @passage is some(name) and name != story.passages[reading.place].name {
+    fail Misfit.ends_elsewhere(reading.place)
+  }
+
+  if @flags is some(flags) and Set.of(flags) != reading.flags { fail Misfit.other_flags }
+  Route { steps, end: reading.place, flags: reading.flags }
+}
+
+pub spec fn is_route_of(story: Story, path: [Text], steps: [Step]) -> Bool {
+  steps.size == path.size and every index, step in steps {
+    step.label == path[index]
+      and end_of(story, path[..index]) == step.from
+      and end_of(story, path[..index + 1]) == step.to
+  }
+}

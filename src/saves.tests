@@ -1,0 +1,48 @@
+import ./draft
+
+const house = """
+  :: Hall
+  [[Search -> Hall]] sets noise, key
+  [[Unlock -> Study]] needs key
+  :: Study
+  """
+
+test "a recorded path is traced through its draft" {
+  route = Save { reader: "ann", path: ["Search", "Unlock"] }.route(draft.parse(house))
+  expect route.steps
+    == [Step { from: 0, label: "Search", to: 0 }, Step { from: 0, label: "Unlock", to: 1 }]
+  expect route.end == 1 and route.flags == Set.of(["key", "noise"])
+}
+
+test "a save that can't have come from the draft is refused" {
+  story = draft.parse(house)
+  searched = Save { reader: "ann", path: ["Search"], passage: "Hall", flags: ["noise", "key"] }
+  expect searched.route(story).end == 0
+  expect Save { ..searched, path: ["Search", "Sing"] }.route(story) fails :illegal_choice(
+    1,
+    0,
+    :no_such_choice,
+  )
+  expect Save { ..searched, path: ["Unlock"] }.route(story) fails :illegal_choice(
+    0,
+    0,
+    :lacks_flag("key"),
+  )
+  expect Save { ..searched, passage: "Study" }.route(story) fails :ends_elsewhere(0)
+  expect Save { ..searched, flags: ["key"] }.route(story) fails :other_flags
+}
+
+test "a reading is saved with its passage and its flags in order" {
+  story = draft.parse(house)
+  var reading = Reading(story)
+  expect reading.choose("Search") is none
+  expect Save.of("ann", reading)
+    == Save { reader: "ann", path: ["Search"], passage: "Hall", flags: ["key", "noise"] }
+}
+
+test "a save needs a path, and a field that would be lost is refused" {
+  expect decode(`{"saves": [{"reader": "ann", "path": ["Go"]}]}`).saves
+    == [Save { reader: "ann", path: ["Go"] }]
+  expect decode(`{"saves": [{"reader": "ann"}]}`) fails json.Error { .. }
+  expect decode(`{"saves": [{"reader": "ann", "path": [], "gold": 3}]}`) fails json.Error { .. }
+}
