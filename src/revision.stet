@@ -1,0 +1,110 @@
+// Replays a recorded path in the new draft.
+import ./choices
+import ./matching { Matching }
+import ./pairs { Both }
+import ./play { Reading, Refusal, end_of }
+import ./saves { Save, Step, is_reachable }
+import ./story { Passage, Place, Story, start }
+
+// Two drafts, and what corresponds to what.
+pub data Revision {
+  drafts: Both<Story>,
+  matching: Matching,
+  new_labels: Map<Place, Map<Text, Text>>,  // for each paired passage of the old draft
+}
+
+pub fn Revision.new(take drafts: Both<Story>) -> Revision {
+  claim identical(result.drafts, old drafts)
+
+  matched = matching.pair_passages(drafts)
+  var new_labels = Map<Place, Map<Text, Text>>()
+  for from, to in matched.pairs.forward {
+    passages = Both<read Passage> { old: drafts.old.passages[from], new: drafts.new.passages[to] }
+    new_labels[from] = choices.pair_choices(passages, matched.pairs)
+  }
+
+  Revision { drafts, matching: matched, new_labels }
+}
+
+// Where a passage of the old draft is in the new one.
+pub fn Revision.new_place(self, place: Place) -> Place? { @matching.pairs.partner(:old, place) }
+
+pub fn Revision.new_label(self, step: Step) -> read Text? {
+  (try @new_labels.get(step.from)).get(step.label)
+}
+
+// Why a path can't go on.
+pub type Break =
+  | other_opening  // The new draft doesn't begin where the old one did.
+  | passage_gone   // The passage that came next has no partner.
+  | choice_gone
+  | leads_elsewhere(Place)
+  | closed(Refusal)
+
+// The updated save's path has one choice for each step that was kept.
+pub data Update { save: Save, broken: Break? }
+
+// Whether, after `path`, the step's counterpart is legal and leads to its passage's partner.
+spec fn can_follow(revision: Revision, path: [Text], step: Step) -> Bool {
+  revision.new_label(step) is some(label)
+    and revision.new_place(step.to) is some(place)
+    and end_of(revision.drafts.new, path + [label]) == place
+}
+
+// Whether `path` takes the counterparts of the first steps, through the partners of their passages.
+spec fn retraces(revision: Revision, path: [Text], steps: [Step]) -> Bool {
+  path.size <= steps.size and every index, label in path {
+    revision.new_label(steps[index]) == label
+      and revision.new_place(steps[index].to) is some(place)
+      and end_of(revision.drafts.new, path[..index + 1]) == place
+  }
+}
+
+// The spec's rule: the path is kept up to its last valid passage, and is broken if that isn't all.
+pub spec fn stops_at_last_valid(revision: Revision, steps: [Step], update: Update) -> Bool {
+  path = update.save.path
+  if revision.new_place(start) != start { return path.is_empty() and update.broken is not none }
+  retraces(revision, path, steps)
+    and (update.broken is none) == (path.size == steps.size)
+    and (path.size == steps.size or not can_follow(revision, path, steps[path.size]))
+}
+
+pub fn Revision.replay(self, reader: Str, steps: [Step]) -> Update {
+  claim result.save.reader == reader
+  claim is_reachable(@drafts.new, result.save)
+  claim stops_at_last_valid(self, steps, result)
+
+  var reading = Reading(@drafts.new)
+  if @new_place(start) != start {
+    return Update { save: Save.of(reader, reading), broken: :other_opening }
+  }
+
+  for index, step in steps {
+    invariant identical(reading.story, @drafts.new)
+    invariant reading.path.size == index and retraces(self, reading.path, steps)
+
+    if @follow(edit reading, step) is some(broken) {
+      return Update { save: Save.of(reader, reading), broken }
+    }
+  }
+
+  Update { save: Save.of(reader, reading), broken: none }
+}
+
+// Takes the step in the new draft, or says why it can't be taken.
+fn Revision.follow(self, edit reading: Reading, step: Step) -> Break? {
+  proved require identical(reading.story, @drafts.new)
+  claim identical(reading.story, @drafts.new)
+  claim (result is none) == can_follow(self, old reading.path, step)
+  claim if result is none {
+    @new_label(step) is some(label) and reading.path == old reading.path + [label]
+  } else {
+    reading.path == old reading.path
+  }
+
+  place = @new_place(step.to) else return :passage_gone
+  label = @new_label(step) else return :choice_gone
+  choice = reading.story.passages[reading.place].choice(label) else return :choice_gone
+  if choice.target != place { return :leads_elsewhere(choice.target) }
+  reading.choose(label).map(refusal => Break.closed(refusal))
+}

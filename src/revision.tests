@@ -1,0 +1,63 @@
+import ./helpers { drafts_of }
+
+const original = """
+  :: Gate / The gate stands open. / [[Enter -> Hall]] sets inside
+  :: Hall / Portraits line the hall. / [[Take the key -> Stairs]] sets key / [[Leave -> Gate]]
+  :: Stairs / The stairs creak. / [[Climb -> Tower]] needs key; sets dizzy
+  :: Tower / You can see for miles.
+  """
+
+// Replays a walk to the tower in a revision of the original.
+fn climb(new_source: Str) -> Update {
+  revision = Revision(drafts_of(original, new_source))
+  recorded = Save { reader: "ann", path: ["Enter", "Take the key", "Climb"] }
+  revision.replay("ann", recorded.route(revision.drafts.old).steps)
+}
+
+fn on_stairs(flags: List<Text>) -> Save {
+  Save { reader: "ann", path: ["Enter", "Take the key"], passage: "Stairs", flags }
+}
+
+test "a whole path gets the new draft's labels, passage and flags" {
+  revised = original.replace("Tower", "Roof").replace("Climb", "Go up").replace("dizzy", "proud")
+  save = Save {
+    reader: "ann",
+    path: ["Enter", "Take the key", "Go up"],
+    passage: "Roof",
+    flags: ["inside", "key", "proud"],
+  }
+
+  expect climb(revised) == Update { save, broken: none }
+}
+
+test "a path stops before a passage that's gone, without that choice's flags" {
+  revised = original.replace("Climb", "Dig").replace("You can see for miles", "A damp cellar")
+  expect climb(revised) == Update { save: on_stairs(["inside", "key"]), broken: :passage_gone }
+}
+
+test "a path stops at a choice that's gone, or leads elsewhere" {
+  save = on_stairs(["inside", "key"])
+  expect climb(original.replace("Climb -> Tower", "Descend -> Hall"))
+    == Update { save, broken: :choice_gone }
+  expect climb(original.replace("Climb -> Tower", "Climb -> Hall"))
+    == Update { save, broken: :leads_elsewhere(1) }
+}
+
+test "a path stops at a choice that its new flags don't allow" {
+  expect climb(original.replace("sets key", "sets coin"))
+    == Update { save: on_stairs(["coin", "inside"]), broken: :closed(:lacks_flag("key")) }
+  expect climb(original.replace("needs key", "unless inside"))
+    == Update { save: on_stairs(["inside", "key"]), broken: :closed(:has_flag("inside")) }
+}
+
+test "a path doesn't resume after a break, though its later passages are still there" {
+  revised = original.replace("Enter -> Hall", "Enter -> Porch") + " / :: Porch / Moss. / [[Hall]]"
+  save = Save { reader: "ann", path: [], passage: "Gate", flags: [] }
+  expect climb(revised) == Update { save, broken: :leads_elsewhere(4) }
+}
+
+test "a new opening sends the reader to the start" {
+  save = Save { reader: "ann", path: [], passage: "Prologue", flags: [] }
+  expect climb(":: Prologue / Long ago. / [[Gate]] / {original}")
+    == Update { save, broken: :other_opening }
+}
