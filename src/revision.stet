@@ -33,10 +33,11 @@ pub fn Revision.new_label(self, step: Step) -> read Text? {
   (try @new_labels.get(step.from)).get(step.label)
 }
 
-// Why a path can't go on.
-pub type Break =
-  | other_opening  // The new draft doesn't begin where the old one did.
-  | passage_gone   // The passage that came next has no partner.
+// Where a path leaves the story: at once, if the new draft begins somewhere else, or at a step.
+pub type Break = other_opening | at_step(Step, Obstacle)
+
+pub type Obstacle =
+  | passage_gone  // The passage that came next has no partner.
   | choice_gone
   | leads_elsewhere(Place)
   | closed(Refusal)
@@ -64,9 +65,9 @@ spec fn retraces(revision: Revision, path: [Text], steps: [Step]) -> Bool {
 pub spec fn stops_at_last_valid(revision: Revision, steps: [Step], update: Update) -> Bool {
   path = update.save.path
   if revision.new_place(start) != start { return path.is_empty() and update.broken is not none }
-  retraces(revision, path, steps)
-    and (update.broken is none) == (path.size == steps.size)
-    and (path.size == steps.size or not can_follow(revision, path, steps[path.size]))
+  if not retraces(revision, path, steps) { return false }
+  next = steps.get(path.size) else return update.broken is none
+  not can_follow(revision, path, next) and update.broken is some(:at_step(step, _)) and step == next
 }
 
 pub fn Revision.replay(self, reader: Str, steps: [Step]) -> Update {
@@ -83,8 +84,8 @@ pub fn Revision.replay(self, reader: Str, steps: [Step]) -> Update {
     invariant identical(reading.story, @drafts.new)
     invariant reading.path.size == index and retraces(self, reading.path, steps)
 
-    if @follow(edit reading, step) is some(broken) {
-      return Update { save: Save.of(reader, reading), broken }
+    if @follow(edit reading, step) is some(obstacle) {
+      return Update { save: Save.of(reader, reading), broken: :at_step(step, obstacle) }
     }
   }
 
@@ -92,7 +93,7 @@ pub fn Revision.replay(self, reader: Str, steps: [Step]) -> Update {
 }
 
 // Takes the step in the new draft, or says why it can't be taken.
-fn Revision.follow(self, edit reading: Reading, step: Step) -> Break? {
+fn Revision.follow(self, edit reading: Reading, step: Step) -> Obstacle? {
   proved require identical(reading.story, @drafts.new)
   claim identical(reading.story, @drafts.new)
   claim (result is none) == can_follow(self, old reading.path, step)
@@ -106,5 +107,5 @@ fn Revision.follow(self, edit reading: Reading, step: Step) -> Break? {
   label = @new_label(step) else return :choice_gone
   choice = reading.story.passages[reading.place].choice(label) else return :choice_gone
   if choice.target != place { return :leads_elsewhere(choice.target) }
-  reading.choose(label).map(refusal => Break.closed(refusal))
+  reading.choose(label).map(refusal => Obstacle.closed(refusal))
 }

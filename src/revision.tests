@@ -18,6 +18,10 @@ fn on_stairs(flags: List<Text>) -> Save {
   Save { reader: "ann", path: ["Enter", "Take the key"], passage: "Stairs", flags }
 }
 
+fn at_climb(obstacle: Obstacle) -> Break {
+  :at_step(Step { from: 2, label: "Climb", to: 3 }, obstacle)
+}
+
 test "a whole path gets the new draft's labels, passage and flags" {
   revised = original.replace("Tower", "Roof").replace("Climb", "Go up").replace("dizzy", "proud")
   save = Save {
@@ -32,28 +36,30 @@ test "a whole path gets the new draft's labels, passage and flags" {
 
 test "a path stops before a passage that's gone, without that choice's flags" {
   revised = original.replace("Climb", "Dig").replace("You can see for miles", "A damp cellar")
-  expect climb(revised) == Update { save: on_stairs(["inside", "key"]), broken: :passage_gone }
+  expect climb(revised)
+    == Update { save: on_stairs(["inside", "key"]), broken: at_climb(:passage_gone) }
 }
 
 test "a path stops at a choice that's gone, or leads elsewhere" {
   save = on_stairs(["inside", "key"])
   expect climb(original.replace("Climb -> Tower", "Descend -> Hall"))
-    == Update { save, broken: :choice_gone }
+    == Update { save, broken: at_climb(:choice_gone) }
   expect climb(original.replace("Climb -> Tower", "Climb -> Hall"))
-    == Update { save, broken: :leads_elsewhere(1) }
+    == Update { save, broken: at_climb(:leads_elsewhere(1)) }
 }
 
 test "a path stops at a choice that its new flags don't allow" {
   expect climb(original.replace("sets key", "sets coin"))
-    == Update { save: on_stairs(["coin", "inside"]), broken: :closed(:lacks_flag("key")) }
+    == Update { save: on_stairs(["coin", "inside"]), broken: at_climb(:closed(:lacks_flag("key"))) }
   expect climb(original.replace("needs key", "unless inside"))
-    == Update { save: on_stairs(["inside", "key"]), broken: :closed(:has_flag("inside")) }
+    == Update { save: on_stairs(["inside", "key"]), broken: at_climb(:closed(:has_flag("inside"))) }
 }
 
 test "a path doesn't resume after a break, though its later passages are still there" {
   revised = original.replace("Enter -> Hall", "Enter -> Porch") + " / :: Porch / Moss. / [[Hall]]"
   save = Save { reader: "ann", path: [], passage: "Gate", flags: [] }
-  expect climb(revised) == Update { save, broken: :leads_elsewhere(4) }
+  enter = Step { from: 0, label: "Enter", to: 1 }
+  expect climb(revised) == Update { save, broken: :at_step(enter, :leads_elsewhere(4)) }
 }
 
 test "a new opening sends the reader to the start" {

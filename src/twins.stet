@@ -15,6 +15,8 @@ pub fn Twins.new(story: Story) -> Twins {
   Twins { story, by_text: places.group_by(place => story.passages[place].text) }
 }
 
+pub fn Twins.has_text(self, text: Str) -> Bool { @by_text.has(text) }
+
 // The passage with this text, if there's exactly one.
 pub fn Twins.only_holder(self, text: Str) -> Place? {
   [place] = try @by_text.get(text) else return none

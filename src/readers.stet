@@ -1,0 +1,44 @@
+// Updates every reader's save, or none.
+import ./revision { Revision, Update, stops_at_last_valid }
+import ./saves { Misfit, Route, Save, is_reachable, is_route_of }
+
+// What became of one save: its path in the old draft, and in the new.
+pub data Outcome { route: Route, update: Update }
+
+pub data BadSave { index: Size, misfit: Misfit }
+
+// All the saves that don't fit the old draft, so that they can be mended in one go.
+pub data BadSaves { list: List<BadSave> }
+
+spec fn is_outcome_of(revision: Revision, recorded: Save, outcome: Outcome) -> Bool {
+  outcome.update.save.reader == recorded.reader
+    and is_reachable(revision.drafts.new, outcome.update.save)
+    and is_route_of(revision.drafts.old, recorded.path, outcome.route.steps)
+    and stops_at_last_valid(revision, outcome.route.steps, outcome.update)
+}
+
+pub fn update_all(revision: Revision, recorded: [Save]) -> List<Outcome> {
+  // Nobody's save is lost, or given to someone else.
+  claim if succeeds {
+    result.size == recorded.size
+      and every index, outcome in result { is_outcome_of(revision, recorded[index], outcome) }
+  }
+
+  var outcomes = List<Outcome>(), bad = List<BadSave>()
+  for index, save in recorded {
+    invariant if bad.is_empty() {
+      outcomes.size == index
+        and every done, outcome in outcomes { is_outcome_of(revision, recorded[done], outcome) }
+    }
+
+    route = save.route(revision.drafts.old) catch misfit {
+      bad.push(BadSave { index, misfit })
+      continue
+    }
+
+    outcomes.push(Outcome { update: revision.replay(save.reader, route.steps), route })
+  }
+
+  if not bad.is_empty() { fail BadSaves { list: bad } }
+  outcomes
+}

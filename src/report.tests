@@ -1,0 +1,55 @@
+import ./helpers { drafts_of }
+import ./readers
+
+// The report's lines, for one reader with this path.
+fn report_on(old_source: Str, new_source: Str, path: List<Text>) -> List<Text> {
+  revision = Revision(drafts_of(old_source, new_source))
+  report = text(revision, readers.update_all(revision, [Save { reader: "ann", path }]))
+  report.lines().map(line => Text(line))
+}
+
+const gate = ":: A / Gate. / [[Go -> B]] sets in / :: B / The hall is dark."
+
+test "renames, rewrites, reworded choices and changed flags are listed" {
+  revised = ":: A / Gate. / [[Enter -> X]] sets warm / :: X / The hall is lit."
+  expect report_on(gate, revised, ["Go"]) == [
+    "Passages: 2 in the old draft, 2 in the new, 2 paired",
+    `  in "A", the choice "Go" is now "Enter"`,
+    `  "B" is now "X" and was rewritten (75% alike)`,
+    "",
+    "Paths: 1 whole, 0 broken",
+    `  "ann" is at "X"`,
+    `    flags lost: "in"`,
+    `    flags gained: "warm"`,
+  ]
+}
+
+test "the author is told where a path stops, and which twins were left unpaired" {
+  copied = ":: A / Gate. / [[B]] / [[C]] / :: B / The hall is dark. / :: C / The hall is dark."
+  expect report_on(gate, copied, ["Go"]) == [
+    "Passages: 2 in the old draft, 3 in the new, 1 paired",
+    `  "B" in the old draft is unpaired: its text recurs, and its links don't single it out`,
+    `  "B" in the new draft is unpaired: its text recurs, and its links don't single it out`,
+    `  "C" in the new draft is unpaired: its text recurs, and its links don't single it out`,
+    "",
+    "Paths: 0 whole, 1 broken",
+    `  "ann" stops at "A", after 0 of 1 choice (was at "B")`,
+    `    the choice "Go" led to "B", which is unpaired`,
+    `    flags lost: "in"`,
+  ]
+}
+
+test "each kind of break is explained" {
+  (from, to, reason) = each(
+    ("[[Go -> B]] sets in", "", `the choice "Go", which led to "B", has no match in the new draft`),
+    ("-> B", "-> A", `the choice "Go" led to "B", and now leads to another passage, "A"`),
+    ("sets in", "needs key", `the choice "Go" now needs the flag "key"`),
+    (":: A", ":: P / Once. / [[A]] / :: A", `the story no longer opens with the old draft's "A"`),
+  )
+
+  expect report_on(gate, gate.replace(from, to), ["Go"]).has("    {reason}")
+}
+
+test "a name can't drive the terminal" {
+  expect quoted("a\u{1b}[2J\n") == "\"a\u{fffd}[2J\u{fffd}\""
+}
