@@ -46,3 +46,5 @@ test "a save needs a path, and a field that would be lost is refused" {
   expect decode(`{"saves": [{"reader": "ann"}]}`) fails json.Error { .. }
   expect decode(`{"saves": [{"reader": "ann", "path": [], "gold": 3}]}`) fails json.Error { .. }
 }
+
+test "what's written reads back" (file: SaveFile) { expect decode(encode(file)) == file }

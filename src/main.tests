@@ -1,0 +1,112 @@
+// These tests run the real main on a simulated machine.
+import server/scenarios {
+  CommandResult, check_all_or_nothing, check_concurrent, read_file, run_command, write_file,
+}
+
+const first_draft = ":: Gate\nThe gate.\n[[Enter -> Hall]] sets inside\n:: Hall\nThe hall.\n"
+const renamed_draft = ":: Gate\nThe gate.\n[[Enter -> Foyer]] sets warm\n:: Foyer\nThe hall.\n"
+const recorded_saves = `{"saves": [{"reader": "ann", "path": ["Enter"]}]}`
+
+fn with_tool(scene: fn()) {
+  scenarios.run(
+    main,
+    autostart: false,
+    files: [
+      ("old", first_draft),
+      ("new", renamed_draft),
+      ("cut", ":: Gate\nThe gate.\n"),
+      ("saves", recorded_saves),
+    ],
+    scene,
+  )
+}
+
+fn refused(message: Str) -> CommandResult {
+  CommandResult { exit_code: 2, stderr: "bookmarks: {message}\n" }
+}
+
+test "it writes the updated saves, and prints the report" with scenarios {
+  report_text = """
+    Passages: 2 in the old draft, 2 in the new, 2 paired
+      "Hall" is now "Foyer"
+
+    Paths: 1 whole, 0 broken
+      "ann" is at "Foyer"
+        flags lost: "inside"
+        flags gained: "warm"
+
+    """
+
+  with_tool(() => {
+    expect run_command("old new saves --out out") == CommandResult { stdout: report_text }
+    expect (read_file("out") else "").words().list().join("")
+      == `{"saves":[{"reader":"ann","path":["Enter"],"passage":"Foyer","flags":["warm"]}]}`
+    expect run_command("old new saves") == CommandResult {
+      stdout: report_text + "\nNo saves were written. To write them, add --out FILE.\n",
+    }
+  })
+}
+
+test "a broken path is saved at its last valid passage, and the exit code is 1" with scenarios {
+  with_tool(() => {
+    expect run_command("old cut saves --out out").exit_code == 1
+    expect (read_file("out") else "").words().list().join("")
+      == `{"saves":[{"reader":"ann","path":[],"passage":"Gate","flags":[]}]}`
+  })
+}
+
+test "updated saves go on to the next draft, but not through the same revision twice"
+    with scenarios {
+  with_tool(() => {
+    expect run_command("old new saves --out out").exit_code == 0
+    expect run_command("new old out --out back").exit_code == 0
+    expect run_command("old new out --out again") == refused(
+      `save 1 ("ann") doesn't fit the old draft: its path ends at "Hall", not at its passage`
+    )
+    expect read_file("again") is none
+  })
+}
+
+test "an input is never overwritten" with scenarios {
+  input = each("old", "new", "saves")
+  with_tool(() => {
+    contents = read_file(input)
+    expect run_command("old new saves --out ./{input}")
+      == refused("--out would overwrite the input {input}")
+    expect read_file(input) == contents
+  })
+}
+
+test "bad input is explained, and nothing is written" with scenarios {
+  with_tool(() => {
+    write_file("typo", ":: Gate\n[[Hal]]\n")
+    write_file("pathless", `{"saves": [{"reader": "ann"}]}`)
+    expect run_command("old nope saves --out out") == refused("nope: no such file or folder")
+    expect run_command("old typo saves --out out")
+      == refused("typo:2: this choice leads to a passage that doesn't exist")
+    expect run_command("old new pathless --out out")
+      == refused(`pathless: "saves[0].path": is needed`)
+    expect run_command("cut new saves --out out") == refused(
+      `save 1 ("ann") doesn't fit the old draft: choice 1, "Enter", isn't offered at "Gate"`
+    )
+    expect read_file("out") is none
+  })
+}
+
+test "saves that can't be written are an error" with scenarios {
+  with_tool(() => {
+    expect run_command("old new saves --out nowhere/out")
+      == CommandResult { exit_code: 3, stderr: "bookmarks: nowhere/out: no such file or folder\n" }
+  })
+}
+
+test "whatever fails, the output is the old one or the new one" with scenarios {
+  with_tool(() => {
+    write_file("out", `{"saves": []}`)
+    check_all_or_nothing("old new saves --out out")
+  })
+}
+
+test "two runs with one output act as if one ran after the other" with scenarios {
+  with_tool(() => check_concurrent("old new saves --out out", "old old saves --out out"))
+}
