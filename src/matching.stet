@@ -73,7 +73,7 @@ type Standard = some_wording | links_alone
 
 data Evidence { likeness: Percent, link_weight: Int, has_same_way_in: Bool }
 
-// Neighbors alone aren't enough, or a new branch would be paired with the one that it replaced.
+// A neighbor on each side isn't enough, or a new branch would be paired with the one it replaced.
 fn Evidence.meets(self, standard: Standard) -> Bool {
   if @likeness >= 50 or (@likeness >= 25 and @link_weight > 0) { return true }
   standard is :links_alone and (@has_same_way_in or @link_weight >= 3 * whole_link)

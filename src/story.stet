@@ -26,5 +26,8 @@ fn is_well_formed(passages: [Passage]) -> Bool {
 
 // A label names one choice, since a draft that repeats a label within a passage is refused.
 pub fn Passage.choice(self, label: Str) -> read Choice? {
+  claim (result is none) == every choice in @choices { choice.label != label }
+  claim if result is some(found) { found.label == label and @choices.has(found) }
+
   @choices.first_where(choice => choice.label == label)
 }
