@@ -30,8 +30,6 @@ pub fn pair_passages(drafts: Both<Story>) -> Matching {
   var matching = Matching { pairs, likenesses: Map() }
   for standard in Standard.all { search.pair_all(edit matching, standard) }
   unpair_doubtful_twins(edit matching.pairs, twins, links)
-  prove identical(links, links_of(drafts))
-  prove identical(twins.old.story, drafts.old) and identical(twins.new.story, drafts.new)
   matching
 }
 

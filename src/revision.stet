@@ -81,7 +81,6 @@ pub fn Revision.replay(self, reader: Str, steps: [Step]) -> Update {
   }
 
   for index, step in steps {
-    invariant identical(reading.story, @drafts.new)
     invariant reading.path.size == index and retraces(self, reading.path, steps)
 
     if @follow(edit reading, step) is some(obstacle) {

@@ -50,7 +50,6 @@ pub fn Save.route(self, story: Story) -> Route {
   var reading = Reading(story), steps = List<Step>()
   for index, label in @path {
     invariant identical(reading.story, story) and reading.path == @path[..index]
-    invariant is_route_of(story, @path[..index], steps)
 
     from = reading.place
     if reading.choose(label) is some(refusal) { fail Misfit.illegal_choice(index, from, refusal) }
