@@ -16,7 +16,7 @@ pub fn pair_choices(passages: Both<read Passage>, pairs: Pairs) -> Map<Text, Tex
 
   var labels = Map<Text, Text>()
   pair_by(edit labels, choices, link => link.label)
-  pair_by(edit labels, choices, link => wording.distinct_words(link.label).keys())
+  pair_by(edit labels, choices, link => label_words(link.label))
   pair_by(edit labels, choices, link => (link.target, link.sets))
   pair_by(
     edit labels,
@@ -31,6 +31,12 @@ data Link { label: Text, target: Place?, sets: List<Text> }
 
 fn Link.new(choice: Choice, target: Place?) -> Link {
   Link { label: choice.label, target, sets: Set.of(choice.sets).keys().sorted() }
+}
+
+// A label that's only symbols stands for itself, or any two of those would count as the same.
+fn label_words(label: Str) -> List<Text> {
+  words = wording.distinct_words(label).keys()
+  if words.is_empty() { [label] } else { words }
 }
 
 // The choices that are the only way from their passage to their target.

@@ -40,3 +40,7 @@ test "a removed choice doesn't become another that leads to the same passage" {
   expect paired(both, "[[Shield -> B]] sets shield") == "Shield=Shield"
   expect paired(both, "[[Shield -> B]] sets shield / [[Bow -> B]] sets bow") == "Shield=Shield"
 }
+
+test "two labels aren't the same just because neither has words" {
+  expect paired("[[← -> B]]", "[[Left -> B]] / [[★ -> C]]") == "←=Left"
+}
