@@ -20,3 +20,19 @@
 5. No passage is paired with two others.
 6. Nobody's save is lost, and the drafts and the recorded paths are never overwritten.
 7. If the author only renames or reorders passages, I keep my whole path.
+
+## Other rules that a user would notice
+- Two texts are identical if they differ only in spacing, line breaks or how accents are encoded.
+- A text that appears exactly once in each draft is always paired, unless it's empty.
+- Other passages are paired when each is clearly the other's best match. That takes wording that's
+  50% alike, or 25% and a shared neighbor. Failing that, it takes the same choice leading to both,
+  both opening the story, or three links in common (a link whose label changed counts for half).
+- Likeness ignores case, punctuation and word order, and counts rare words for more.
+- The choices of paired passages are matched by label, then by label without case and punctuation,
+  then by leading to the same passage and setting the same flags. Last, the only choice between two
+  passages matches the only one between their partners, whatever it says or sets.
+- A choice that keeps its label but leads to another passage breaks the path.
+- A broken path never resumes, even if its later passages are still there. So if the new draft opens
+  with a different passage, every path is broken at the start.
+- A choice that leads to a missing passage is an error in either draft, and so is `[[` within prose.
+- A reader may have several saves. A field that a save doesn't define is refused, and not dropped.
