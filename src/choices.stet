@@ -3,34 +3,117 @@ import ./pairs { Both, Pairs }
 import ./story { Choice, Passage, Place }
 import ./wording
 
+// The rules for a map from an old passage's labels to its partner's.
+pub spec fn are_choices_paired(
+  earlier: Passage,
+  later: Passage,
+  pairs: Pairs,
+  labels: Map<Text, Text>,
+) -> Bool {
+  opaque
+
+  is_one_to_one(labels)
+    and keeps_labels(earlier, later, labels)
+    and every from, to in labels { may_match(earlier, later, pairs, from, to) }
+}
+
+// Two old choices never share a new one.
+spec fn is_one_to_one(labels: Map<Text, Text>) -> Bool {
+  every first, first_match in labels {
+    every second, second_match in labels { first == second or first_match != second_match }
+  }
+}
+
+// A choice that keeps its label is matched with itself.
+spec fn keeps_labels(earlier: Passage, later: Passage, labels: Map<Text, Text>) -> Bool {
+  every choice in earlier.choices {
+    if later.choice(choice.label) is not none { labels.get(choice.label) == choice.label }
+  }
+}
+
+// Both choices exist, and they either say the same or lead to the same passage.
+spec fn may_match(earlier: Passage, later: Passage, pairs: Pairs, from: Text, to: Text) -> Bool {
+  opaque
+
+  any old_choice in earlier.choices {
+    any new_choice in later.choices {
+      old_choice.label == from
+        and new_choice.label == to
+        and (from == to
+          or pairs.partner(:old, old_choice.target) == new_choice.target
+          or label_words(from) == label_words(to))
+    }
+  }
+}
+
 // Maps the old passage's labels to the new one's. A choice that's gone is left out.
 //
 // Labels come first, wherever they now lead: a reader who spared the king mustn't be recorded as
 // killing him because that choice now leads where they went.
 pub fn pair_choices(passages: Both<read Passage>, pairs: Pairs) -> Map<Text, Text> {
+  proved require passages.new.has_distinct_labels()
+  claim are_choices_paired(passages.old, passages.new, pairs, result)
+
   // With their targets in the new draft's terms, the two lists can be compared directly.
   choices = Both {
     old: passages.old.choices.map(choice => Link(choice, pairs.partner(:old, choice.target))),
     new: passages.new.choices.map(choice => Link(choice, choice.target)),
   }
 
-  var labels = Map<Text, Text>()
-  pair_by(edit labels, choices, link => link.label)
-  pair_by(edit labels, choices, link => label_words(link.label))
+  prove is_named_by_labels(choices.new)
+  prove every from in choices.old {
+    every to in choices.new {
+      if from.words == to.words or from.target == to.target {
+        may_match(passages.old, passages.new, pairs, from.label, to.label)
+      }
+    }
+  }
+
+  var labels = kept_labels(passages.old, passages.new)
+  prove every from, to in labels { may_match(passages.old, passages.new, pairs, from, to) }
+  pair_by(edit labels, choices, link => link.words)
+  prove keeps_labels(passages.old, passages.new, labels)
+  prove every from, to in labels { may_match(passages.old, passages.new, pairs, from, to) }
   pair_by(edit labels, choices, link => (link.target, link.sets))
+  prove keeps_labels(passages.old, passages.new, labels)
+  prove every from, to in labels { may_match(passages.old, passages.new, pairs, from, to) }
   pair_by(
     edit labels,
     Both { old: sole_links(choices.old), new: sole_links(choices.new) },
     link => link.target,
   )
+  prove keeps_labels(passages.old, passages.new, labels)
+  prove every from, to in labels { may_match(passages.old, passages.new, pairs, from, to) }
+  labels
+}
+
+fn kept_labels(earlier: Passage, later: Passage) -> Map<Text, Text> {
+  claim keeps_labels(earlier, later, result)
+  claim every from, to in result {
+    from == to and earlier.choice(from) is not none and later.choice(to) is not none
+  }
+
+  offered = Set.of(later.choices.map(choice => choice.label))
+  var labels = Map<Text, Text>()
+  for choice in earlier.choices {
+    if offered.has(choice.label) { labels[choice.label] = choice.label }
+  }
+
   labels
 }
 
 // A choice, whose target is none if that passage has no partner in the new draft.
-data Link { label: Text, target: Place?, sets: List<Text> }
+data Link { label: Text, words: List<Text>, target: Place?, sets: List<Text> }
 
 fn Link.new(choice: Choice, target: Place?) -> Link {
-  Link { label: choice.label, target, sets: Set.of(choice.sets).keys().sorted() }
+  sets = Set.of(choice.sets).keys().sorted()
+  Link { label: choice.label, words: label_words(choice.label), target, sets }
+}
+
+spec fn is_named_by_labels(links: [Link]) -> Bool {
+  every first in links {
+    every second in links { first.label != second.label or first == second }
+  }
 }
 
 // A label that's only symbols stands for itself, or any two of those would count as the same.
@@ -41,6 +124,8 @@ fn label_words(label: Str) -> List<Text> {
 
 // The choices that are the only way from their passage to their target.
 fn sole_links(links: [Link]) -> List<Link> {
+  claim every link in result { links.has(link) }
+
   links
     .group_by(link => link.target)
     .filter_map((_, group) => if group is [only] { only } else { none })
@@ -52,10 +137,50 @@ fn pair_by<K: Key + Copy>(
   choices: Both<List<Link>>,
   key: fn(Link) -> K,
 ) {
+  proved require is_one_to_one(labels) and is_named_by_labels(choices.new)
+  claim is_one_to_one(labels)
+  claim every from: Text {
+    if (old labels).has(from) { labels.get(from) == (old labels).get(from) }
+  }
+
+  claim every from, to in labels {
+    (old labels).get(from) == to or any old_link in choices.old {
+      any new_link in choices.new {
+        old_link.label == from and new_link.label == to and key(old_link) == key(new_link)
+      }
+    }
+  }
+
   taken = Set.of(labels.values())
   old_groups = choices.old.filter(link => not labels.has(link.label)).group_by(key)
   new_groups = choices.new.filter(link => not taken.has(link.label)).group_by(key)
+  prove every _, to in labels { taken.has(to) }
+  prove every shared_key, group in old_groups {
+    every link in group {
+      choices.old.has(link) and not labels.has(link.label) and key(link) == shared_key
+    }
+  }
+
+  prove every shared_key, group in new_groups {
+    every link in group {
+      choices.new.has(link) and not taken.has(link.label) and key(link) == shared_key
+    }
+  }
+
   for shared_key, group in old_groups {
+    invariant is_one_to_one(labels)
+    invariant every from, to in old labels { labels.get(from) == to }
+    invariant every from, to in labels {
+      (old labels).get(from) == to or any old_link in choices.old {
+        any new_link in choices.new {
+          old_link.label == from
+            and new_link.label == to
+            and key(old_link) == key(new_link)
+            and not _rest.has(key(new_link))
+        }
+      }
+    }
+
     if group is [from] and new_groups.get(shared_key) is some([to]) {
       labels[from.label] = to.label
     }

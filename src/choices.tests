@@ -1,3 +1,4 @@
+import random { Rng }
 import ./helpers { drafts_of }
 
 // Pairs two lists of choices. B and C are in both drafts, and Other is a different passage in each.
@@ -43,4 +44,69 @@ test "a removed choice doesn't become another that leads to the same passage" {
 
 test "two labels aren't the same just because neither has words" {
   expect paired("[[← -> B]]", "[[Left -> B]] / [[★ -> C]]") == "←=Left"
+}
+
+// Each label that a random choice may have, and what it says without case and punctuation.
+const sayings: List<(Text, Text)> = [
+  ("Go on", "go on"),
+  ("go on!", "go on"),
+  ("GO, ON", "go on"),
+  ("Wait", "wait"),
+  ("wait…", "wait"),
+  ("Run", "run"),
+  ("←", "←"),
+  ("★", "★"),
+]
+
+fn random_choices(edit rng: Rng) -> List<Choice> {
+  flag_lists: List<List<Text>> = [[], ["a"], ["a", "a"], ["a", "b"], ["b", "a"]]
+  var choices = List<Choice>()
+  for (label, _) in sayings {
+    if rng.below(3) > 0 { continue }
+    choices.push(Choice { label, target: rng.below(3), sets: flag_lists[rng.below(5)] })
+  }
+
+  rng.shuffle(edit choices)
+  choices
+}
+
+// A plain model of the four rules in NOTES.md, which shares no code with the program. Passages 0
+// and 1 have swapped places, and passage 2 has no partner.
+type Rule = same_label | same_words | same_effect | only_way
+
+fn Rule.fits(self, choices: Both<List<Choice>>, from: Choice, to: Choice) -> Bool {
+  saying = Map.of_pairs(sayings)
+  has_same_target = from.target < 2 and to.target == 1 - from.target
+  match self {
+    :same_label => from.label == to.label
+    :same_words => saying.get(from.label) == saying.get(to.label)
+    :same_effect => has_same_target and Set.of(from.sets) == Set.of(to.sets)
+    :only_way => has_same_target
+      and choices.old.count(other => other.target == from.target) == 1
+      and choices.new.count(other => other.target == to.target) == 1
+  }
+}
+
+fn model_labels(choices: Both<List<Choice>>) -> Map<Text, Text> {
+  var labels = Map<Text, Text>()
+  for rule in Rule.all {
+    olds = choices.old.filter(choice => not labels.has(choice.label))
+    news = choices.new.filter(choice => not labels.values().has(choice.label))
+    for from in olds {
+      [to] = news.filter(to => rule.fits(choices, from, to)) else continue
+      if olds.count(rival => rule.fits(choices, rival, to)) == 1 { labels[from.label] = to.label }
+    }
+  }
+
+  labels
+}
+
+test "random choices are matched as a plain model matches them" (seed: u64) {
+  var rng = random.new(seed), pairs = Pairs()
+  pairs.add(Both { old: 0, new: 1 })
+  pairs.add(Both { old: 1, new: 0 })
+  choices = Both { old: random_choices(edit rng), new: random_choices(edit rng) }
+  earlier = Passage { name: "A", text: "", choices: choices.old }
+  later = Passage { name: "A", text: "", choices: choices.new }
+  expect pair_choices(Both { old: earlier, new: later }, pairs) == model_labels(choices)
 }

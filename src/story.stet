@@ -18,13 +18,19 @@ pub data Passage { name: Text, text: Text, choices: List<Choice> = [] }
 
 pub data Story { passages: List<Passage> } where is_well_formed(passages)
 
-// There's a passage to start at, and every choice leads to a passage.
+// There's a passage to start at, every choice leads to a passage, and a label names one choice.
 fn is_well_formed(passages: [Passage]) -> Bool {
   passages.size > 0
     and passages.all(passage => passage.choices.all(choice => choice.target < passages.size))
+    and passages.all(passage => passage.has_distinct_labels())
 }
 
-// A label names one choice, since a draft that repeats a label within a passage is refused.
+pub fn Passage.has_distinct_labels(self) -> Bool {
+  every first in 0..@choices.size {
+    every second in 0..first { @choices[first].label != @choices[second].label }
+  }
+}
+
 pub fn Passage.choice(self, label: Str) -> read Choice? {
   claim (result is none) == every choice in @choices { choice.label != label }
   claim if result is some(found) { found.label == label and @choices.has(found) }
