@@ -1,6 +1,7 @@
 // Tests on random stories, in which few texts, labels and flags make twins and ties common.
 import random { Rng }
-import ./pairs { Both }
+import ./links { Links, has_same_way_in, shared_weights }
+import ./pairs { Both, Pairs }
 import ./revision { Revision }
 import ./saves { Save }
 import ./story { Choice, Passage, Story }
@@ -47,11 +48,13 @@ fn random_story(edit rng: Rng) -> Story {
   Story { passages: List.filled_by(size, place => random_passage(edit rng, "p{place}", size)) }
 }
 
-// Changes some texts, and the choices of some passages.
+// Changes some texts and the choices of some passages, and may add a passage or two.
 fn revised(edit rng: Rng, story: Story) -> Story {
+  size = story.passages.size + rng.below(3)
   Story {
-    passages: story.passages.map(passage => {
-      other = random_passage(edit rng, passage.name, story.passages.size)
+    passages: List.filled_by(size, place => {
+      other = random_passage(edit rng, "p{place}", size)
+      passage = story.passages.get(place) else return other
       match rng.below(6) {
         0 => Passage { ..passage, text: other.text }
         1 => Passage { ..passage, choices: other.choices }
@@ -148,4 +151,72 @@ test "an updated save is what a reader gets by playing its path" (seed: u64) {
 
   expect update.save == walk.save(new_story)
   if update.broken is none { expect update.save.path.size == recorded.path.size }
+}
+
+// Any pairs at all, however unlike their passages are.
+fn random_pairs(edit rng: Rng, drafts: Both<Story>) -> Pairs {
+  var pairs = Pairs()
+  for from in 0..drafts.old.passages.size {
+    to = if rng.below(2) == 0 { from } else { rng.below(drafts.new.passages.size) }
+    if rng.below(4) > 0 and pairs.partner(:new, to) is none {
+      pairs.add(Both { old: from, new: to })
+    }
+  }
+
+  pairs
+}
+
+// A plain model of the links that two passages share, which goes through the pairs one by one.
+fn labels_between(story: Story, from: Int, to: Int) -> List<Text> {
+  story.passages[from].choices
+    .filter(choice => from != to and choice.target == to)
+    .map(choice => choice.label)
+}
+
+fn overlap(old_labels: [Text], new_labels: [Text]) -> Int {
+  if old_labels.is_empty() or new_labels.is_empty() { return 0 }
+  1 + old_labels.count(label => new_labels.has(label))
+}
+
+fn model_weight(drafts: Both<Story>, pairs: Pairs, from: Int, to: Int) -> Int {
+  var weight = if from == 0 and to == 0 { 2 } else { 0 }
+  for neighbor, partner in pairs.forward {
+    weight += overlap(
+      labels_between(drafts.old, from, neighbor),
+      labels_between(drafts.new, to, partner),
+    )
+    weight += overlap(
+      labels_between(drafts.old, neighbor, from),
+      labels_between(drafts.new, partner, to),
+    )
+  }
+
+  weight
+}
+
+fn model_has_same_way_in(drafts: Both<Story>, pairs: Pairs, from: Int, to: Int) -> Bool {
+  (from == 0 and to == 0)
+    or pairs.forward.any(
+      (neighbor, partner) => overlap(
+        labels_between(drafts.old, neighbor, from),
+        labels_between(drafts.new, partner, to),
+      ) > 1
+    )
+}
+
+test "links weigh what a plain model says, from either side" (seed: u64) {
+  var rng = random.new(seed)
+  story = random_story(edit rng)
+  drafts = Both { old: story, new: revised(edit rng, story) }
+  pairs = random_pairs(edit rng, drafts)
+  both = Both { old: Links(drafts.old), new: Links(drafts.new) }
+  for from in 0..drafts.old.passages.size {
+    for to in 0..drafts.new.passages.size {
+      weight = model_weight(drafts, pairs, from, to)
+      expect shared_weights(both, pairs, :old, from)[to] == weight
+      expect shared_weights(both, pairs, :new, to)[from] == weight
+      expect has_same_way_in(both, pairs, Both { old: from, new: to })
+        == model_has_same_way_in(drafts, pairs, from, to)
+    }
+  }
 }

@@ -1,7 +1,7 @@
 import ./helpers { drafts_of }
 
 // The new draft lists Left and Right the other way round, and rewords the choice of Right.
-fn fork_links() -> Both<Links> {
+fn fork_drafts() -> Both<Story> {
   old_draft = """
     :: Fork / [[Go left -> Left]] / [[Go right -> Right]]
     :: Left / [[Back -> Fork]] / [[Wait -> Left]]
@@ -13,9 +13,12 @@ fn fork_links() -> Both<Links> {
     :: Left / [[Back -> Fork]] / [[Wait -> Left]]
     """
 
-  drafts = drafts_of(old_draft, new_draft)
-  Both { old: Links(drafts.old), new: Links(drafts.new) }
+  drafts_of(old_draft, new_draft)
 }
+
+const fork = fork_drafts()
+
+fn fork_links() -> Both<Links> { Both { old: Links(fork.old), new: Links(fork.new) } }
 
 fn paired_forks() -> Pairs {
   var pairs = Pairs()
