@@ -191,6 +191,45 @@ spec fn weight_of(
   marks.sum(mark => if shares(other_draft, pairs, side, other, mark) { mark.weight() } else { 0 })
 }
 
+// Whether `place` shares more of its links, by weight, with `first` than with `second`. Those two
+// are in the other draft.
+pub spec fn shares_more(
+  story: Story,
+  other_draft: Story,
+  pairs: Pairs,
+  side: Side,
+  place: Place,
+  first: Place,
+  second: Place,
+) -> Bool {
+  opaque
+
+  any marks: Set<Mark> {
+    (every mark: Mark { marks.has(mark) == has_mark(story, place, mark) })
+      and weight_of(marks.keys(), other_draft, pairs, side, first)
+        > weight_of(marks.keys(), other_draft, pairs, side, second)
+  }
+}
+
+// Whether `place` has a link that `first` shares and `second` doesn't.
+pub spec fn has_telling_link(
+  story: Story,
+  other_draft: Story,
+  pairs: Pairs,
+  side: Side,
+  place: Place,
+  first: Place,
+  second: Place,
+) -> Bool {
+  opaque
+
+  any mark: Mark {
+    has_mark(story, place, mark)
+      and shares(other_draft, pairs, side, first, mark)
+      and not shares(other_draft, pairs, side, second, mark)
+  }
+}
+
 // For each passage of the other draft, the weight of the links that it shares with this one.
 pub fn shared_weights(links: Both<Links>, pairs: Pairs, side: Side, place: Place) -> List<Int> {
   claim result.size == links.on(side.other()).story.passages.size
@@ -202,6 +241,17 @@ pub fn shared_weights(links: Both<Links>, pairs: Pairs, side: Side, place: Place
       side,
       other,
     )
+  }
+
+  claim every first in 0..result.size {
+    every second in 0..result.size {
+      if result[first] > result[second] {
+        story = links.on(side).story
+        other_draft = links.on(side.other()).story
+        shares_more(story, other_draft, pairs, side, place, first, second)
+          and has_telling_link(story, other_draft, pairs, side, place, first, second)
+      }
+    }
   }
 
   others = links.on(side.other())

@@ -6,7 +6,7 @@
 import ./links { Links, has_same_way_in, shared_weights, whole_link }
 import ./pairs { Both, Pairs, Side }
 import ./story { Place, Story }
-import ./twins { Twins, are_twins_told_apart, is_told_apart }
+import ./twins { Twins, are_of_same_drafts, are_twins_told_apart, is_told_apart }
 import ./wording { Percent, Wording }
 
 // A match scores its likeness in percent, and this much for each unit of shared link weight.
@@ -20,10 +20,10 @@ const clear_lead = 10
 pub data Matching { pairs: Pairs, likenesses: Map<Place, Percent> }
 
 pub fn pair_passages(drafts: Both<Story>) -> Matching {
-  claim are_twins_told_apart(drafts.old, drafts.new, links_of(drafts), result.pairs)
+  claim are_twins_told_apart(drafts.old, drafts.new, result.pairs)
 
   twins = Both { old: Twins(drafts.old), new: Twins(drafts.new) }
-  links = links_of(drafts)
+  links = Both { old: Links(drafts.old), new: Links(drafts.new) }
   pairs = pair_unchanged(drafts.old, twins)
   search = Search { old_draft: drafts.old, twins, links, wording: Wording(drafts, pairs) }
 
@@ -33,14 +33,11 @@ pub fn pair_passages(drafts: Both<Story>) -> Matching {
   matching
 }
 
-fn links_of(drafts: Both<Story>) -> Both<Links> {
-  Both { old: Links(drafts.old), new: Links(drafts.new) }
-}
-
 // A twin that stood out when it was paired may no longer, now that more of its neighbors are known.
 // Dropping its pair takes evidence from others, so this repeats until all that remain hold up.
 fn unpair_doubtful_twins(edit pairs: Pairs, twins: Both<Twins>, links: Both<Links>) {
-  claim are_twins_told_apart(twins.old.story, twins.new.story, links, pairs)
+  proved require are_of_same_drafts(twins, links)
+  claim are_twins_told_apart(twins.old.story, twins.new.story, pairs)
 
   loop {
     doubtful = pairs.forward.filter((from, to) => not is_told_apart(twins, links, pairs, Both {

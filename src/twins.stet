@@ -1,5 +1,5 @@
 // Twins are passages of one draft that have identical text.
-import ./links { Links, shared_weights }
+import ./links { Links, has_telling_link, shared_weights, shares_more }
 import ./pairs { Both, Pairs, Side }
 import ./story { Place, Story }
 
@@ -24,24 +24,21 @@ pub fn Twins.only_holder(self, text: Str) -> Place? {
 }
 
 // The spec's rule: passages with identical text are told apart by their links or left unpaired.
-pub spec fn are_twins_told_apart(
-  old_draft: Story,
-  new_draft: Story,
-  links: Both<Links>,
-  pairs: Pairs,
-) -> Bool {
+pub spec fn are_twins_told_apart(old_draft: Story, new_draft: Story, pairs: Pairs) -> Bool {
   opaque
 
   every from, to in pairs.forward {
-    outlinks_its_twins(old_draft, links, pairs, :old, from, to)
-      and outlinks_its_twins(new_draft, links, pairs, :new, to, from)
+    outlinks_its_twins(old_draft, new_draft, pairs, :old, from, to)
+      and outlinks_its_twins(new_draft, old_draft, pairs, :new, to, from)
   }
 }
 
 // Whether `place` shares more links with `partner`, in the other draft, than any of its twins does.
+// The telling link is the harm's side of it: however links are weighed, a reader is never put in
+// one of two passages that no link tells apart.
 spec fn outlinks_its_twins(
   story: Story,
-  links: Both<Links>,
+  other_draft: Story,
   pairs: Pairs,
   side: Side,
   place: Place,
@@ -50,10 +47,15 @@ spec fn outlinks_its_twins(
   text = story.passages.get(place)?.text else return false
   every twin, passage in story.passages {
     if twin != place and passage.text == text {
-      weights = shared_weights(links, pairs, side.other(), partner)
-      max(twin, place) < weights.size and weights[twin] < weights[place]
+      shares_more(other_draft, story, pairs, side.other(), partner, place, twin)
+        and has_telling_link(other_draft, story, pairs, side.other(), partner, place, twin)
     }
   }
+}
+
+// Whether the twins and the links are those of the same two drafts.
+pub spec fn are_of_same_drafts(twins: Both<Twins>, links: Both<Links>) -> Bool {
+  identical(twins.old.story, links.old.story) and identical(twins.new.story, links.new.story)
 }
 
 // Whether links single this pair out from every pair that has a twin in place of one of the two.
@@ -63,12 +65,9 @@ pub fn is_told_apart(
   pairs: Pairs,
   pair: Both<Place>,
 ) -> Bool {
-  claim if result {
-    outlinks_its_twins(twins.old.story, links, pairs, :old, pair.old, pair.new)
-  }
-
-  claim if result {
-    outlinks_its_twins(twins.new.story, links, pairs, :new, pair.new, pair.old)
+  claim if result and are_of_same_drafts(twins, links) {
+    outlinks_its_twins(twins.old.story, twins.new.story, pairs, :old, pair.old, pair.new)
+      and outlinks_its_twins(twins.new.story, twins.old.story, pairs, :new, pair.new, pair.old)
   }
 
   twins.old.stands_out(links, pairs, :old, pair.old, pair.new)
@@ -83,8 +82,8 @@ fn Twins.stands_out(
   place: Place,
   partner: Place,
 ) -> Bool {
-  claim if result {
-    outlinks_its_twins(@story, links, pairs, side, place, partner)
+  claim if result and identical(@story, links.on(side).story) {
+    outlinks_its_twins(@story, links.on(side.other()).story, pairs, side, place, partner)
   }
 
   holders = @by_text.get(@story.passages[place].text) else panic("every text is listed")
