@@ -6,7 +6,7 @@
 import ./links { Links, has_same_way_in, shared_weights, whole_link }
 import ./pairs { Both, Pairs, Side }
 import ./story { Place, Story }
-import ./twins { Twins, are_of_same_drafts, are_twins_told_apart, is_told_apart }
+import ./twins { Twins, are_of_same_drafts, are_twins_told_apart, is_told_apart, is_unchanged }
 import ./wording { Percent, Wording }
 
 // A match scores its likeness in percent, and this much for each unit of shared link weight.
@@ -19,12 +19,26 @@ const clear_lead = 10
 // The pairs, and how alike the wording is in each pair that took a search, by its old passage.
 pub data Matching { pairs: Pairs, likenesses: Map<Place, Percent> }
 
+// A text that appears exactly once in each draft is always paired, unless it's empty.
+pub spec fn pairs_unchanged(old_draft: Story, new_draft: Story, pairs: Pairs) -> Bool {
+  every from: Place, to: Place {
+    if is_unchanged(old_draft, new_draft, from, to) { pairs.forward.get(from) == to }
+  }
+}
+
+spec fn keeps_pairs(before: Pairs, after: Pairs) -> Bool {
+  every from: Place {
+    if before.forward.has(from) { after.forward.get(from) == before.forward.get(from) }
+  }
+}
+
 pub fn pair_passages(drafts: Both<Story>) -> Matching {
+  claim pairs_unchanged(drafts.old, drafts.new, result.pairs)
   claim are_twins_told_apart(drafts.old, drafts.new, result.pairs)
 
   twins = Both { old: Twins(drafts.old), new: Twins(drafts.new) }
   links = Both { old: Links(drafts.old), new: Links(drafts.new) }
-  pairs = pair_unchanged(drafts.old, twins)
+  pairs = pair_unchanged(twins)
   search = Search { old_draft: drafts.old, twins, links, wording: Wording(drafts, pairs) }
 
   var matching = Matching { pairs, likenesses: Map() }
@@ -37,23 +51,43 @@ pub fn pair_passages(drafts: Both<Story>) -> Matching {
 // Dropping its pair takes evidence from others, so this repeats until all that remain hold up.
 fn unpair_doubtful_twins(edit pairs: Pairs, twins: Both<Twins>, links: Both<Links>) {
   proved require are_of_same_drafts(twins, links)
+  proved require pairs_unchanged(twins.old.story, twins.new.story, pairs)
+  claim pairs_unchanged(twins.old.story, twins.new.story, pairs)
   claim are_twins_told_apart(twins.old.story, twins.new.story, pairs)
 
   loop {
+    invariant pairs_unchanged(twins.old.story, twins.new.story, pairs)
+
     doubtful = pairs.forward.filter((from, to) => not is_told_apart(twins, links, pairs, Both {
       old: from,
       new: to,
     }))
 
     if doubtful.is_empty() { return }
-    for from, to in doubtful { pairs.remove(Both { old: from, new: to }) }
+    prove every from, to in doubtful {
+      not is_unchanged(twins.old.story, twins.new.story, from, to)
+    }
+
+    for from, to in doubtful {
+      invariant pairs_unchanged(twins.old.story, twins.new.story, pairs)
+
+      pairs.remove(Both { old: from, new: to })
+    }
   }
 }
 
 // Pairs each text that appears exactly once in each draft.
-fn pair_unchanged(old_draft: Story, twins: Both<Twins>) -> Pairs {
+fn pair_unchanged(twins: Both<Twins>) -> Pairs {
+  claim pairs_unchanged(twins.old.story, twins.new.story, result)
+
   var pairs = Pairs()
-  for passage in old_draft.passages {
+  for done, passage in twins.old.story.passages {
+    invariant every from: Place, to: Place {
+      if from < done and is_unchanged(twins.old.story, twins.new.story, from, to) {
+        pairs.forward.get(from) == to
+      }
+    }
+
     if passage.text.is_empty() { continue }  // Having no words is no evidence.
     from = twins.old.only_holder(passage.text) else continue
     to = twins.new.only_holder(passage.text) else continue
@@ -86,6 +120,8 @@ data Match { place: Place, likeness: Percent, link_weight: Int }
 // A new pair mostly helps its neighbors, so they're tried next. It also takes a rival away from
 // other passages, so all are tried again when the spreading stops.
 fn Search.pair_all(self, edit matching: Matching, standard: Standard) {
+  claim keeps_pairs(old matching.pairs, matching.pairs)
+
   everything = List.filled_by(@old_draft.passages.size, place => Place(place))
   loop {
     var added = @pair_round(edit matching, everything, standard)
@@ -105,6 +141,8 @@ fn Search.pair_round(
   places: [Place],
   standard: Standard,
 ) -> List<Place> {
+  claim keeps_pairs(old matching.pairs, matching.pairs)
+
   found = places.filter_map(place => (place, try @mutual_match(matching.pairs, place, standard)))
   for (place, best) in found {
     matching.pairs.add(Both { old: place, new: best.place })

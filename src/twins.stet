@@ -7,18 +7,52 @@ pub type Twins { pub readonly story: read Story, by_text: Map<Text, List<Place>>
   claim every place, passage in @story.passages {
     @by_text.get(passage.text) is some(holders) and holders.has(place)
   }
+  claim every text, holders in @by_text { lists_each_once(@story, text, holders) }
+
+spec fn lists_each_once(story: Story, text: Str, holders: [Place]) -> Bool {
+  every index, place in holders {
+    story.passages.get(place)?.text == text and (index == 0 or holders[index - 1] < place)
+  }
+}
 
 pub fn Twins.new(story: Story) -> Twins {
   claim identical(result.story, story)
 
-  places = List.filled_by(story.passages.size, place => Place(place))
-  Twins { story, by_text: places.group_by(place => story.passages[place].text) }
+  var by_text = Map<Text, List<Place>>()
+  for place, passage in story.passages {
+    invariant every done in 0..place {
+      by_text.get(story.passages[done].text) is some(holders) and holders.has(done)
+    }
+
+    invariant every text, holders in by_text {
+      lists_each_once(story, text, holders) and every holder in holders { holder < place }
+    }
+
+    by_text.get_or_insert(passage.text, []).push(place)
+  }
+
+  Twins { story, by_text }
 }
 
 pub fn Twins.has_text(self, text: Str) -> Bool { @by_text.has(text) }
 
+// Whether this passage has the text, and no other in its draft does.
+pub spec fn is_only_holder(story: Story, text: Str, place: Place) -> Bool {
+  place < story.passages.size
+    and every other, passage in story.passages { (passage.text == text) == (other == place) }
+}
+
+// Whether the two passages have the same text, which isn't empty and is nowhere else in either
+// draft.
+pub spec fn is_unchanged(old_draft: Story, new_draft: Story, from: Place, to: Place) -> Bool {
+  text = old_draft.passages.get(from)?.text else return false
+  text.size > 0 and is_only_holder(old_draft, text, from) and is_only_holder(new_draft, text, to)
+}
+
 // The passage with this text, if there's exactly one.
 pub fn Twins.only_holder(self, text: Str) -> Place? {
+  claim every place: Place { (result == place) == is_only_holder(@story, text, place) }
+
   [place] = try @by_text.get(text) else return none
   place
 }
@@ -70,6 +104,8 @@ pub fn is_told_apart(
       and outlinks_its_twins(twins.new.story, twins.old.story, pairs, :new, pair.new, pair.old)
   }
 
+  claim if is_unchanged(twins.old.story, twins.new.story, pair.old, pair.new) { result }
+
   twins.old.stands_out(links, pairs, :old, pair.old, pair.new)
     and twins.new.stands_out(links, pairs, :new, pair.new, pair.old)
 }
@@ -84,6 +120,11 @@ fn Twins.stands_out(
 ) -> Bool {
   claim if result and identical(@story, links.on(side).story) {
     outlinks_its_twins(@story, links.on(side.other()).story, pairs, side, place, partner)
+  }
+
+  claim if place < @story.passages.size
+      and is_only_holder(@story, @story.passages[place].text, place) {
+    result
   }
 
   holders = @by_text.get(@story.passages[place].text) else panic("every text is listed")
