@@ -1,16 +1,34 @@
 // Replays a recorded path in the new draft.
-import ./choices
-import ./matching { Matching }
-import ./pairs { Both }
+import ./choices { are_choices_paired }
+import ./matching { Matching, pairs_unchanged }
+import ./pairs { Both, Pairs }
 import ./play { Reading, Refusal, end_of }
 import ./saves { Save, Step, is_reachable }
 import ./story { Passage, Place, Story, start }
+import ./twins { are_twins_told_apart }
 
 // Two drafts, and what corresponds to what.
-pub data Revision {
+pub type Revision {
+  pub readonly drafts: Both<Story>,
+  pub readonly matching: Matching,
+  pub readonly new_labels: Map<Place, Map<Text, Text>>,  // for each paired passage of the old draft
+}
+  claim pairs_unchanged(@drafts.old, @drafts.new, @matching.pairs)
+  claim are_twins_told_apart(@drafts.old, @drafts.new, @matching.pairs)
+  claim every from: Place { has_labels(@drafts, @matching.pairs, @new_labels, from) }
+
+// Whether a paired passage has its choices matched by the rules, and an unpaired one has none.
+spec fn has_labels(
   drafts: Both<Story>,
-  matching: Matching,
-  new_labels: Map<Place, Map<Text, Text>>,  // for each paired passage of the old draft
+  pairs: Pairs,
+  new_labels: Map<Place, Map<Text, Text>>,
+  from: Place,
+) -> Bool {
+  to = pairs.forward.get(from) else return not new_labels.has(from)
+  drafts.old.passages.get(from) is some(earlier)
+    and drafts.new.passages.get(to) is some(later)
+    and new_labels.get(from) is some(labels)
+    and are_choices_paired(earlier, later, pairs, labels)
 }
 
 pub fn Revision.new(take drafts: Both<Story>) -> Revision {
@@ -19,6 +37,14 @@ pub fn Revision.new(take drafts: Both<Story>) -> Revision {
   matched = matching.pair_passages(drafts)
   var new_labels = Map<Place, Map<Text, Text>>()
   for from, to in matched.pairs.forward {
+    invariant every place: Place {
+      if _rest.has(place) {
+        not new_labels.has(place)
+      } else {
+        has_labels(drafts, matched.pairs, new_labels, place)
+      }
+    }
+
     passages = Both<read Passage> { old: drafts.old.passages[from], new: drafts.new.passages[to] }
     new_labels[from] = choices.pair_choices(passages, matched.pairs)
   }
