@@ -24,6 +24,17 @@ pub spec fn has_set(story: Story, path: [Text], flag: Text) -> Bool {
 
 pub type Refusal = no_such_choice | lacks_flag(Text) | has_flag(Text)
 
+// Whether this is true of the choice with this label, for a reader at the end of `path`.
+pub spec fn is_true_refusal(story: Story, path: [Text], label: Text, refusal: Refusal) -> Bool {
+  place = end_of(story, path) else return false
+  choice = story.passages[place].choice(label) else return refusal is :no_such_choice
+  match refusal {
+    :no_such_choice => false
+    :lacks_flag(flag) => choice.needs.has(flag) and not has_set(story, path, flag)
+    :has_flag(flag) => choice.unless.has(flag) and has_set(story, path, flag)
+  }
+}
+
 // A reading in progress. It can only move on by `choose`.
 pub type Reading {
   pub readonly story: read Story,
@@ -45,6 +56,7 @@ pub fn Reading.choose(edit self, label: Text) -> Refusal? {
   claim identical(@story, old @story)
   claim (result is none) == (end_of(@story, old @path + [label]) is not none)
   claim @path == if result is none { old @path + [label] } else { old @path }
+  claim if result is some(reason) { is_true_refusal(@story, @path, label, reason) }
 
   choice = @story.passages[@place].choice(label) else return :no_such_choice
   if refusal(choice, @flags) is some(reason) { return reason }

@@ -1,5 +1,5 @@
 // Updates every reader's save, or none.
-import ./revision { Revision, Update, stops_at_last_valid }
+import ./revision { Revision, Update, has_true_reason, stops_at_last_valid }
 import ./saves { Misfit, Route, Save, is_reachable, is_route_of }
 
 // What became of one save: its path in the old draft, and in the new.
@@ -15,6 +15,7 @@ spec fn is_outcome_of(revision: Revision, recorded: Save, outcome: Outcome) -> B
     and is_reachable(revision.drafts.new, outcome.update.save)
     and is_route_of(revision.drafts.old, recorded.path, outcome.route.steps)
     and stops_at_last_valid(revision, outcome.route.steps, outcome.update)
+    and has_true_reason(revision, outcome.update)
 }
 
 pub fn update_all(revision: Revision, recorded: [Save]) -> List<Outcome> {

@@ -2,8 +2,8 @@
 import ./choices { are_choices_paired }
 import ./matching { Matching, pairs_unchanged }
 import ./pairs { Both, Pairs }
-import ./play { Reading, Refusal, end_of }
-import ./saves { Save, Step, is_reachable }
+import ./play { Reading, Refusal, end_of, is_true_refusal }
+import ./saves { Save, Step, is_connected, is_reachable }
 import ./story { Passage, Place, Story, start }
 import ./twins { are_twins_told_apart }
 
@@ -96,10 +96,38 @@ pub spec fn stops_at_last_valid(revision: Revision, steps: [Step], update: Updat
   not can_follow(revision, path, next) and update.broken is some(:at_step(step, _)) and step == next
 }
 
+// Whether this is what keeps a reader at the end of `path` from taking the step.
+spec fn is_true_obstacle(revision: Revision, path: [Text], step: Step, obstacle: Obstacle) -> Bool {
+  story = revision.drafts.new
+  end = end_of(story, path) else return false
+  here = story.passages[end]
+  partner = revision.new_place(step.to) else return obstacle is :passage_gone
+  label = revision.new_label(step)
+    else return obstacle is :choice_gone and here.choice(step.label) is none
+  choice = here.choice(label) else return false
+  match obstacle {
+    :passage_gone | :choice_gone => false
+    :leads_elsewhere(place) => choice.target == place and place != partner
+    :closed(refusal) => choice.target == partner and is_true_refusal(story, path, label, refusal)
+  }
+}
+
+// The author mends the draft by the reason that's given for a break, so it has to be true.
+pub spec fn has_true_reason(revision: Revision, update: Update) -> Bool {
+  broken = update.broken else return true
+  match broken {
+    :other_opening => revision.new_place(start) != start
+    :at_step(step, obstacle) => revision.new_place(start) == start
+      and is_true_obstacle(revision, update.save.path, step, obstacle)
+  }
+}
+
 pub fn Revision.replay(self, reader: Str, steps: [Step]) -> Update {
+  proved require is_connected(@drafts.old, steps)
   claim result.save.reader == reader
   claim is_reachable(@drafts.new, result.save)
   claim stops_at_last_valid(self, steps, result)
+  claim has_true_reason(self, result)
 
   var reading = Reading(@drafts.new)
   if @new_place(start) != start {
@@ -108,6 +136,7 @@ pub fn Revision.replay(self, reader: Str, steps: [Step]) -> Update {
 
   for index, step in steps {
     invariant reading.path.size == index and retraces(self, reading.path, steps)
+    invariant @new_place(if index == 0 { start } else { steps[index - 1].to }) == reading.place
 
     if @follow(edit reading, step) is some(obstacle) {
       return Update { save: Save.of(reader, reading), broken: :at_step(step, obstacle) }
@@ -119,9 +148,12 @@ pub fn Revision.replay(self, reader: Str, steps: [Step]) -> Update {
 
 // Takes the step in the new draft, or says why it can't be taken.
 fn Revision.follow(self, edit reading: Reading, step: Step) -> Obstacle? {
-  proved require identical(reading.story, @drafts.new)
+  proved require identical(reading.story, @drafts.new) and @new_place(step.from) == reading.place
+  proved require @drafts.old.passages.get(step.from) is some(passage)
+    and passage.choice(step.label) is not none
   claim identical(reading.story, @drafts.new)
   claim (result is none) == can_follow(self, old reading.path, step)
+  claim if result is some(obstacle) { is_true_obstacle(self, old reading.path, step, obstacle) }
   claim if result is none {
     @new_label(step) is some(label) and reading.path == old reading.path + [label]
   } else {
@@ -130,7 +162,7 @@ fn Revision.follow(self, edit reading: Reading, step: Step) -> Obstacle? {
 
   place = @new_place(step.to) else return :passage_gone
   label = @new_label(step) else return :choice_gone
-  choice = reading.story.passages[reading.place].choice(label) else return :choice_gone
+  choice = reading.story.passages[reading.place].choice(label) else panic("a matched choice exists")
   if choice.target != place { return :leads_elsewhere(choice.target) }
   reading.choose(label).map(refusal => Obstacle.closed(refusal))
 }

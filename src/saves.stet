@@ -1,7 +1,7 @@
 // Readers' saves, and their JSON form.
 import json { Json }
 import ./play { Reading, Refusal, end_of, has_set }
-import ./story { Place, Story }
+import ./story { Place, Story, start }
 
 // The path is the labels of the choices that the reader took. It decides the passage and the flags,
 // so a recorded save may leave those out. An updated save always has them.
@@ -46,10 +46,12 @@ pub type Misfit = illegal_choice(index: Size, Place, Refusal) | ends_elsewhere(P
 
 pub fn Save.route(self, story: Story) -> Route {
   claim if succeeds { is_route_of(story, @path, result.steps) }
+  claim if succeeds { is_connected(story, result.steps) }
 
   var reading = Reading(story), steps = List<Step>()
   for index, label in @path {
     invariant identical(reading.story, story) and reading.path == @path[..index]
+    invariant is_connected(story, steps) and reading.place == (steps.last()?.to else start)
 
     from = reading.place
     if reading.choose(label) is some(refusal) { fail Misfit.illegal_choice(index, from, refusal) }
@@ -69,5 +71,14 @@ pub spec fn is_route_of(story: Story, path: [Text], steps: [Step]) -> Bool {
     step.label == path[index]
       and end_of(story, path[..index]) == step.from
       and end_of(story, path[..index + 1]) == step.to
+  }
+}
+
+// Whether each step takes a choice of the passage that the step before it led to.
+pub spec fn is_connected(story: Story, steps: [Step]) -> Bool {
+  every index, step in steps {
+    step.from == (if index == 0 { start } else { steps[index - 1].to })
+      and story.passages.get(step.from) is some(passage)
+      and passage.choice(step.label) is not none
   }
 }
