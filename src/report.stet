@@ -4,7 +4,7 @@ import ./pairs { Side }
 import ./play { Refusal }
 import ./readers { BadSave, Outcome }
 import ./revision { Break, Revision }
-import ./saves { Save }
+import ./saves { Save, Step }
 import ./story { Place, Story, start }
 import ./twins { Twins }
 
@@ -121,7 +121,19 @@ fn explain(revision: Revision, broken: Break) -> Text {
     :choice_gone => "{choice}, which led to {target}, has no match in the new draft"
     :leads_elsewhere(place) =>
       "{choice} led to {target}, and now leads to another passage, {name_of(drafts.new, place)}"
-    :closed(refusal) => "{choice} now {describe(refusal)}"
+    :closed(refusal) => "{choice} {describe_change(drafts.old, step, refusal)}"
+  }
+}
+
+// The step was legal in the old draft. So if it had the same condition there, then it's an earlier
+// choice that the author has to mend.
+fn describe_change(old_draft: Story, step: Step, refusal: Refusal) -> Text {
+  earlier = old_draft.passages[step.from].choice(step.label) else panic("a step is a choice")
+  match refusal {
+    :lacks_flag(flag) if earlier.needs.has(flag) =>
+      "still {describe(refusal)}, which this path no longer sets"
+    :has_flag(flag) if earlier.unless.has(flag) => "{describe(refusal)}, which this path now sets"
+    else => "now {describe(refusal)}"
   }
 }
 

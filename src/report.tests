@@ -50,6 +50,19 @@ test "each kind of break is explained" {
   expect report_on(gate, gate.replace(from, to), ["Go"]).has("    {reason}")
 }
 
+test "a choice isn't blamed for a flag that changed earlier on the path" {
+  locked = "{gate} / [[Up -> C]] needs in; unless hurt / :: C / The roof."
+  (from, to, reason) = each(
+    ("sets in", "", `still needs the flag "in", which this path no longer sets`),
+    ("sets in", "sets in, hurt", `is closed by the flag "hurt", which this path now sets`),
+    ("needs in", "needs in, rope", `now needs the flag "rope"`),
+    ("needs in; unless hurt", "unless in", `now is closed by the flag "in"`),
+  )
+
+  expect report_on(locked, locked.replace(from, to), ["Go", "Up"])
+    .has(`    the choice "Up" ` + reason)
+}
+
 test "a name can't drive the terminal" {
   expect quoted("a\u{1b}[2J\n") == "\"a\u{fffd}[2J\u{fffd}\""
 }
