@@ -1,5 +1,7 @@
 // Updates every reader's save, or none.
-import ./revision { Revision, Update, has_true_reason, stops_at_last_valid }
+import ./revision {
+  Revision, Update, has_true_reason, reads_the_same, stops_at_last_valid, unchanged_path_is_kept,
+}
 import ./saves { Misfit, Route, Save, is_reachable, is_route_of }
 
 // What became of one save: its path in the old draft, and in the new.
@@ -16,6 +18,9 @@ spec fn is_outcome_of(revision: Revision, recorded: Save, outcome: Outcome) -> B
     and is_route_of(revision.drafts.old, recorded.path, outcome.route.steps)
     and stops_at_last_valid(revision, outcome.route.steps, outcome.update)
     and has_true_reason(revision, outcome.update)
+    and if reads_the_same(revision.drafts, recorded.path) {
+      outcome.update.save.path == recorded.path and outcome.update.broken is none
+    }
 }
 
 pub fn update_all(revision: Revision, recorded: [Save]) -> List<Outcome> {
@@ -37,7 +42,9 @@ pub fn update_all(revision: Revision, recorded: [Save]) -> List<Outcome> {
       continue
     }
 
-    outcomes.push(Outcome { update: revision.replay(save.reader, route.steps), route })
+    update = revision.replay(save.reader, route.steps)
+    proof unchanged_path_is_kept(revision, save.path, route.steps, update)
+    outcomes.push(Outcome { update, route })
   }
 
   if not bad.is_empty() { fail BadSaves { list: bad } }

@@ -3,9 +3,9 @@ import ./choices { are_choices_paired }
 import ./matching { Matching, pairs_unchanged }
 import ./pairs { Both, Pairs }
 import ./play { Reading, Refusal, end_of, is_true_refusal }
-import ./saves { Save, Step, is_connected, is_reachable }
+import ./saves { Save, Step, is_connected, is_reachable, is_route_of }
 import ./story { Passage, Place, Story, start }
-import ./twins { are_twins_told_apart }
+import ./twins { are_twins_told_apart, is_unchanged }
 
 // Two drafts, and what corresponds to what.
 pub type Revision {
@@ -165,4 +165,52 @@ fn Revision.follow(self, edit reading: Reading, step: Step) -> Obstacle? {
   choice = reading.story.passages[reading.place].choice(label) else panic("a matched choice exists")
   if choice.target != place { return :leads_elsewhere(choice.target) }
   reading.choose(label).map(refusal => Obstacle.closed(refusal))
+}
+
+// Whether the same choices are legal in both drafts, and show the same texts, each of which appears
+// once in each draft. Names, order and the rest of the story may differ in any way.
+pub spec fn reads_the_same(drafts: Both<Story>, path: [Text]) -> Bool {
+  every taken in 0..=path.size {
+    end_of(drafts.old, path[..taken]) is some(from)
+      and end_of(drafts.new, path[..taken]) is some(to)
+      and is_unchanged(drafts.old, drafts.new, from, to)
+  }
+}
+
+// The harm, in terms that don't mention the pairing: a reader whose part of the story is as it was
+// never loses a choice, or gets another in its place.
+pub proof fn unchanged_path_is_kept(
+  revision: Revision,
+  path: [Text],
+  steps: [Step],
+  update: Update,
+) {
+  require is_route_of(revision.drafts.old, path, steps)
+  require stops_at_last_valid(revision, steps, update)
+  claim if reads_the_same(revision.drafts, path) {
+    update.save.path == path and update.broken is none
+  }
+
+  if not reads_the_same(revision.drafts, path) { return }
+  prove end_of(revision.drafts.old, path[..0]) == start
+    and end_of(revision.drafts.new, path[..0]) == start
+  prove revision.new_place(start) == start
+  prove every index, step in steps {
+    revision.new_label(step) == path[index] and can_follow(revision, path[..index], step)
+  } by {
+    unchanged_step_is_followed(revision, path[..index], path[..index + 1], step)
+  }
+
+  prove update.save.path == path[..update.save.path.size]
+}
+
+proof fn unchanged_step_is_followed(revision: Revision, before: [Text], after: [Text], step: Step) {
+  require after == before + [step.label]
+  require end_of(revision.drafts.old, before) == step.from
+    and end_of(revision.drafts.old, after) == step.to
+  require end_of(revision.drafts.new, before) is some(here)
+    and is_unchanged(revision.drafts.old, revision.drafts.new, step.from, here)
+  require end_of(revision.drafts.new, after) is some(there)
+    and is_unchanged(revision.drafts.old, revision.drafts.new, step.to, there)
+  claim revision.new_label(step) == step.label and can_follow(revision, before, step)
 }
