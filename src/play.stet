@@ -22,6 +22,15 @@ pub spec fn has_set(story: Story, path: [Text], flag: Text) -> Bool {
   choice.sets.has(flag) or has_set(story, earlier, flag)
 }
 
+pub proof fn illegal_path_stays_illegal(story: Story, path: [Text], taken: Int) {
+  require 0 <= taken <= path.size and end_of(story, path[..taken]) is none
+  claim end_of(story, path) is none
+
+  if taken < path.size {
+    illegal_path_stays_illegal(story, path[..path.size - 1], taken)
+  }
+}
+
 pub type Refusal = no_such_choice | lacks_flag(Text) | has_flag(Text)
 
 // Whether this is true of the choice with this label, for a reader at the end of `path`.

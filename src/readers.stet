@@ -2,7 +2,7 @@
 import ./revision {
   Revision, Update, has_true_reason, reads_the_same, stops_at_last_valid, unchanged_path_is_kept,
 }
-import ./saves { Misfit, Route, Save, is_reachable, is_route_of }
+import ./saves { Misfit, Route, Save, fits, is_reachable, is_route_of }
 
 // What became of one save: its path in the old draft, and in the new.
 pub data Outcome { route: Route, update: Update }
@@ -24,6 +24,8 @@ spec fn is_outcome_of(revision: Revision, recorded: Save, outcome: Outcome) -> B
 }
 
 pub fn update_all(revision: Revision, recorded: [Save]) -> List<Outcome> {
+  claim succeeds == every save in recorded { fits(revision.drafts.old, save) }
+
   // Nobody's save is lost, or given to someone else.
   claim if succeeds {
     result.size == recorded.size
@@ -32,6 +34,7 @@ pub fn update_all(revision: Revision, recorded: [Save]) -> List<Outcome> {
 
   var outcomes = List<Outcome>(), bad = List<BadSave>()
   for index, save in recorded {
+    invariant bad.is_empty() == every done in 0..index { fits(revision.drafts.old, recorded[done]) }
     invariant if bad.is_empty() {
       outcomes.size == index
         and every done, outcome in outcomes { is_outcome_of(revision, recorded[done], outcome) }

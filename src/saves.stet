@@ -1,6 +1,6 @@
 // Readers' saves, and their JSON form.
 import json { Json }
-import ./play { Reading, Refusal, end_of, has_set }
+import ./play { Reading, Refusal, end_of, has_set, illegal_path_stays_illegal }
 import ./story { Place, Story, start }
 
 // The path is the labels of the choices that the reader took. It decides the passage and the flags,
@@ -44,7 +44,18 @@ pub data Route { steps: List<Step>, end: Place, flags: Set<Text> }
 // Why a save can't have come from a draft.
 pub type Misfit = illegal_choice(index: Size, Place, Refusal) | ends_elsewhere(Place) | other_flags
 
+// Whether the path is legal in this draft, and any passage and flags that the save has agree with
+// it.
+pub spec fn fits(story: Story, save: Save) -> Bool {
+  end_of(story, save.path) is some(place)
+    and (save.passage is none or save.passage == story.passages[place].name)
+    and if save.flags is some(flags) {
+      every flag: Text { flags.has(flag) == has_set(story, save.path, flag) }
+    }
+}
+
 pub fn Save.route(self, story: Story) -> Route {
+  claim succeeds == fits(story, self)
   claim if succeeds { is_route_of(story, @path, result.steps) }
   claim if succeeds { is_connected(story, result.steps) }
 
@@ -54,7 +65,11 @@ pub fn Save.route(self, story: Story) -> Route {
     invariant is_connected(story, steps) and reading.place == (steps.last()?.to else start)
 
     from = reading.place
-    if reading.choose(label) is some(refusal) { fail Misfit.illegal_choice(index, from, refusal) }
+    if reading.choose(label) is some(refusal) {
+      proof illegal_path_stays_illegal(story, @path, index + 1)
+      fail Misfit.illegal_choice(index, from, refusal)
+    }
+
     steps.push(Step { from, label, to: reading.place })
   }
 
