@@ -4,14 +4,15 @@ import io
 import system
 import ./draft
 import ./pairs { Both }
-import ./readers
+import ./readers { Outcome, are_outcomes_of }
 import ./report
 import ./revision { Revision }
 import ./saves { SaveFile }
 import ./story { Story }
 
-// Nothing is written but saves that are reachable in the new draft.
+// Nothing is written but the updated saves, and only under the claims of `run`.
 claim never uses files except [files.read, write_saves]
+claim never uses write_saves except [run]
 
 // Moves readers' saved places from one draft of a branching story to the next, and reports where
 // each broken path leaves the story. Exits with 1 if a path is broken.
@@ -40,10 +41,17 @@ fn read_saves(path: Path) -> SaveFile {
   saves.decode(source) catch e { fail bad_input("{path.display()}: {e}") }
 }
 
-fn write_saves(path: Path, file: SaveFile, new_draft: Story) {
-  proved require every save in file.saves { saves.is_reachable(new_draft, save) }
+fn write_saves(path: Path, outcomes: [Outcome]) {
+  claim never uses files except [io.save]
+  claim if succeeds { io.save returned _ }
+  claim before io.save(saved_to, contents, _) {
+    saved_to == path and any saves.encode(file) returned text {
+      contents == text and file.saves == outcomes.map(outcome => outcome.update.save)
+    }
+  }
 
-  io.save(path, saves.encode(file)) catch e { fail Failure.write_failed("{e.unquoted()}") }
+  contents = saves.encode(SaveFile { saves: outcomes.map(outcome => outcome.update.save) })
+  io.save(path, contents) catch e { fail Failure.write_failed("{e.unquoted()}") }
 }
 
 // A broken path is cut short, so the recorded one has to survive for the author's next try.
@@ -54,8 +62,39 @@ fn refuse_overwrite(out: Path, input: Path) {
   }
 }
 
+spec fn is_checked_apart(out: Path, input: Path) -> Bool {
+  io.is_same_file(out, input) returned false
+}
+
 // Returns whether every path is whole.
 fn run(options: Options) -> Bool {
+  claim if succeeds and options.out is not none { write_saves returned _ }
+
+  // An input is never overwritten.
+  claim before write_saves(path, _) {
+    options.out is some(out)
+      and path == out.path()
+      and is_checked_apart(path, options.old_draft.path())
+      and is_checked_apart(path, options.new_draft.path())
+      and is_checked_apart(path, options.saves.path())
+  }
+
+  // What's written is the update of every save that was read, from the old draft to the new.
+  claim before write_saves(_, outcomes) {
+    any readers.update_all(revision, recorded) returned _ {
+      are_outcomes_of(revision, recorded, outcomes)
+        and (any read_draft(path) returned story {
+          path == options.old_draft.path() and story == revision.drafts.old
+        })
+        and (any read_draft(path) returned story {
+          path == options.new_draft.path() and story == revision.drafts.new
+        })
+        and any read_saves(path) returned file {
+          path == options.saves.path() and file.saves == recorded
+        }
+    }
+  }
+
   if options.out is some(out) {
     refuse_overwrite(out.path(), options.old_draft.path())
     refuse_overwrite(out.path(), options.new_draft.path())
@@ -77,8 +116,7 @@ fn run(options: Options) -> Bool {
 
   var text = report.text(revision, outcomes)
   if options.out is some(out) {
-    updated = SaveFile { saves: outcomes.map(outcome => outcome.update.save) }
-    write_saves(out.path(), updated, revision.drafts.new)
+    write_saves(out.path(), outcomes)
   } else {
     text += "\nNo saves were written. To write them, add --out FILE.\n"
   }

@@ -2,6 +2,7 @@
 import server/scenarios {
   CommandResult, check_all_or_nothing, check_concurrent, read_file, run_command, write_file,
 }
+import ./saves { Save }
 
 const first_draft = ":: Gate\nThe gate.\n[[Enter -> Hall]] sets inside\n:: Hall\nThe hall.\n"
 const renamed_draft = ":: Gate\nThe gate.\n[[Enter -> Foyer]] sets warm\n:: Foyer\nThe hall.\n"
@@ -52,6 +53,26 @@ test "a broken path is saved at its last valid passage, and the exit code is 1" 
     expect run_command("old cut saves --out out").exit_code == 1
     expect (read_file("out") else "").words().list().join("")
       == `{"saves":[{"reader":"ann","path":[],"passage":"Gate","flags":[]}]}`
+  })
+}
+
+test "every save is written and reported, in order, whether or not it's broken" with scenarios {
+  with_tool(() => {
+    bo = Save { reader: "bo", path: [] }
+    recorded = SaveFile { saves: [bo, Save { reader: "ann", path: ["Enter"] }, bo] }
+    write_file("several", saves.encode(recorded))
+
+    ran = run_command("old cut several --out out")
+    expect ran.exit_code == 1
+    expect ran.stdout.lines().filter(line => line.contains(` at "Gate"`)) == [
+      `  "bo" is at "Gate"`,
+      `  "ann" stops at "Gate", after 0 of 1 choice (was at "Hall")`,
+      `  "bo" is at "Gate"`,
+    ]
+
+    at_gate = Save { reader: "bo", path: [], passage: "Gate", flags: [] }
+    expect saves.decode(read_file("out") else "").saves
+      == [at_gate, Save { ..at_gate, reader: "ann" }, at_gate]
   })
 }
 

@@ -23,14 +23,15 @@ spec fn is_outcome_of(revision: Revision, recorded: Save, outcome: Outcome) -> B
     }
 }
 
+// Nobody's save is lost, or given to someone else.
+pub spec fn are_outcomes_of(revision: Revision, recorded: [Save], outcomes: [Outcome]) -> Bool {
+  outcomes.size == recorded.size
+    and every index, outcome in outcomes { is_outcome_of(revision, recorded[index], outcome) }
+}
+
 pub fn update_all(revision: Revision, recorded: [Save]) -> List<Outcome> {
   claim succeeds == every save in recorded { fits(revision.drafts.old, save) }
-
-  // Nobody's save is lost, or given to someone else.
-  claim if succeeds {
-    result.size == recorded.size
-      and every index, outcome in result { is_outcome_of(revision, recorded[index], outcome) }
-  }
+  claim if succeeds { are_outcomes_of(revision, recorded, result) }
 
   var outcomes = List<Outcome>(), bad = List<BadSave>()
   for index, save in recorded {
