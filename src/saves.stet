@@ -13,7 +13,11 @@ pub SaveFile is Json { is_saved = true }
 
 pub fn decode(source: [u8]) -> SaveFile { json.decode_saved<SaveFile>(source) }
 
-pub fn encode(file: SaveFile) -> Text { json.pretty(json.encode(file)) + "\n" }
+pub fn encode(file: SaveFile) -> Text {
+  claim json.means_as_saved(result, file)
+
+  json.pretty(json.encode(file)) + "\n"
+}
 
 // The spec's rule: the save is reached by legal choices, with exactly the flags that they set.
 pub spec fn is_reachable(story: Story, save: Save) -> Bool {
