@@ -1,6 +1,11 @@
 # Notes
 
 ## Open questions about the spec
+- **Is renaming the target of a `[[Jetty]]` link only a rename?** It rewords the choice too, and in
+  two cases that breaks a path, against rule 7. If passages swap names, a choice keeps its label and
+  leads to another text, just as if the author had swapped the texts. And passages with identical
+  text may lose the labels that alone told them apart, so rule 4 leaves them unpaired. Today the
+  reader stops there, and isn't put where they may never have been. `[[Jetty -> Pier]]` avoids both.
 - **Should a reader be carried through a passage that the author has inserted into their path?**
   Today they aren't, even if it has only one way out. The path counts as broken just before it, so
   nobody is given a choice that they didn't make. A new opening passage therefore sends every reader
@@ -26,7 +31,8 @@
 - A text that appears exactly once in each draft is always paired, unless it's empty.
 - Other passages are paired when each is clearly the other's best match. That takes wording that's
   50% alike, or 25% and a shared neighbor. Failing that, it takes the same choice leading to both,
-  both opening the story, or three links in common (a link whose label changed counts for half).
+  both opening the story, three links in common (a link whose label changed counts for half), or
+  the same text without words and a shared neighbor.
 - Likeness ignores case, punctuation and word order, and counts rare words for more.
 - The choices of paired passages are matched by label, then by label without case and punctuation,
   then by leading to the same passage and setting the same flags. Last, the only choice between two

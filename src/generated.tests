@@ -122,6 +122,41 @@ test "renaming and reordering passages costs no reader a choice" (seed: u64) {
   expect update.save == Walk { ..walk, place: shuffle.moved[walk.place] }.save(shuffle.story)
 }
 
+// The story as it would be written with `[[Jetty]]` links, where a rename rewords the choices too.
+// Its texts all differ, and one of them is empty.
+fn with_short_links(story: Story, prefix: Str, wordless: Int) -> Story {
+  Story {
+    passages: List.filled_by(story.passages.size, place => {
+      var choices = story.passages[place].choices.map(choice => Choice {
+        ..choice,
+        label: "{prefix}{choice.target}",
+      })
+
+      choices.sort_by(choice => choice.target)
+      choices.dedup_by(choice => choice.target)
+      text = if place == wordless { "" } else { "Room {place}." }
+      Passage { name: "{prefix}{place}", text, choices }
+    }),
+  }
+}
+
+test "renaming passages costs no reader a choice, though short links change with them" (seed: u64) {
+  var rng = random.new(seed)
+  shape = random_story(edit rng)
+  wordless = rng.below(shape.passages.size)
+  drafts = Both {
+    old: with_short_links(shape, "p", wordless),
+    new: with_short_links(shape, "q", wordless),
+  }
+
+  walk = random_walk(edit rng, drafts.old)
+
+  update = Revision(drafts).replay("ann", walk.save(drafts.old).route(drafts.old).steps)
+  expect update.broken is none
+  expect update.save
+    == Walk { ..walk, path: walk.path.map(label => label.replace("p", "q")) }.save(drafts.new)
+}
+
 test "names and order have no say in the pairing" (seed: u64) {
   var rng = random.new(seed)
   story = random_story(edit rng)

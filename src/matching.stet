@@ -100,12 +100,15 @@ fn pair_unchanged(twins: Both<Twins>) -> Pairs {
 // Links alone are the weaker evidence, so they wait until wording has paired all that it can.
 type Standard = some_wording | links_alone
 
-data Evidence { likeness: Percent, link_weight: Int, has_same_way_in: Bool }
+data Evidence { likeness: Percent, link_weight: Int, has_same_way_in: Bool, has_same_text: Bool }
 
 // A neighbor on each side isn't enough, or a new branch would be paired with the one it replaced.
 fn Evidence.meets(self, standard: Standard) -> Bool {
   if @likeness >= 50 or (@likeness >= 25 and @link_weight > 0) { return true }
-  standard is :links_alone and (@has_same_way_in or @link_weight >= 3 * whole_link)
+  if standard is :some_wording { return false }
+
+  // A text without words has no likeness, even to itself.
+  (@has_same_text and @link_weight > 0) or @has_same_way_in or @link_weight >= 3 * whole_link
 }
 
 type Search {
@@ -160,6 +163,7 @@ fn Search.mutual_match(self, pairs: Pairs, place: Place, standard: Standard) -> 
     likeness: best.likeness,
     link_weight: best.link_weight,
     has_same_way_in: has_same_way_in(@links, pairs, pair),
+    has_same_text: @old_draft.passages[pair.old].text == @twins.new.story.passages[pair.new].text,
   }
 
   if not evidence.meets(standard) { return none }

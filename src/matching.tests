@@ -80,6 +80,18 @@ test "passages that share no words are paired along the choices that lead to the
   expect paired(old_draft, new_draft) == "A=W B=X C=Y D=Z"
 }
 
+test "a passage without words is known by a neighbor, even if its choice was reworded" {
+  text = each("", "* * *")
+  old_draft = ":: A / Gate. / [[B]] / :: B / {text} / :: C / Hall. / [[D]] / :: D / {text}"
+  new_draft = ":: A / Gate. / [[X]] / :: X / {text} / :: C / Hall. / [[Y]] / :: Y / {text}"
+  expect paired(old_draft, new_draft) == "A=A B=X C=C D=Y"
+}
+
+test "having no text isn't enough to be paired" {
+  expect paired(":: A / Gate. / :: B", ":: A / Gate. / :: B") == "A=A"
+  expect paired(":: A / Gate. / [[B]] / :: B", ":: A / Gate. / [[X]] / :: X / A well.") == "A=A"
+}
+
 test "a rewritten crossroads is known by its ways out" {
   roads = ":: N / Ice. / :: S / Sand. / :: E / Sea."
   old_draft = ":: A / Gate. / [[Walk -> B]] / :: B / Crossroads. / [[N]] / [[S]] / [[E]] / {roads}"

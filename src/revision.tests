@@ -67,3 +67,24 @@ test "a new opening sends the reader to the start" {
   expect climb(":: Prologue / Long ago. / [[Gate]] / {original}")
     == Update { save, broken: :other_opening }
 }
+
+// See the first open question in NOTES.md.
+test "a rename isn't guessed at if it swaps short links, or rewords all that tells twins apart" {
+  (old_ends, new_ends, obstacle) = each(
+    (
+      ":: B / Ice. / :: C / Sand.",
+      "[[C]] / [[B]] / :: C / Ice. / :: B / Sand.",
+      Obstacle.leads_elsewhere(2),
+    ),
+    (
+      ":: B / Fog. / :: C / Fog.",
+      "[[X]] / [[Y]] / :: X / Fog. / :: Y / Fog.",
+      Obstacle.passage_gone,
+    ),
+  )
+
+  revision =
+    Revision(drafts_of(":: A / Gate. / [[B]] / [[C]] / {old_ends}", ":: A / Gate. / {new_ends}"))
+  step = Step { from: 0, label: "B", to: 1 }
+  expect revision.replay("ann", [step]).broken == :at_step(step, obstacle)
+}
