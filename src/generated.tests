@@ -1,10 +1,12 @@
 // Tests on random stories, in which few texts, labels and flags make twins and ties common.
 import random { Rng }
+import ./draft
 import ./links { Links, has_same_way_in, shared_weights }
 import ./pairs { Both, Pairs }
 import ./revision { Revision }
 import ./saves { Save }
 import ./story { Choice, Passage, Story }
+import ./wording { Wording }
 
 const texts: List<Text> = [
   "",
@@ -252,6 +254,70 @@ test "links weigh what a plain model says, from either side" (seed: u64) {
       expect shared_weights(both, pairs, :new, to)[from] == weight
       expect has_same_way_in(both, pairs, Both { old: from, new: to })
         == model_has_same_way_in(drafts, pairs, from, to)
+    }
+  }
+}
+
+fn written(story: Story) -> Text {
+  var source = ""
+  for passage in story.passages {
+    source.add(":: {passage.name}\n{passage.text}\n")
+    for choice in passage.choices {
+      source.add("[[{choice.label} -> {story.passages[choice.target].name}]]")
+      for (keyword, flags) in [
+        ("needs", choice.needs),
+        ("unless", choice.unless),
+        ("sets", choice.sets),
+      ] {
+        if not flags.is_empty() { source.add(" {keyword} {flags.join(", ")};") }
+      }
+
+      source.add("\n")
+    }
+  }
+
+  source
+}
+
+// Every proof starts from the story as it was read, so none would notice a choice or a flag that
+// was lost.
+test "a story that's written out reads back the same" (seed: u64) {
+  var rng = random.new(seed)
+  story = random_story(edit rng)
+  mixed = shuffled(edit rng, story).story
+  expect draft.parse(written(mixed)) == mixed
+}
+
+// A plain model of likeness, for the texts above.
+fn words_of(passage: Passage) -> List<Text> {
+  passage.text.lower_ascii().trim_chars(ascii_set(".!")).words().map(word => Text(word))
+}
+
+fn model_rarity(drafts: Both<Story>, word: Text) -> Int {
+  old_uses = drafts.old.passages.count(passage => words_of(passage).has(word))
+  new_uses = drafts.new.passages.count(passage => words_of(passage).has(word))
+  size = max(drafts.old.passages.size, drafts.new.passages.size)
+  [1, 2, 4, 8].count(factor => factor * max(old_uses, new_uses) <= size)
+}
+
+fn model_likeness(drafts: Both<Story>, from: Int, to: Int) -> Int {
+  (ours, theirs) = (words_of(drafts.old.passages[from]), words_of(drafts.new.passages[to]))
+  both = ours + theirs
+  common = both.filter(word => ours.has(word) and theirs.has(word))
+  if common.is_empty() { return 0 }
+  100 * common.sum(word => model_rarity(drafts, word))
+    / both.sum(word => model_rarity(drafts, word))
+}
+
+test "likeness is what a plain model says, from either side" (seed: u64) {
+  var rng = random.new(seed)
+  drafts = Both { old: random_story(edit rng), new: random_story(edit rng) }
+  measured = Wording(drafts, Pairs())
+  for from in 0..drafts.old.passages.size {
+    for to in 0..drafts.new.passages.size {
+      likeness = model_likeness(drafts, from, to)
+      expect measured.likenesses(:old, from)[to] == likeness
+      expect measured.likenesses(:new, to)[from] == likeness
     }
   }
 }

@@ -102,6 +102,11 @@ test "bad input is explained, and nothing is written" with scenarios {
   with_tool(() => {
     write_file("typo", ":: Gate\n[[Hal]]\n")
     write_file("pathless", `{"saves": [{"reader": "ann"}]}`)
+    write_file("flagless", `{"saves": [{"reader": "ann", "path": ["Enter"], "flags": []}]}`)
+    expect run_command("old new --out out").exit_code == 2
+    expect run_command("old new flagless --out out") == refused(
+      `save 1 ("ann") doesn't fit the old draft: its flags aren't the ones that its path sets`
+    )
     expect run_command("old nope saves --out out") == refused("nope: no such file or folder")
     expect run_command("old typo saves --out out")
       == refused("typo:2: this choice leads to a passage that doesn't exist")

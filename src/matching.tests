@@ -41,6 +41,20 @@ expect clear_winner([3, 40, 31]) is none
 expect clear_winner([40, 40]) is none
 expect clear_winner([0]) is none
 
+// The first standard that this much evidence meets.
+fn first_met(likeness: Percent, link_weight: Int) -> Standard? {
+  evidence = Evidence { likeness, link_weight, has_same_way_in: false, has_same_text: false }
+  Standard.all.first_where(standard => evidence.meets(standard))
+}
+
+test first_met {
+  50, 0 => :some_wording
+  49, 0 => none
+  25, 1 => :some_wording
+  24, 5 => none
+  0, 6  => :links_alone
+}
+
 test "an edited passage is paired by its wording, with no help from links" {
   old_draft = """
     :: A / The gate.
