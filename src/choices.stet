@@ -60,7 +60,6 @@ pub fn pair_choices(passages: Both<read Passage>, pairs: Pairs) -> Map<Text, Tex
     new: passages.new.choices.map(choice => Link(choice, choice.target)),
   }
 
-  prove is_named_by_labels(choices.new)
   prove every from in choices.old {
     every to in choices.new {
       if from.words == to.words or from.target == to.target {
@@ -72,8 +71,6 @@ pub fn pair_choices(passages: Both<read Passage>, pairs: Pairs) -> Map<Text, Tex
   var labels = kept_labels(passages.old, passages.new)
   prove every from, to in labels { may_match(passages.old, passages.new, pairs, from, to) }
   pair_by(edit labels, choices, link => link.words)
-  prove keeps_labels(passages.old, passages.new, labels)
-  prove every from, to in labels { may_match(passages.old, passages.new, pairs, from, to) }
   pair_by(edit labels, choices, link => (link.target, link.sets))
   prove keeps_labels(passages.old, passages.new, labels)
   prove every from, to in labels { may_match(passages.old, passages.new, pairs, from, to) }
@@ -82,8 +79,6 @@ pub fn pair_choices(passages: Both<read Passage>, pairs: Pairs) -> Map<Text, Tex
     Both { old: sole_links(choices.old), new: sole_links(choices.new) },
     link => link.target,
   )
-  prove keeps_labels(passages.old, passages.new, labels)
-  prove every from, to in labels { may_match(passages.old, passages.new, pairs, from, to) }
   labels
 }
 

@@ -194,14 +194,11 @@ pub proof fn unchanged_path_is_kept(
   if not reads_the_same(revision.drafts, path) { return }
   prove end_of(revision.drafts.old, path[..0]) == start
     and end_of(revision.drafts.new, path[..0]) == start
-  prove revision.new_place(start) == start
   prove every index, step in steps {
     revision.new_label(step) == path[index] and can_follow(revision, path[..index], step)
   } by {
     unchanged_step_is_followed(revision, path[..index], path[..index + 1], step)
   }
-
-  prove update.save.path == path[..update.save.path.size]
 }
 
 proof fn unchanged_step_is_followed(revision: Revision, before: [Text], after: [Text], step: Step) {
