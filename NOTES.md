@@ -38,6 +38,8 @@
   then by leading to the same passage and setting the same flags. Last, the only choice between two
   passages matches the only one between their partners, whatever it says or sets.
 - A choice that keeps its label but leads to another passage breaks the path.
+- If a choice is closed by a condition that it always had, the report says that the path now sets
+  that flag, or no longer does, so that the author mends the earlier choice.
 - A broken path never resumes, even if its later passages are still there. So if the new draft opens
   with a different passage, every path is broken at the start.
 - A choice that leads to a missing passage is an error in either draft, and so is `[[` within prose.

@@ -45,21 +45,53 @@ A path is the labels of the choices that the reader took. An updated save also h
 with its path.
 
 ## What's proved
+The proofs begin with the drafts and saves as they were read. They cover every run that finishes,
+and don't rule out a panic.
+
+Saves:
 - Every updated save is reachable by legal choices in the new draft, and has exactly the flags that
   those choices set.
-- When saves are updated, each recorded one gives one updated one, for the same reader.
-- Given the pairing of passages and choices, a path is kept up to its last valid passage and no
-  further. It's marked as broken exactly when it's cut short or the story opens elsewhere.
+- Saves that were read are refused exactly when one of them doesn't fit the old draft.
+- With `--out`, a run that succeeds writes one updated save for each recorded one, in order and for
+  the same reader, as JSON that reads back the same.
+- No other file is written, and that one only after the system has said that it's none of the inputs.
+
+Paths:
+- A path is kept up to its last valid passage and no further. A step is valid if its choice has a
+  match that's legal, and that leads to the partner of the passage that it led to. The path is
+  marked as broken exactly when it's cut short or the two openings aren't paired.
+- The reason that's found for a break is true: the openings aren't paired, the next passage is
+  unpaired, the choice has no match and its label is gone, it leads to that other passage, or that
+  flag closes it. Putting the reason into words is only tested.
+- A path is kept whole if its labels are still legal and still lead through the same texts, each of
+  which appears once in each draft and isn't empty. Names, order and other passages don't matter.
+
+Pairs:
 - No passage is paired with two others.
-- A passage whose text recurs in its draft stays paired only if its links match its partner's better
-  than those of every other passage with that text. Weighing the links is only tested.
+- A text that appears exactly once in each draft is always paired, unless it's empty.
+- A passage whose text recurs in its draft is paired only if its partner shares more links with it,
+  by weight, than with each other passage of that text, including one that the other lacks. Opening
+  the story counts as a link.
+- Between paired passages, two old choices never share a new one, and a choice that keeps its label
+  is matched with itself. Any other match has the same words, or leads to the same passage.
+
+The claims share a few helpers with the code, which are only tested: looking up a partner or a
+matched label, what each kind of link weighs, and splitting a label into words.
+
+## What's checked on every run
+Each draft has an opening, every choice leads to a passage, and no label is repeated in a passage.
 
 ## What's only tested
-- That the pairing is the one that the author meant. It's a judgment, so read the report. Tests on
-  random stories check that names and order have no say in it, and that renaming and reordering
-  passages costs no reader a choice.
-- Reading drafts, reading and writing JSON, which saves are refused, and the report's words.
-- That no input is overwritten, and that a crash leaves the output file old or new, never a part.
+- That any other passages are paired, and that the pairing is the one that the author meant. It's a
+  judgment, so read the report. On random stories, likeness and link weights agree with plain models,
+  and names and order have no say.
+- That a reworded choice is matched when it should be, and with the right one. This is compared with
+  a plain model on random choices.
+- That renaming and reordering passages keeps a path through identical or empty texts, or through
+  `[[Jetty]]` links that change with the name. NOTES.md has two such renames that do break a path.
+- Reading drafts and saves, the report, the messages and the exit codes.
+- That an input is recognized under another name, and that a crash leaves the output file old or
+  new, never a part.
 
 Time grows with the square of the number of passages that changed. With every passage edited, 3,000
 take about a second and 10,000 about five. A maze of 10,000 identical ones takes about ten.

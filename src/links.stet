@@ -124,6 +124,7 @@ spec fn is_marked(story: Story, done: Int, place: Place, mark: Mark) -> Bool {
   }
 }
 
+// Whether this one choice of the passage `from` gives the mark to the passage `place`.
 spec fn gives_mark(from: Place, choice: Choice, place: Place, mark: Mark) -> Bool {
   choice.target != from and match mark {
     :opening => false
