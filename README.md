@@ -54,7 +54,7 @@ Saves:
 - Saves that were read are refused exactly when one of them doesn't fit the old draft.
 - With `--out`, a run that succeeds writes one updated save for each recorded one, in order and for
   the same reader, as JSON that reads back the same.
-- No other file is written, and that one only after the system has said that it's none of the inputs.
+- No other file is written, and that one only after the system says that it's none of the inputs.
 
 Paths:
 - A path is kept up to its last valid passage and no further. A step is valid if its choice has a
@@ -83,8 +83,8 @@ Each draft has an opening, every choice leads to a passage, and no label is repe
 
 ## What's only tested
 - That any other passages are paired, and that the pairing is the one that the author meant. It's a
-  judgment, so read the report. On random stories, likeness and link weights agree with plain models,
-  and names and order have no say.
+  judgment, so read the report. On random stories, likeness and link weights agree with plain
+  models, and names and order have no say.
 - That a reworded choice is matched when it should be, and with the right one. This is compared with
   a plain model on random choices.
 - That renaming and reordering passages keeps a path through identical or empty texts, or through
