@@ -46,6 +46,14 @@ test "two labels aren't the same just because neither has words" {
   expect paired("[[← -> B]]", "[[Left -> B]] / [[★ -> C]]") == "←=Left"
 }
 
+test "two labels aren't the same if they differ in a symbol, or in a word that's repeated" {
+  (label, other) =
+    each(("Give 👍", "Give 👎"), ("Dial 1-1-2", "Dial 1-2-2"), ("⬅\u{fe0f}", "➡\u{fe0f}"))
+
+  expect paired("[[{label} -> B]] sets kind", "[[{other} -> B]] / [[Help -> B]] sets kind")
+    == "{label}=Help"
+}
+
 // Each label that a random choice may have, and what it says without case and punctuation.
 const sayings: List<(Text, Text)> = [
   ("Go on", "go on"),

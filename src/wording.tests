@@ -9,6 +9,10 @@ expect likeness_of("one two three four", "one two three five") == 75
 expect likeness_of("one two", "three four") == 0
 expect likeness_of("", "") == 0
 
+test "the invisible mark that makes a symbol an emoji isn't a word" {
+  expect likeness_of("❤\u{fe0f}", "☠\u{fe0f}") == 0
+}
+
 test "a script without spaces is compared by its characters" {
   expect distinct_words("古い門。雨").keys() == ["古い", "い門", "雨"]
   expect likeness_of("古い門が開いている", "古い扉が開いている") == 75
