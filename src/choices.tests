@@ -118,3 +118,37 @@ test "random choices are matched as a plain model matches them" (seed: u64) {
   later = Passage { name: "A", text: "", choices: choices.new }
   expect pair_choices(Both { old: earlier, new: later }, pairs) == model_labels(choices)
 }
+
+// The things that a label may say. No two are the same, and the last three are single emoji.
+const parts: List<Text> = ["go", "left", "1", "東", "←", "$", "⬅\u{fe0f}", "‼\u{fe0f}", "⁉\u{fe0f}"]
+
+// A label that says these parts, in any case and with any punctuation.
+fn random_label(edit rng: Rng, said: [Text]) -> Text {
+  gaps = [" ", ", ", "-", "… ", "! ", "。"]
+  said
+    .map(part => (if rng.below(2) == 0 { part.upper_ascii() } else { part }) + gaps[rng.below(6)])
+    .join("")
+}
+
+test "a label is matched by its wording exactly when it says the same" (seed: u64) {
+  var rng = random.new(seed)
+  said = List.filled_by(1 + rng.below(4), _ => parts[rng.below(parts.size)])
+  var now_said = copy said
+  at = rng.below(said.size)
+  match rng.below(4) {
+    0 => now_said[at] = parts[rng.below(parts.size)]
+    1 => now_said.insert(at, said[at])
+    2 => rng.shuffle(edit now_said)
+    else => {}
+  }
+
+  // No passages are paired, so only the labels can match.
+  passages = [said, now_said].map(label_parts => Passage {
+    name: "A",
+    text: "",
+    choices: [Choice { label: random_label(edit rng, label_parts), target: 0 }],
+  })
+
+  labels = pair_choices(Both { old: passages[0], new: passages[1] }, Pairs())
+  expect labels.is_empty() == (said != now_said)
+}
