@@ -33,10 +33,11 @@
   50% alike, or 25% and a shared neighbor. Failing that, it takes the same choice leading to both,
   both opening the story, three links in common (a link whose label changed counts for half), or
   the same text without words and a shared neighbor.
-- Likeness ignores case, punctuation and word order, and counts rare words for more.
-- The choices of paired passages are matched by label, then by label without case and punctuation,
-  then by leading to the same passage and setting the same flags. Last, the only choice between two
-  passages matches the only one between their partners, whatever it says or sets.
+- Likeness ignores case, punctuation, symbols and word order, and counts rare words for more.
+- The choices of paired passages are matched by label, then by label without case and punctuation
+  (its words and symbols must be the same, one for one), then by leading to the same passage and
+  setting the same flags. Last, the only choice between two passages matches the only one between
+  their partners, whatever it says or sets.
 - A choice that keeps its label but leads to another passage breaks the path.
 - If a choice is closed by a condition that it always had, the report says that the path now sets
   that flag, or no longer does, so that the author mends the earlier choice.

@@ -111,9 +111,9 @@ spec fn is_named_by_labels(links: [Link]) -> Bool {
   }
 }
 
-// A label that's only symbols stands for itself, or any two of those would count as the same.
+// A label that's only punctuation stands for itself, or any two of those would count as the same.
 fn label_words(label: Str) -> List<Text> {
-  words = wording.distinct_words(label).keys()
+  words = wording.words_and_symbols(label)
   if words.is_empty() { [label] } else { words }
 }
 

@@ -96,7 +96,8 @@ fn count_uses(words: [List<Word>], vocabulary_size: Size) -> List<Int> {
 pub fn distinct_words(text: Str) -> Set<Text> {
   folded = unicode.fold_full(text)
   var words = Set<Text>()
-  for run in unicode.split_where(folded, c => c.is_space() or unicode.is_punctuation_or_symbol(c)) {
+  for part in unicode.split_where(folded, is_between_words) {
+    run = unicode.trim_where(part, unicode.is_default_ignorable)  // An emoji leaves one behind.
     if run.is_empty() { continue }
     if run.is_ascii() or run.char_count() == 1 or not run.chars.any(c => is_unspaced(c)) {
       words.add(run)
@@ -109,6 +110,22 @@ pub fn distinct_words(text: Str) -> Set<Text> {
   words
 }
 
+fn is_between_words(c: Char) -> Bool { c.is_space() or unicode.is_punctuation_or_symbol(c) }
+
 fn is_unspaced(c: Char) -> Bool {
   unicode.script(c) is :han | :hiragana | :katakana | :khmer | :lao | :myanmar | :thai
 }
+
+// All that a text says, in order, without its case and punctuation. It goes by the characters that
+// a person sees, so that an emoji such as ‼️ isn't taken for punctuation.
+pub fn words_and_symbols(text: Str) -> List<Text> {
+  folded = unicode.fold_full(text)
+  var spaced = ""
+  for seen in unicode.graphemes(folded) {
+    spaced.add(if seen.chars.all(c => is_punctuation(c)) { " " } else { seen })
+  }
+
+  unicode.words(spaced).map(word => Text(word))
+}
+
+fn is_punctuation(c: Char) -> Bool { unicode.category(c).label.starts_with("P") }
