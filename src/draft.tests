@@ -34,6 +34,14 @@ test "an editor's line endings, byte-order mark and way of writing accents don't
   expect parse(":: A\ncafe\u{301}") == parse(":: A\ncaf\u{e9}")
 }
 
+test "a name, a label or a flag is the same however its accents are encoded" {
+  template = ":: 1 / [[2 -> 1]] needs 3; unless 4; sets 5 / [[1]] sets 4".replace(" / ", "\n")
+  digit = each("1", "2", "3", "4", "5")
+  (before, some(after)) = template.cut_text(digit) else panic("the template has each digit")
+  mixed = "{before}e\u{301}{after.replace(digit, "\u{e9}")}"
+  expect parse(mixed) == parse(template.replace(digit, "\u{e9}"))
+}
+
 test "a mistake is reported with its line" {
   expect parse("\n") fails Error { line_number: 1, problem: :no_passages }
   expect parse("\nOnce\n:: A") fails Error { line_number: 2, problem: :outside_passage }

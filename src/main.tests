@@ -2,6 +2,7 @@
 import server/scenarios {
   CommandResult, check_all_or_nothing, check_concurrent, read_file, run_command, write_file,
 }
+import unicode
 import ./saves { Save }
 
 const first_draft = ":: Gate\nThe gate.\n[[Enter -> Hall]] sets inside\n:: Hall\nThe hall.\n"
@@ -85,6 +86,30 @@ test "updated saves go on to the next draft, but not through the same revision t
       `save 1 ("ann") doesn't fit the old draft: its path ends at "Hall", not at its passage`
     )
     expect read_file("again") is none
+  })
+}
+
+test "it doesn't matter how each file encodes its accents" with scenarios {
+  story = ":: Rue\n[[Thé -> Café]] sets réveillé\n[[Apéro -> Café]]\n:: Café\nUne table.\n"
+  recorded = SaveFile {
+    saves: [Save { reader: "ann", path: ["Thé"], passage: "Café", flags: ["réveillé"] }],
+  }
+
+  decomposed = each("old", "new", "saves")
+  with_tool(() => {
+    for (name, text) in [("old", Text(story)), ("new", story), ("saves", saves.encode(recorded))] {
+      write_file(name, if name == decomposed { unicode.nfd(text) } else { text })
+    }
+
+    ran = run_command("old new saves --out out")
+    expect ran.stdout.lines() == [
+      "Passages: 2 in the old draft, 2 in the new, 2 paired",
+      "",
+      "Paths: 1 whole, 0 broken",
+      `  "ann" is at "Café"`,
+    ]
+
+    expect saves.decode(read_file("out") else "") == recorded
   })
 }
 
