@@ -28,6 +28,8 @@
 
 ## Other rules that a user would notice
 - Two texts are identical if they differ only in spacing, line breaks or how accents are encoded.
+- How an accent is encoded doesn't matter in a name, a label or a flag either, in a draft or a save.
+  Updated saves have those in the composed form (NFC), whichever form the new draft uses.
 - A text that appears exactly once in each draft is always paired, unless it's empty.
 - Other passages are paired when each is clearly the other's best match. That takes wording that's
   50% alike, or 25% and a shared neighbor. Failing that, it takes the same choice leading to both,

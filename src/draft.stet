@@ -20,7 +20,8 @@ pub table Problem | message: Str {
 pub data Error { line_number: Int, problem: Problem }
 
 pub fn parse(source: Str) -> Story {
-  lines = source.trim_prefix("\u{feff}").lines().map(line => unicode.trim(line))
+  composed = unicode.nfc(source)  // Editors differ in how they encode an accent.
+  lines = composed.trim_prefix("\u{feff}").lines().map(line => unicode.trim(line))
   places = find_places(lines)
   var passages = List<Passage>()
   for index, line in lines {
@@ -66,8 +67,7 @@ fn add_line(edit passages: List<Passage>, line: Str, places: Map<Text, Place>) {
 
 // Prose is kept in one form, so that rewrapping a passage doesn't change its text.
 fn add_prose(edit text: Text, line: Str) {
-  composed = unicode.nfc(line)
-  for word in unicode.words(composed) {
+  for word in unicode.words(line) {
     if not text.is_empty() { text.push(' ') }
     text.add(word)
   }

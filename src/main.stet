@@ -38,7 +38,8 @@ fn read_draft(path: Path) -> Story {
 
 fn read_saves(path: Path) -> SaveFile {
   source = io.read(path) catch e { fail bad_input("{e.unquoted()}") }
-  saves.decode(source) catch e { fail bad_input("{path.display()}: {e}") }
+  file = saves.decode(source) catch e { fail bad_input("{path.display()}: {e}") }
+  SaveFile { saves: file.saves.map(save => save.composed()) }
 }
 
 fn write_saves(path: Path, outcomes: [Outcome]) {

@@ -1,5 +1,6 @@
 // Readers' saves, and their JSON form.
 import json { Json }
+import unicode
 import ./play { Reading, Refusal, end_of, has_set, illegal_path_stays_illegal }
 import ./story { Place, Story, start }
 
@@ -17,6 +18,16 @@ pub fn encode(file: SaveFile) -> Text {
   claim json.means_as_saved(result, file)
 
   json.pretty(json.encode(file)) + "\n"
+}
+
+// The same save with its accents encoded as a draft's are, so that the two can be compared.
+pub fn Save.composed(self) -> Save {
+  Save {
+    reader: @reader,
+    path: @path.map(label => unicode.nfc(label)),
+    passage: @passage.map(name => unicode.nfc(name)),
+    flags: @flags.map(flags => flags.map(flag => unicode.nfc(flag))),
+  }
 }
 
 // The spec's rule: the save is reached by legal choices, with exactly the flags that they set.

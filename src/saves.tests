@@ -47,4 +47,9 @@ test "a save needs a path, and a field that would be lost is refused" {
   expect decode(`{"saves": [{"reader": "ann", "path": [], "gold": 3}]}`) fails json.Error { .. }
 }
 
+test "a reader's name is kept as it was written" {
+  expect Save { reader: "Zoe\u{308}", path: ["The\u{301}"] }.composed()
+    == Save { reader: "Zoe\u{308}", path: ["Th\u{e9}"] }
+}
+
 test "what's written reads back" (file: SaveFile) { expect decode(encode(file)) == file }
