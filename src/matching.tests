@@ -190,6 +190,29 @@ test "a twin is unpaired again if later pairs contradict its links" {
   expect paired(old_draft, new_draft) == "A=A End=End"
 }
 
+test "a pair that rested on a twin goes when the twin does, even if it has links of its own" {
+  // Only the way in from B pairs Gold with Wolves, and then Vault with Den. E and F then favor C.
+  old_draft = """
+    :: A / Gate. / [[In -> B]]
+    :: B / Fog. / [[Out -> E]] / [[Rail -> F]] / [[Dig -> Gold]]
+    :: Gold / Gold! / [[On -> Vault]]
+    :: Vault / Coins. / [[Back -> Gold]]
+    :: E / The ship sails at dawn.
+    :: F / The old train leaves at dawn.
+    """
+  new_draft = """
+    :: A / Gate. / [[In -> B]]
+    :: B / Fog. / [[Dig -> Wolves]]
+    :: Wolves / Wolves! / [[On -> Den]]
+    :: Den / Bones. / [[Back -> Wolves]]
+    :: C / Fog. / [[Out -> E]] / [[Rail -> F]]
+    :: E / The ship sails at noon.
+    :: F / The old train leaves at noon.
+    """
+
+  expect paired(old_draft, new_draft) == "A=A E=E F=F"
+}
+
 test "a maze of identical rooms is paired from its entrance" {
   maze = """
     :: A / Twisty. / [[N -> B]] / [[S -> C]]
