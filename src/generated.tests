@@ -321,3 +321,65 @@ test "likeness is what a plain model says, from either side" (seed: u64) {
     }
   }
 }
+
+// A plain model of the evidence that NOTES.md asks of a pair, given the pairs that are known.
+fn model_has_evidence(drafts: Both<Story>, known: Pairs, from: Int, to: Int) -> Bool {
+  likeness = model_likeness(drafts, from, to)
+  weight = model_weight(drafts, known, from, to)
+  has_same_text = drafts.old.passages[from].text == drafts.new.passages[to].text
+  likeness >= 50
+    or (weight > 0 and (likeness >= 25 or has_same_text))
+    or weight >= 6
+    or model_has_same_way_in(drafts, known, from, to)
+}
+
+// Two drafts with a misleading twin. One passage keeps its text and its ways in, while all but one
+// of its ways out go to a copy of it. Each other text is kept, edited or replaced.
+fn with_decoy(edit rng: Rng, shape: Story) -> Both<Story> {
+  size = shape.passages.size
+  decoy = rng.below(size)
+  var earlier = copy shape.passages, later = copy shape.passages
+  for place in 0..size {
+    earlier[place].text = "room{place} old"
+    later[place].text = match rng.below(4) {
+      0 => earlier[place].text
+      1 => "other{place}"
+      else => "room{place} new"
+    }
+  }
+
+  dig = Choice { label: "Dig", target: size }
+  later[decoy] = Passage { ..earlier[decoy], choices: [dig] }
+  later.push(Passage { name: "Pit", text: "Wolves." })
+  later.push(Passage { ..earlier[decoy], name: "Copy" })
+  earlier[decoy].choices.push(dig)
+  earlier.push(Passage { name: "Pit", text: "Gold." })
+  Both { old: Story { passages: earlier }, new: Story { passages: later } }
+}
+
+// A reader is moved by a pair, so none may rest on itself or on one that was withdrawn. Few stories
+// have a pair withdrawn, so each run tries several.
+test "every pair can be traced back to wording or to the opening" (seed: u64) {
+  var rng = random.new(seed)
+  for _ in 0..20 {
+    story = random_story(edit rng)
+    drafts = if rng.below(4) > 0 {
+      with_decoy(edit rng, story)
+    } else {
+      Both { old: story, new: revised(edit rng, story) }
+    }
+
+    pairs = Revision(drafts).matching.pairs
+
+    var traced = Pairs()
+    for _ in 0..pairs.forward.size {
+      for from, to in pairs.forward {
+        if not traced.forward.has(from) and model_has_evidence(drafts, traced, from, to) {
+          traced.add(Both { old: from, new: to })
+        }
+      }
+    }
+
+    expect traced.forward == pairs.forward
+  }
+}
