@@ -35,6 +35,8 @@
   50% alike, or 25% and a shared neighbor. Failing that, it takes the same choice leading to both,
   both opening the story, three links in common (a link whose label changed counts for half), or
   the same text without words and a shared neighbor.
+- If later links contradict the pair of a passage whose text recurs, that pair is withdrawn, along
+  with any that rested on it. The passage may then be paired with another that its links single out.
 - Likeness ignores case, punctuation, symbols and word order, and counts rare words for more.
 - The choices of paired passages are matched by label, then by label without case and punctuation
   (its words and symbols must be the same, one for one), then by leading to the same passage and

@@ -38,42 +38,30 @@ pub fn pair_passages(drafts: Both<Story>) -> Matching {
 
   twins = Both { old: Twins(drafts.old), new: Twins(drafts.new) }
   links = Both { old: Links(drafts.old), new: Links(drafts.new) }
-  pairs = pair_unchanged(twins)
-  search = Search { old_draft: drafts.old, twins, links, wording: Wording(drafts, pairs) }
+  settled = pair_unchanged(twins)
+  var search = Search { old_draft: drafts.old, twins, links, wording: Wording(drafts, settled) }
 
-  var matching = Matching { pairs, likenesses: Map() }
-  for standard in Standard.all { search.pair_all(edit matching, standard) }
-  unpair_doubtful_twins(edit matching.pairs, twins, links)
-  matching
+  // A twin that stood out when it was paired may no longer, once more of its neighbors are known.
+  // Other pairs may rest on it, and then on each other, so the search starts over without it.
+  loop {
+    var matching = Matching { pairs: settled, likenesses: Map() }
+    for standard in Standard.all { search.pair_all(edit matching, standard) }
+    doubtful = doubtful_twins(matching.pairs, twins, links)
+    if doubtful.is_empty() { return matching }
+    for from, to in doubtful { search.withdrawn.add((from, to)) }
+  }
 }
 
-// A twin that stood out when it was paired may no longer, now that more of its neighbors are known.
-// Dropping its pair takes evidence from others, so this repeats until all that remain hold up.
-fn unpair_doubtful_twins(edit pairs: Pairs, twins: Both<Twins>, links: Both<Links>) {
+fn doubtful_twins(pairs: Pairs, twins: Both<Twins>, links: Both<Links>) -> Map<Place, Place> {
   proved require are_of_same_drafts(twins, links)
-  proved require pairs_unchanged(twins.old.story, twins.new.story, pairs)
-  claim pairs_unchanged(twins.old.story, twins.new.story, pairs)
-  claim are_twins_told_apart(twins.old.story, twins.new.story, pairs)
-
-  loop {
-    invariant pairs_unchanged(twins.old.story, twins.new.story, pairs)
-
-    doubtful = pairs.forward.filter((from, to) => not is_told_apart(twins, links, pairs, Both {
-      old: from,
-      new: to,
-    }))
-
-    if doubtful.is_empty() { return }
-    prove every from, to in doubtful {
-      not is_unchanged(twins.old.story, twins.new.story, from, to)
-    }
-
-    for from, to in doubtful {
-      invariant pairs_unchanged(twins.old.story, twins.new.story, pairs)
-
-      pairs.remove(Both { old: from, new: to })
-    }
+  claim if result.is_empty() {
+    are_twins_told_apart(twins.old.story, twins.new.story, pairs)
   }
+
+  pairs.forward.filter((from, to) => not is_told_apart(twins, links, pairs, Both {
+    old: from,
+    new: to,
+  }))
 }
 
 // Pairs each text that appears exactly once in each draft.
@@ -116,6 +104,7 @@ type Search {
   twins: read Both<Twins>,
   links: read Both<Links>,
   wording: Wording,
+  withdrawn: Set<(Place, Place)> = Set(),  // pairs that later links contradicted
 }
 
 data Match { place: Place, likeness: Percent, link_weight: Int }
@@ -158,6 +147,7 @@ fn Search.pair_round(
 fn Search.mutual_match(self, pairs: Pairs, place: Place, standard: Standard) -> Match? {
   if pairs.partner(:old, place) is not none { return none }
   best = try @best_match(pairs, :old, place)
+  if @withdrawn.has((place, best.place)) { return none }
   pair = Both { old: place, new: best.place }
   evidence = Evidence {
     likeness: best.likeness,

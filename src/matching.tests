@@ -210,7 +210,7 @@ test "a pair that rested on a twin goes when the twin does, even if it has links
     :: F / The old train leaves at noon.
     """
 
-  expect paired(old_draft, new_draft) == "A=A E=E F=F"
+  expect paired(old_draft, new_draft) == "A=A B=C E=E F=F"
 }
 
 test "a maze of identical rooms is paired from its entrance" {

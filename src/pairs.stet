@@ -34,13 +34,6 @@ pub fn Pairs.add(edit self, pair: Both<Place>) {
   @backward[pair.new] = pair.old
 }
 
-pub fn Pairs.remove(edit self, pair: Both<Place>) {
-  require @forward.get(pair.old) == pair.new
-
-  _ = @forward.swap_remove(pair.old)
-  _ = @backward.swap_remove(pair.new)
-}
-
 pub proof fn no_passage_has_two_partners(pairs: Pairs, side: Side, first: Place, second: Place) {
   require first != second and pairs.partner(side, first) is not none
   claim pairs.partner(side, first) != pairs.partner(side, second)
