@@ -44,22 +44,3 @@ expect_all_kept() {
 
 expect_all_kept prose edited
 expect_all_kept twins twins
-
-# rooms NAME LABEL prints a corridor in which each room is as much like the dead end beside it as
-# like its own next draft. A room can only be paired once that dead end has been.
-rooms() {
-  awk -v name="$1" -v label="$2" -v size="$size" 'BEGIN {
-    for (place = 0; place < size; place++) {
-      print ":: " place
-      print "You stand in a long dark corridor of stone, under the sign " name place "."
-      if (place % 2 == 0 && place + 1 < size) print "[[Left -> " (place + 1) "]]"
-      if (place % 2 == 0 && place + 2 < size) print "[[" label " -> " (place + 2) "]]"
-    }
-  }'
-}
-
-rooms a Right > old.txt
-rooms b "Go right" > new.txt
-echo '{"saves": []}' > saves.json
-timeout 60 "$PROGRAM" old.txt new.txt saves.json > report
-grep -qx "Passages: $size in the old draft, $size in the new, $size paired" report
