@@ -383,3 +383,45 @@ test "every pair can be traced back to wording or to the opening" (seed: u64) {
     expect traced.forward == pairs.forward
   }
 }
+
+fn model_score(drafts: Both<Story>, pairs: Pairs, from: Int, to: Int) -> Int {
+  if pairs.forward.has(from) or pairs.backward.has(to) { return 0 }
+  model_likeness(drafts, from, to) + 15 * model_weight(drafts, pairs, from, to)
+}
+
+// The story with texts that all differ, but fall into two groups that each read alike.
+fn with_lookalikes(edit rng: Rng, story: Story, sign: Str) -> Story {
+  Story {
+    passages: story.passages.map(passage => {
+      room = if rng.below(3) == 0 { "hall" } else { "cave" }
+      Passage { ..passage, text: "a long dark {room} marked {sign}{passage.name}" }
+    }),
+  }
+}
+
+// The search skips a passage while it's blocked, and mustn't miss the moment that it no longer is.
+test "no two passages are left unpaired that are clearly each other's best match" (seed: u64) {
+  var rng = random.new(seed)
+  for _ in 0..20 {
+    story = random_story(edit rng)
+    new_story = revised(edit rng, revised(edit rng, story))
+    drafts = Both {
+      old: with_lookalikes(edit rng, story, "x"),
+      new: with_lookalikes(edit rng, new_story, "y"),
+    }
+
+    pairs = Revision(drafts).matching.pairs
+    scores = List.filled_by(drafts.old.passages.size, from => {
+      List.filled_by(drafts.new.passages.size, to => model_score(drafts, pairs, from, to))
+    })
+
+    for from, row in scores {
+      for to, score in row {
+        if score == 0 { continue }
+        is_clear = row.count(other => other > score - 10) == 1
+          and scores.count(other_row => other_row[to] > score - 10) == 1
+        expect not (is_clear and model_has_evidence(drafts, pairs, from, to))
+      }
+    }
+  }
+}

@@ -3,6 +3,7 @@
 // Unchanged passages are paired first. Then two passages are paired when each is clearly the
 // other's best match by wording and links. Each new pair is evidence about its neighbors, so the
 // pairing spreads along the links.
+import random
 import ./links { Links, has_same_way_in, shared_weights, whole_link }
 import ./pairs { Both, Pairs, Side }
 import ./story { Place, Story }
@@ -109,18 +110,31 @@ type Search {
 
 data Match { place: Place, likeness: Percent, link_weight: Int }
 
+// Unpaired passages of each draft that keep an old passage from being paired. Scores only rise, and
+// its own only when a neighbor is paired. So until then, it has to wait for one of these to be.
+data Blockers { old: List<Place> = [], new: List<Place> = [] }
+
+fn Blockers.still_block(self, pairs: Pairs) -> Bool {
+  @old.all(place => pairs.partner(:old, place) is none)
+    and @new.all(place => pairs.partner(:new, place) is none)
+}
+
+type Verdict = matched(Match) | blocked(Blockers)
+
 // A new pair mostly helps its neighbors, so they're tried next. It also takes a rival away from
-// other passages, so all are tried again when the spreading stops.
+// other passages, so when the spreading stops, those that have lost a blocker are tried again.
 fn Search.pair_all(self, edit matching: Matching, standard: Standard) {
   claim keeps_pairs(old matching.pairs, matching.pairs)
 
   everything = List.filled_by(@old_draft.passages.size, place => Place(place))
+  var waiting = Map<Place, Blockers>()
   loop {
-    var added = @pair_round(edit matching, everything, standard)
+    ready = everything.filter(place => waiting.get(place)?.still_block(matching.pairs) != true)
+    var added = @pair_round(edit matching, edit waiting, ready, standard)
     if added.is_empty() { return }
     while not added.is_empty() {
       neighbors = Set.of(added.flat_map(place => @links.old.neighbors(place)))
-      added = @pair_round(edit matching, neighbors.keys(), standard)
+      added = @pair_round(edit matching, edit waiting, neighbors.keys(), standard)
     }
   }
 }
@@ -130,12 +144,21 @@ fn Search.pair_all(self, edit matching: Matching, standard: Standard) {
 fn Search.pair_round(
   self,
   edit matching: Matching,
+  edit waiting: Map<Place, Blockers>,
   places: [Place],
   standard: Standard,
 ) -> List<Place> {
   claim keeps_pairs(old matching.pairs, matching.pairs)
 
-  found = places.filter_map(place => (place, try @mutual_match(matching.pairs, place, standard)))
+  var found = List<(Place, Match)>()
+  for place in places {
+    if matching.pairs.partner(:old, place) is not none { continue }
+    match @judge(matching.pairs, place, standard) {
+      :matched(best) => found.push((place, best))
+      :blocked(blockers) => waiting[place] = blockers
+    }
+  }
+
   for (place, best) in found {
     matching.pairs.add(Both { old: place, new: best.place })
     matching.likenesses[place] = best.likeness
@@ -144,10 +167,16 @@ fn Search.pair_round(
   found.map(((place, _)) => place)
 }
 
-fn Search.mutual_match(self, pairs: Pairs, place: Place, standard: Standard) -> Match? {
-  if pairs.partner(:old, place) is not none { return none }
-  best = try @best_match(pairs, :old, place)
-  if @withdrawn.has((place, best.place)) { return none }
+// Whether this unpaired old passage and its best match are clearly each other's.
+fn Search.judge(self, pairs: Pairs, place: Place, standard: Standard) -> Verdict {
+  // Any two in a tie will do as blockers, so this has no say in the pairing. Always taking the
+  // first would have thousands wait for the same ones, and all be tried again each time.
+  var rng = random.stream(place, pairs.forward.size)
+
+  candidates = @best_matches(pairs, :old, place)
+  [best] = candidates
+    else return :blocked(Blockers { new: rng.sample(candidates, 2).map(tied => tied.place) })
+
   pair = Both { old: place, new: best.place }
   evidence = Evidence {
     likeness: best.likeness,
@@ -156,14 +185,19 @@ fn Search.mutual_match(self, pairs: Pairs, place: Place, standard: Standard) -> 
     has_same_text: @old_draft.passages[pair.old].text == @twins.new.story.passages[pair.new].text,
   }
 
-  if not evidence.meets(standard) { return none }
-  if @best_match(pairs, :new, pair.new)?.place != place { return none }
-  if not is_told_apart(@twins, @links, pairs, pair) { return none }
-  best
+  if not evidence.meets(standard)
+      or @withdrawn.has((pair.old, pair.new))
+      or not is_told_apart(@twins, @links, pairs, pair) {
+    return :blocked(Blockers { new: [pair.new] })
+  }
+
+  rivals = @best_matches(pairs, :new, pair.new).filter(rival => rival.place != place)
+  rival = rng.choice(rivals) else return :matched(best)
+  :blocked(Blockers { old: [rival.place], new: [pair.new] })
 }
 
-// The unpaired passage of the other draft that's clearly the most like this one.
-fn Search.best_match(self, pairs: Pairs, side: Side, place: Place) -> Match? {
+// The unpaired passage of the other draft that's the most like this one, with any that come close.
+fn Search.best_matches(self, pairs: Pairs, side: Side, place: Place) -> List<Match> {
   likenesses = @wording.likenesses(side, place)
   weights = shared_weights(@links, pairs, side, place)
   scores = List.filled_by(weights.size, other => {
@@ -171,12 +205,17 @@ fn Search.best_match(self, pairs: Pairs, side: Side, place: Place) -> Match? {
     if score > 0 and pairs.partner(side.other(), other) is none { score } else { 0 }
   })
 
-  best = try clear_winner(scores)
-  Match { place: best, likeness: likenesses[best], link_weight: weights[best] }
+  leaders(scores)
+    .map(other => Match { place: other, likeness: likenesses[other], link_weight: weights[other] })
 }
 
-fn clear_winner(scores: [Int]) -> Place? {
-  best = try scores.find_max_by(score => score)
-  contenders = scores.count(score => score > scores[best] - clear_lead)
-  if scores[best] > 0 and contenders == 1 { best } else { none }
+// The places that score something, and that the best doesn't have a clear lead over.
+fn leaders(scores: [Int]) -> List<Place> {
+  best = scores.max() else 0
+  var places = List<Place>()
+  for place, score in scores {
+    if score > 0 and score > best - clear_lead { places.push(place) }
+  }
+
+  places
 }

@@ -36,10 +36,10 @@ test "twins with no links are left unpaired, even if their names are unchanged" 
   expect paired(two, one) == "A=A"
 }
 
-expect clear_winner([3, 40, 30]) == 1
-expect clear_winner([3, 40, 31]) is none
-expect clear_winner([40, 40]) is none
-expect clear_winner([0]) is none
+expect leaders([3, 40, 30]) == [1]
+expect leaders([3, 40, 31]) == [1, 2]
+expect leaders([40, 40]) == [0, 1]
+expect leaders([0]).is_empty()
 
 // The first standard that this much evidence meets.
 fn first_met(likeness: Percent, link_weight: Int) -> Standard? {
@@ -135,6 +135,21 @@ test "two equally good matches are both refused" {
   new_draft = ":: A / Gate. / :: B / The door is red. / :: C / The door is blue."
   expect paired(old_draft, new_draft) == "A=A"
   expect paired(new_draft, old_draft) == "A=A"
+}
+
+test "a tie is settled once its other side is taken, however often that happens along a path" {
+  corridor = """
+    :: A / Gate. / [[Left -> B]] / [[Right -> C]]
+    :: B / A long dark stone hall marked #1.
+    :: C / A long dark stone hall marked #2. / [[Left -> D]] / [[Right -> E]]
+    :: D / A long dark stone hall marked #3.
+    :: E / A long dark stone hall marked #4. / [[Left -> F]] / [[Right -> G]]
+    :: F / A long dark stone hall marked #5.
+    :: G / A long dark stone hall marked #6.
+    """
+
+  revised = corridor.replace("#", "x").replace("Right", "Onward")
+  expect paired(corridor, revised) == "A=A B=B C=C D=D E=E F=F G=G"
 }
 
 test "twins are told apart by the choices that lead to them, and not by their names" {
