@@ -39,6 +39,12 @@ test "the author is told where a path stops, and which twins were left unpaired"
   ]
 }
 
+test "a passage without text isn't said to recur if each draft has only one" {
+  story = ":: A / Gate. / :: B"
+  expect report_on(story, story, []).filter(line => line.contains("unpaired"))
+    == [`  "B" in the old draft is unpaired`, `  "B" in the new draft is unpaired`]
+}
+
 test "each kind of break is explained" {
   (from, to, reason) = each(
     ("[[Go -> B]] sets in", "", `the choice "Go", which led to "B", has no match in the new draft`),
