@@ -2,7 +2,8 @@
 import random { Rng }
 import ./draft
 import ./links { Links, has_same_way_in, shared_weights }
-import ./pairs { Both, Pairs }
+import ./pairs { Both, Pairs, Side }
+import ./report
 import ./revision { Revision }
 import ./saves { Save }
 import ./story { Choice, Passage, Story }
@@ -421,6 +422,25 @@ test "no two passages are left unpaired that are clearly each other's best match
         is_clear = row.count(other => other > score - 10) == 1
           and scores.count(other_row => other_row[to] > score - 10) == 1
         expect not (is_clear and model_has_evidence(drafts, pairs, from, to))
+      }
+    }
+  }
+}
+
+test "all that the report says of unpaired passages is true" (seed: u64) {
+  var rng = random.new(seed)
+  story = random_story(edit rng)
+  drafts = Both { old: story, new: revised(edit rng, story) }
+  revision = Revision(drafts)
+  text = report.text(revision, [])
+  for side in Side.all {
+    for place, passage in drafts.on(side).passages {
+      line = "\"{passage.name}\" in the {side.name} draft is unpaired"
+      expect text.contains(line) == (revision.matching.pairs.partner(side, place) is none)
+      if text.contains("{line}: its text recurs") {
+        expect Side.all.any(
+          holder => drafts.on(holder).passages.count(other => other.text == passage.text) > 1
+        )
       }
     }
   }
