@@ -62,12 +62,14 @@ fn pair_lines(revision: Revision, place: Place, partner: Place) -> List<Text> {
 
 fn unpaired_lines(revision: Revision, side: Side) -> List<Text> {
   story = revision.drafts.on(side)
+  ours = Twins(story)
   others = Twins(revision.drafts.on(side.other()))
   var lines = List<Text>()
   for place, passage in story.passages {
     if revision.matching.pairs.partner(side, place) is not none { continue }
     var line = "  {quoted(passage.name)} in the {side.name} draft is unpaired"
-    if others.has_text(passage.text) {
+    (here, there) = (ours.holder_count(passage.text), others.holder_count(passage.text))
+    if there > 0 and max(here, there) > 1 {
       line += ": its text recurs, and its links don't single it out"
     }
 

@@ -34,7 +34,7 @@ pub fn Twins.new(story: Story) -> Twins {
   Twins { story, by_text }
 }
 
-pub fn Twins.has_text(self, text: Str) -> Bool { @by_text.has(text) }
+pub fn Twins.holder_count(self, text: Str) -> Int { @by_text.get(text)?.size else 0 }
 
 // Whether this passage has the text, and no other in its draft does.
 pub spec fn is_only_holder(story: Story, text: Str, place: Place) -> Bool {
