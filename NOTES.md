@@ -2,10 +2,22 @@
 
 ## Open questions about the spec
 - **Is renaming the target of a `[[Jetty]]` link only a rename?** It rewords the choice too, and in
-  two cases that breaks a path, against rule 7. If passages swap names, a choice keeps its label and
-  leads to another text, just as if the author had swapped the texts. And passages with identical
-  text may lose the labels that alone told them apart, so rule 4 leaves them unpaired. Today the
-  reader stops there, and isn't put where they may never have been. `[[Jetty -> Pier]]` avoids both.
+  two cases that goes against rule 7. `[[Jetty -> Pier]]` avoids both.
+  - A passage takes a name that another had, as when passages swap names or are renumbered. The
+    label now leads to another text, just as if the author had moved the texts, so the reader stops
+    there. If the two texts are identical, the reader is moved to the other one, with its flags, and
+    the path counts as whole. The alternative is to have a short link follow its passage, so that
+    swapping the texts of `[[Spare]]` and `[[Kill]]` would swap the readers' choices.
+  - Passages with identical text lose the labels that alone told them apart, so rule 4 leaves them
+    unpaired, and the reader stops there.
+- **Is the only choice between two passages still the same choice, whatever it now says?** Today it
+  is. So if "Spare the king" becomes "Kill the king" and sets other flags, its readers have killed
+  him. The report lists it, but their paths count as whole. Short texts make this likelier: "You
+  swim across the river" is paired with "You climb up the cliff" in the same spot. The alternative
+  is to break the path if both the label and the flags have changed.
+- **When a passage is split in two, which half is the passage?** Today links can outweigh wording.
+  A half that gets five of its choices wins over one that keeps nearly all of its text, and readers
+  then stop before both. The alternative is to prefer the half that the same choice leads to.
 - **Should a reader be carried through a passage that the author has inserted into their path?**
   Today they aren't, even if it has only one way out. The path counts as broken just before it, so
   nobody is given a choice that they didn't make. A new opening passage therefore sends every reader
@@ -24,7 +36,8 @@
 4. Passages with identical text are told apart by their links, or left unpaired.
 5. No passage is paired with two others.
 6. Nobody's save is lost, and the drafts and the recorded paths are never overwritten.
-7. If the author only renames or reorders passages, I keep my whole path.
+7. If the author only renames or reorders passages, I keep my whole path (but see the first
+   question).
 
 ## Other rules that a user would notice
 - Two texts are identical if they differ only in spacing, line breaks or how accents are encoded.
@@ -48,4 +61,5 @@
 - A broken path never resumes, even if its later passages are still there. So if the new draft opens
   with a different passage, every path is broken at the start.
 - A choice that leads to a missing passage is an error in either draft, and so is `[[` within prose.
+- Lines end with LF or CR LF. A draft with any other line ending is read as one long line.
 - A reader may have several saves. A field that a save doesn't define is refused, and not dropped.

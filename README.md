@@ -73,7 +73,8 @@ Pairs:
   by weight, than with each other passage of that text, including one that the other lacks. Opening
   the story counts as a link.
 - Between paired passages, two old choices never share a new one, and a choice that keeps its label
-  is matched with itself. Any other match has the same words, or leads to the same passage.
+  is matched with itself. Any other match has the same words, or leads to the same passage, in which
+  case it may say and set anything.
 
 The claims share a few helpers with the code, which are only tested: looking up a partner or a
 matched label, what each kind of link weighs, and splitting a label into words.
@@ -84,14 +85,18 @@ Each draft has an opening, every choice leads to a passage, and no label is repe
 ## What's only tested
 - That any other passages are paired, and that the pairing is the one that the author meant. It's a
   judgment, so read the report. On random stories, likeness and link weights agree with plain
-  models, and names and order have no say.
+  models, names and order have no say, every pair rests on the evidence that NOTES.md asks for, and
+  no clear match between texts that don't recur is missed.
 - That a reworded choice is matched when it should be, and with the right one. This is compared with
   a plain model on random choices.
 - That renaming and reordering passages keeps a path through identical or empty texts, or through
-  `[[Jetty]]` links that change with the name. NOTES.md has two such renames that do break a path.
+  `[[Jetty]]` links that change with the name. NOTES.md has two kinds of such renames, including
+  renumbering, that break a path or can move a reader to the wrong one of two identical passages.
 - Reading drafts and saves, the report, the messages and the exit codes.
 - That an input is recognized under another name, and that a crash leaves the output file old or
   new, never a part.
 
 Time grows with the square of the number of passages that changed. With every passage edited, 3,000
-take about a second and 10,000 about five. A maze of 10,000 identical ones takes about ten.
+take about a second and 10,000 about five. A maze of 10,000 identical or nearly identical ones
+takes about ten. The search starts over whenever later links contradict the pairs of identical
+passages, so a maze whose links were also changed can take several times as long.

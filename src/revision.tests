@@ -88,3 +88,18 @@ test "a rename isn't guessed at if it swaps short links, or rewords all that tel
   step = Step { from: 0, label: "B", to: 1 }
   expect revision.replay("ann", [step]).broken == :at_step(step, obstacle)
 }
+
+// See the first open question in NOTES.md.
+test "renumbering passages under short links breaks paths, or can move a reader to a twin" {
+  fork = ":: 1 / Gate. / [[2]] sets left / [[3]] sets right / :: 2 / Ice. / :: 3 / Sand."
+  renumbered = fork.replace("3", "4").replace("2", "3")
+  (left, right) = (Step { from: 0, label: "2", to: 1 }, Step { from: 0, label: "3", to: 2 })
+
+  revision = Revision(drafts_of(fork, renumbered))
+  expect revision.replay("ann", [left]).broken == :at_step(left, :choice_gone)
+  expect revision.replay("ann", [right]).broken == :at_step(right, :leads_elsewhere(1))
+
+  twinned = Revision(drafts_of(fork.replace("Ice", "Sand"), renumbered.replace("Ice", "Sand")))
+  save = Save { reader: "ann", path: ["3"], passage: "3", flags: ["left"] }
+  expect twinned.replay("ann", [right]) == Update { save, broken: none }
+}
