@@ -55,6 +55,7 @@
   (its words and symbols must be the same, one for one), then by leading to the same passage and
   setting the same flags. Last, the only choice between two passages matches the only one between
   their partners, whatever it says or sets.
+- Punctuation separates words, so "Dont" and "Don't" are different words.
 - A choice that keeps its label but leads to another passage breaks the path.
 - If a choice is closed by a condition that it always had, the report says that the path now sets
   that flag, or no longer does, so that the author mends the earlier choice.
