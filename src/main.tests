@@ -161,3 +161,112 @@ test "whatever fails, the output is the old one or the new one" with scenarios {
 test "two runs with one output act as if one ran after the other" with scenarios {
   with_tool(() => check_concurrent("old new saves --out out", "old old saves --out out"))
 }
+
+const king_draft = """
+  :: Hall
+  The king kneels before you.
+  [[Spare the king -> Dawn]] sets merciful
+
+  :: Dawn
+  The sun comes up over the city.
+
+  """
+
+const farm_draft = """
+  :: Gate
+  The gate stands open.
+  [[Take the lamp -> Yard]] sets lamp, warm
+
+  :: Yard
+  Geese wander between the carts.
+  [[Walk on -> Stair]]
+
+  :: Stair
+  The stair winds up into darkness.
+  [[Climb -> Roof]] sets tired
+
+  :: Roof
+  You can see the whole valley.
+
+  """
+
+fn ann_spared() -> Save { Save { reader: "Ann", path: ["Spare the king"] } }
+
+fn ann_climbed() -> Save {
+  Save { reader: "Ann", path: ["Take the lamp", "Walk on", "Climb"] }
+}
+
+// Writes these inputs, and runs the command on them without --out.
+fn dry_run(old_source: Str, new_source: Str, recorded: List<Save>) -> CommandResult {
+  write_file("old", old_source)
+  write_file("new", new_source)
+  write_file("saves", saves.encode(SaveFile { saves: recorded }))
+  run_command("old new saves")
+}
+
+fn reported(exit_code: u8, report_text: Str) -> CommandResult {
+  CommandResult {
+    exit_code,
+    stdout: "{report_text}\n\nNo saves were written. To write them, add --out FILE.\n",
+  }
+}
+
+test "a reader who spared the king isn't recorded as killing him" with scenarios {
+  revised = king_draft.replace("Spare", "Kill").replace("merciful", "regicide")
+  report_text = """
+    Passages: 2 in the old draft, 2 in the new, 2 paired
+
+    Paths: 1 whole, 1 broken
+      "Ann" stops at "Hall", after 0 of 1 choice (was at "Dawn")
+        the choice "Spare the king", which led to "Dawn", has no match in the new draft
+        flags lost: "merciful"
+      "Bo" is at "Hall"
+    """
+
+  with_tool(() => {
+    expect dry_run(king_draft, revised, [ann_spared(), Save { reader: "Bo", path: [] }])
+      == reported(1, report_text)
+  })
+}
+
+test "a choice that set no flags isn't replaced by one that does" with scenarios {
+  revised = farm_draft.replace("[[Walk on -> Stair]]", "[[Steal a goose -> Stair]] sets thief")
+  bo = Save { reader: "Bo", path: ["Take the lamp"] }
+  report_text = """
+    Passages: 4 in the old draft, 4 in the new, 4 paired
+
+    Paths: 1 whole, 1 broken
+      "Ann" stops at "Yard", after 1 of 3 choices (was at "Roof")
+        the choice "Walk on", which led to "Stair", has no match in the new draft
+        flags lost: "tired"
+      "Bo" is at "Yard"
+    """
+
+  with_tool(() => {
+    expect dry_run(farm_draft, revised, [ann_climbed(), bo]) == reported(1, report_text)
+  })
+}
+
+test "a choice may change either its words or its flags" with scenarios {
+  revised = farm_draft
+    .replace(
+      "Take the lamp -> Yard]] sets lamp, warm",
+      "Pick up the lantern -> Yard]] sets warm, lamp",
+    )
+    .replace("Walk on -> Stair]]", "Walk on -> Stair]] sets muddy")
+    .replace("Climb -> Roof]] sets tired", "CLIMB! -> Roof]] sets brave")
+  report_text = """
+    Passages: 4 in the old draft, 4 in the new, 4 paired
+      in "Gate", the choice "Take the lamp" is now "Pick up the lantern"
+      in "Stair", the choice "Climb" is now "CLIMB!"
+
+    Paths: 1 whole, 0 broken
+      "Ann" is at "Roof"
+        flags lost: "tired"
+        flags gained: "brave", "muddy"
+    """
+
+  with_tool(() => {
+    expect dry_run(farm_draft, revised, [ann_climbed()]) == reported(0, report_text)
+  })
+}
