@@ -31,7 +31,19 @@ spec fn keeps_labels(earlier: Passage, later: Passage, labels: Map<Text, Text>) 
   }
 }
 
-// Both choices exist, and they either say the same or lead to the same passage.
+// Whether the two say the same, but for case and punctuation.
+pub spec fn has_same_words(first: Choice, second: Choice) -> Bool {
+  first.label == second.label or label_words(first.label) == label_words(second.label)
+}
+
+pub spec fn sets_same_flags(first: Choice, second: Choice) -> Bool {
+  opaque
+
+  every flag: Text { first.sets.has(flag) == second.sets.has(flag) }
+}
+
+// Both choices exist, and they either say the same, or lead to the same passage and set the same
+// flags.
 spec fn may_match(earlier: Passage, later: Passage, pairs: Pairs, from: Text, to: Text) -> Bool {
   opaque
 
@@ -39,9 +51,9 @@ spec fn may_match(earlier: Passage, later: Passage, pairs: Pairs, from: Text, to
     any new_choice in later.choices {
       old_choice.label == from
         and new_choice.label == to
-        and (from == to
-          or pairs.partner(:old, old_choice.target) == new_choice.target
-          or label_words(from) == label_words(to))
+        and (has_same_words(old_choice, new_choice)
+          or (pairs.partner(:old, old_choice.target) == new_choice.target
+            and sets_same_flags(old_choice, new_choice)))
     }
   }
 }
@@ -62,7 +74,7 @@ pub fn pair_choices(passages: Both<read Passage>, pairs: Pairs) -> Map<Text, Tex
 
   prove every from in choices.old {
     every to in choices.new {
-      if from.words == to.words or from.target == to.target {
+      if from.words == to.words or (from.target == to.target and from.sets == to.sets) {
         may_match(passages.old, passages.new, pairs, from.label, to.label)
       }
     }
@@ -101,6 +113,10 @@ fn kept_labels(earlier: Passage, later: Passage) -> Map<Text, Text> {
 data Link { label: Text, words: List<Text>, target: Place?, sets: List<Text> }
 
 fn Link.new(choice: Choice, target: Place?) -> Link {
+  claim result.label == choice.label and result.words == label_words(choice.label)
+  claim result.target == target
+  claim every flag: Text { result.sets.has(flag) == choice.sets.has(flag) }
+
   sets = Set.of(choice.sets).keys().sorted()
   Link { label: choice.label, words: label_words(choice.label), target, sets }
 }

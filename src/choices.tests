@@ -90,6 +90,7 @@ fn Rule.fits(self, choices: Both<List<Choice>>, from: Choice, to: Choice) -> Boo
     :same_words => saying.get(from.label) == saying.get(to.label)
     :same_effect => has_same_target and Set.of(from.sets) == Set.of(to.sets)
     :only_way => has_same_target
+      and saying.get(from.label) == saying.get(to.label)
       and choices.old.count(other => other.target == from.target) == 1
       and choices.new.count(other => other.target == to.target) == 1
   }

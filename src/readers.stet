@@ -1,6 +1,7 @@
 // Updates every reader's save, or none.
 import ./revision {
-  Revision, Update, has_true_reason, reads_the_same, stops_at_last_valid, unchanged_path_is_kept,
+  Revision, Update, has_no_replaced_choice, has_true_reason, no_choice_is_replaced, reads_the_same,
+  stops_at_last_valid, unchanged_path_is_kept,
 }
 import ./saves { Misfit, Route, Save, fits, is_reachable, is_route_of }
 
@@ -18,6 +19,7 @@ spec fn is_outcome_of(revision: Revision, recorded: Save, outcome: Outcome) -> B
     and is_route_of(revision.drafts.old, recorded.path, outcome.route.steps)
     and stops_at_last_valid(revision, outcome.route.steps, outcome.update)
     and has_true_reason(revision, outcome.update)
+    and has_no_replaced_choice(revision.drafts, recorded.path, outcome.update.save.path)
     and if reads_the_same(revision.drafts, recorded.path) {
       outcome.update.save.path == recorded.path and outcome.update.broken is none
     }
@@ -48,6 +50,7 @@ pub fn update_all(revision: Revision, recorded: [Save]) -> List<Outcome> {
 
     update = revision.replay(save.reader, route.steps)
     proof unchanged_path_is_kept(revision, save.path, route.steps, update)
+    proof no_choice_is_replaced(revision, save.path, route.steps, update)
     outcomes.push(Outcome { update, route })
   }
 

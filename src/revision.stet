@@ -1,10 +1,10 @@
 // Replays a recorded path in the new draft.
-import ./choices { are_choices_paired }
+import ./choices { are_choices_paired, has_same_words, sets_same_flags }
 import ./matching { Matching, pairs_unchanged }
 import ./pairs { Both, Pairs }
 import ./play { Reading, Refusal, end_of, is_true_refusal }
 import ./saves { Save, Step, is_connected, is_reachable, is_route_of }
-import ./story { Passage, Place, Story, start }
+import ./story { Choice, Passage, Place, Story, start }
 import ./twins { are_twins_told_apart, is_unchanged }
 
 // Two drafts, and what corresponds to what.
@@ -210,4 +210,62 @@ proof fn unchanged_step_is_followed(revision: Revision, before: [Text], after: [
   require end_of(revision.drafts.new, after) is some(there)
     and is_unchanged(revision.drafts.old, revision.drafts.new, step.to, there)
   claim revision.new_label(step) == step.label and can_follow(revision, before, step)
+}
+
+// The choice with this label, for a reader at the end of `path`.
+spec fn choice_after(story: Story, path: [Text], label: Text) -> Choice? {
+  story.passages[try end_of(story, path)].choice(label)
+}
+
+// Another harm, again without the pairing: no choice of the updated path differs from the one that
+// the reader took in both its words and the flags that it sets.
+pub spec fn has_no_replaced_choice(drafts: Both<Story>, recorded: [Text], updated: [Text]) -> Bool {
+  updated.size <= recorded.size and every index, label in updated {
+    choice_after(drafts.old, recorded[..index], recorded[index]) is some(taken)
+      and choice_after(drafts.new, updated[..index], label) is some(given)
+      and (has_same_words(taken, given) or sets_same_flags(taken, given))
+  }
+}
+
+pub proof fn no_choice_is_replaced(
+  revision: Revision,
+  path: [Text],
+  steps: [Step],
+  update: Update,
+) {
+  require is_route_of(revision.drafts.old, path, steps)
+  require stops_at_last_valid(revision, steps, update)
+  claim has_no_replaced_choice(revision.drafts, path, update.save.path)
+
+  updated = update.save.path
+  prove every index in 0..updated.size {
+    end_of(revision.drafts.new, updated[..index]) is some(here)
+      and revision.new_place(steps[index].from) == here
+  } by {
+    cases index == 0
+  }
+
+  prove every index, label in updated {
+    choice_after(revision.drafts.old, path[..index], path[index]) is some(taken)
+      and choice_after(revision.drafts.new, updated[..index], label) is some(given)
+      and (has_same_words(taken, given) or sets_same_flags(taken, given))
+  } by {
+    step_is_not_replaced(revision, path[..index], updated[..index], steps[index], label)
+  }
+}
+
+proof fn step_is_not_replaced(
+  revision: Revision,
+  recorded: [Text],
+  updated: [Text],
+  step: Step,
+  label: Text,
+) {
+  require end_of(revision.drafts.old, recorded) == step.from
+  require end_of(revision.drafts.new, updated) is some(here)
+    and revision.new_place(step.from) == here
+  require revision.new_label(step) == label
+  claim choice_after(revision.drafts.old, recorded, step.label) is some(taken)
+    and choice_after(revision.drafts.new, updated, label) is some(given)
+    and (has_same_words(taken, given) or sets_same_flags(taken, given))
 }
