@@ -10,11 +10,6 @@
     swapping the texts of `[[Spare]]` and `[[Kill]]` would swap the readers' choices.
   - Passages with identical text lose the labels that alone told them apart, so rule 4 leaves them
     unpaired, and the reader stops there.
-- **Is the only choice between two passages still the same choice, whatever it now says?** Today it
-  is. So if "Spare the king" becomes "Kill the king" and sets other flags, its readers have killed
-  him. The report lists it, but their paths count as whole. Short texts make this likelier: "You
-  swim across the river" is paired with "You climb up the cliff" in the same spot. The alternative
-  is to break the path if both the label and the flags have changed.
 - **When a passage is split in two, which half is the passage?** Today links can outweigh wording.
   A half that gets five of its choices wins over one that keeps nearly all of its text, and readers
   then stop before both. The alternative is to prefer the half that the same choice leads to.
@@ -38,6 +33,8 @@
 6. Nobody's save is lost, and the drafts and the recorded paths are never overwritten.
 7. If the author only renames or reorders passages, I keep my whole path (but see the first
    question).
+8. No choice in my updated save differs from the one that I took in both its words and the flags
+   that it sets.
 
 ## Other rules that a user would notice
 - Two texts are identical if they differ only in spacing, line breaks or how accents are encoded.
@@ -54,7 +51,8 @@
 - The choices of paired passages are matched by label, then by label without case and punctuation
   (its words and symbols must be the same, one for one), then by leading to the same passage and
   setting the same flags. Last, the only choice between two passages matches the only one between
-  their partners, whatever it says or sets.
+  their partners if it has the same words, though other labels there have them too.
+- A label that's only punctuation has no words to keep, so any change to it is a rewording.
 - Punctuation separates words, so "Dont" and "Don't" are different words.
 - A choice that keeps its label but leads to another passage breaks the path.
 - If a choice is closed by a condition that it always had, the report says that the path now sets

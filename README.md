@@ -44,6 +44,20 @@ A path is the labels of the choices that the reader took. An updated save also h
 `flags`, and can be the input for the next revision. If a recorded save has those, they must agree
 with its path.
 
+## Revising without stopping readers
+A choice that keeps its label, or changes only its case and punctuation, may set other flags. A
+choice whose words have changed must lead to the same passage and set exactly the same flags, in any
+order. Otherwise it has no match, and its readers stop before it.
+
+To change both a label and its flags, make two revisions, one after the other. Change the label, and
+run the command with `--out`. Then change the flags, and run it from that draft, on those updated
+saves.
+
+A replaced choice that leads to the same passage and sets the same flags can't be told from a
+reworded one, so it still matches. If "Spare the king" becomes "Kill the king" and neither sets a
+flag, its readers have killed him, and their paths count as whole. The report lists every label that
+changed, so read it. To stop those readers, have the new choice set a flag of its own.
+
 ## What's proved
 The proofs begin with the drafts and saves as they were read. They cover every run that finishes,
 and don't rule out a panic.
@@ -51,6 +65,8 @@ and don't rule out a panic.
 Saves:
 - Every updated save is reachable by legal choices in the new draft, and has exactly the flags that
   those choices set.
+- No choice in an updated save differs from the one that the reader took in both its words and the
+  flags that it sets.
 - Saves that were read are refused exactly when one of them doesn't fit the old draft.
 - With `--out`, a run that succeeds writes one updated save for each recorded one, in order and for
   the same reader, as JSON that reads back the same.
@@ -73,8 +89,8 @@ Pairs:
   by weight, than with each other passage of that text, including one that the other lacks. Opening
   the story counts as a link.
 - Between paired passages, two old choices never share a new one, and a choice that keeps its label
-  is matched with itself. Any other match has the same words, or leads to the same passage, in which
-  case it may say and set anything.
+  is matched with itself. Any other match has the same words, or leads to the same passage and sets
+  the same flags.
 
 The claims share a few helpers with the code, which are only tested: looking up a partner or a
 matched label, what each kind of link weighs, and splitting a label into words.

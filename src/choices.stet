@@ -86,10 +86,12 @@ pub fn pair_choices(passages: Both<read Passage>, pairs: Pairs) -> Map<Text, Tex
   pair_by(edit labels, choices, link => (link.target, link.sets))
   prove keeps_labels(passages.old, passages.new, labels)
   prove every from, to in labels { may_match(passages.old, passages.new, pairs, from, to) }
+
+  // Labels that differ only in case and punctuation may still be told apart by where they lead.
   pair_by(
     edit labels,
     Both { old: sole_links(choices.old), new: sole_links(choices.new) },
-    link => link.target,
+    link => (link.target, link.words),
   )
   labels
 }

@@ -21,10 +21,22 @@ test "a label's case and punctuation may change" {
   expect paired("[[spare -> B]]", "[[Kill -> B]] / [[Spare -> C]]") == "spare=Spare"
 }
 
-test "the only choice between two passages may be reworded, and set other flags" {
-  expect paired("[[Lamp -> B]] sets lamp", "[[Lantern -> B]] sets lantern") == "Lamp=Lantern"
+test "even the only choice between two passages must keep its target and flags to be reworded" {
+  lamp = "[[Lamp -> B]] sets lamp, warm"
+  expect paired(lamp, "[[Lantern -> B]] sets warm, lamp, warm") == "Lamp=Lantern"
+  expect paired(lamp, "[[Lantern -> B]] sets lantern") == ""
+  expect paired(lamp, "[[Lantern -> B]] sets lamp") == ""
+  expect paired(lamp, "[[Lantern -> B]] sets lamp, warm, lit") == ""
+  expect paired(lamp, "[[Lantern -> B]]") == ""
   expect paired("[[Lamp -> B]]", "[[Lantern -> C]]") == ""
   expect paired("[[Lamp -> Other]]", "[[Lantern -> Other]]") == ""
+}
+
+test "labels with the same words are told apart by their targets, and may set other flags" {
+  expect paired(
+    "[[Yes. -> B]] sets sure / [[Yes? -> C]]",
+    "[[YES?? -> C]] sets unsure / [[YES! -> B]]",
+  ) == "Yes.=YES! Yes?=YES??"
 }
 
 test "reworded choices to the same passage are told apart by the flags that they set" {

@@ -270,3 +270,19 @@ test "a choice may change either its words or its flags" with scenarios {
     expect dry_run(farm_draft, revised, [ann_climbed()]) == reported(0, report_text)
   })
 }
+
+test "a label and its flags can both be changed in two revisions, in either order" with scenarios {
+  (label, flag) = each(("Pardon", "merciful"), ("Spare", "kind"))
+  with_tool(() => {
+    write_file("first", king_draft)
+    write_file("second", king_draft.replace("Spare", label).replace("merciful", flag))
+    write_file("third", king_draft.replace("Spare", "Pardon").replace("merciful", "kind"))
+    write_file("saves", saves.encode(SaveFile { saves: [ann_spared()] }))
+    expect run_command("first third saves").exit_code == 1
+
+    expect run_command("first second saves --out halfway").exit_code == 0
+    expect run_command("second third halfway --out out").exit_code == 0
+    expect saves.decode(read_file("out") else "").saves
+      == [Save { reader: "Ann", path: ["Pardon the king"], passage: "Dawn", flags: ["kind"] }]
+  })
+}

@@ -11,10 +11,10 @@ fn report_on(old_source: Str, new_source: Str, path: List<Text>) -> List<Text> {
 const gate = ":: A / Gate. / [[Go -> B]] sets in / :: B / The hall is dark."
 
 test "renames, rewrites, reworded choices and changed flags are listed" {
-  revised = ":: A / Gate. / [[Enter -> X]] sets warm / :: X / The hall is lit."
+  revised = ":: A / Gate. / [[GO! -> X]] sets warm / :: X / The hall is lit."
   expect report_on(gate, revised, ["Go"]) == [
     "Passages: 2 in the old draft, 2 in the new, 2 paired",
-    `  in "A", the choice "Go" is now "Enter"`,
+    `  in "A", the choice "Go" is now "GO!"`,
     `  "B" is now "X" and was rewritten (75% alike)`,
     "",
     "Paths: 1 whole, 0 broken",

@@ -23,12 +23,12 @@ fn at_climb(obstacle: Obstacle) -> Break {
 }
 
 test "a whole path gets the new draft's labels, passage and flags" {
-  revised = original.replace("Tower", "Roof").replace("Climb", "Go up").replace("dizzy", "proud")
+  revised = original.replace("Tower", "Roof").replace("Climb", "Go up").replace("inside", "proud")
   save = Save {
     reader: "ann",
     path: ["Enter", "Take the key", "Go up"],
     passage: "Roof",
-    flags: ["inside", "key", "proud"],
+    flags: ["dizzy", "key", "proud"],
   }
 
   expect climb(revised) == Update { save, broken: none }
