@@ -286,3 +286,25 @@ test "a label and its flags can both be changed in two revisions, in either orde
       == [Save { reader: "Ann", path: ["Pardon the king"], passage: "Dawn", flags: ["kind"] }]
   })
 }
+
+const ann_at_dawn = "Paths: 1 whole, 0 broken\n  \"Ann\" is at \"Dawn\""
+
+test "a choice can lead to the first passage of a joined chapter" with scenarios {
+  joined = king_draft.replace("\n", "\r\n").replace("::", "\u{feff}::")
+  with_tool(() => {
+    expect dry_run(king_draft, joined, [ann_spared()])
+      == reported(0, "Passages: 2 in the old draft, 2 in the new, 2 paired\n\n{ann_at_dawn}")
+  })
+}
+
+test "a joined chapter isn't added to the passage before it" with scenarios {
+  joined = "{king_draft}\u{feff}:: Appendix\nA list of kings.\n\u{feff}[[Back -> Hall]]\n"
+  passages = """
+    Passages: 2 in the old draft, 3 in the new, 2 paired
+      "Appendix" in the new draft is unpaired
+    """
+
+  with_tool(() => {
+    expect dry_run(king_draft, joined, [ann_spared()]) == reported(0, "{passages}\n\n{ann_at_dawn}")
+  })
+}
