@@ -289,6 +289,36 @@ test "a story that's written out reads back the same" (seed: u64) {
   expect draft.parse(written(mixed)) == mixed
 }
 
+// These lines as editors might save them. A chapter that's empty leaves a second byte-order mark.
+fn as_saved(edit rng: Rng, lines: [Text]) -> Text {
+  lines.map(line => "\u{feff}".repeat(rng.below(3)) + line + "\n").join("")
+}
+
+// The story's lines, with some indented, and blank ones among them.
+fn random_lines(edit rng: Rng, story: Story) -> List<Text> {
+  var lines = List<Text>()
+  for line in written(story).lines() {
+    lines.grow_by(rng.below(3), "")
+    lines.push(" ".repeat(rng.below(2)) + line)
+  }
+
+  lines
+}
+
+test "a draft reads the same however its lines were saved, and so do its errors" (seed: u64) {
+  var rng = random.new(seed)
+  story = random_story(edit rng)
+  var lines = random_lines(edit rng, story)
+  expect draft.parse(as_saved(edit rng, lines)) == story
+
+  at = rng.below(lines.size + 1)
+  lines.insert(at, "::")
+  expect draft.parse(as_saved(edit rng, lines)) fails draft.Error {
+    line_number: at + 1,
+    problem: :no_name,
+  }
+}
+
 // A plain model of likeness, for the texts above.
 fn words_of(passage: Passage) -> List<Text> {
   passage.text.lower_ascii().trim_chars(ascii_set(".!")).words().map(word => Text(word))
