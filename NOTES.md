@@ -35,6 +35,7 @@
    question).
 8. No choice in my updated save differs from the one that I took in both its words and the flags
    that it sets.
+9. A draft reads the same whether or not its lines begin with a byte-order mark.
 
 ## Other rules that a user would notice
 - Two texts are identical if they differ only in spacing, line breaks or how accents are encoded.

@@ -21,7 +21,7 @@ pub data Error { line_number: Int, problem: Problem }
 
 pub fn parse(source: Str) -> Story {
   composed = unicode.nfc(source)  // Editors differ in how they encode an accent.
-  lines = composed.trim_prefix("\u{feff}").lines().map(line => unicode.trim(line))
+  lines = composed.lines().map(line => unicode.trim(without_byte_order_marks(line)))
   places = find_places(lines)
   var passages = List<Passage>()
   for index, line in lines {
@@ -32,6 +32,12 @@ pub fn parse(source: Str) -> Story {
 
   if passages.is_empty() { fail Error { line_number: 1, problem: :no_passages } }
   Story { passages }
+}
+
+// A draft may be joined from files that each begin with a mark, and an empty one is only its mark.
+fn without_byte_order_marks(line: Str) -> Str {
+  (_, rest) = unicode.split_prefix_where(line, c => c == '\u{feff}')
+  rest
 }
 
 fn heading_name(line: Str) -> Str? { unicode.trim(try line.strip_prefix("::")) }
