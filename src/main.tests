@@ -308,3 +308,19 @@ test "a joined chapter isn't added to the passage before it" with scenarios {
     expect dry_run(king_draft, joined, [ann_spared()]) == reported(0, "{passages}\n\n{ann_at_dawn}")
   })
 }
+
+test "a draft whose lines end in CR alone keeps its readers" with scenarios {
+  with_tool(() => {
+    expect dry_run(king_draft, king_draft.replace("\n", "\r"), [ann_spared()])
+      == reported(0, "Passages: 2 in the old draft, 2 in the new, 2 paired\n\n{ann_at_dawn}")
+  })
+}
+
+test "each kind of line end counts as one in the line number of an error" with scenarios {
+  mixed = ":: Hall\r\nThe king kneels\rbefore you.\n\r[[Spare the king -> Dusk]] sets merciful\r"
+    + ":: Dawn\rThe sun comes up over the city.\r"
+  with_tool(() => {
+    expect dry_run(king_draft, mixed, [ann_spared()])
+      == refused("new:5: this choice leads to a passage that doesn't exist")
+  })
+}
