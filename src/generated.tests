@@ -291,7 +291,16 @@ test "a story that's written out reads back the same" (seed: u64) {
 
 // These lines as editors might save them. A chapter that's empty leaves a second byte-order mark.
 fn as_saved(edit rng: Rng, lines: [Text]) -> Text {
-  lines.map(line => "\u{feff}".repeat(rng.below(3)) + line + "\n").join("")
+  var source = ""
+  for line in lines {
+    source.add("\u{feff}".repeat(rng.below(3)) + line)
+
+    // Straight after a CR, an LF would be part of that line's end.
+    ends = ["\r", "\r\n", "\n"]
+    source.add(ends[rng.below(if source.ends_with("\r") { 2 } else { 3 })])
+  }
+
+  source
 }
 
 // The story's lines, with some indented, and blank ones among them.
