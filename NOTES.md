@@ -35,7 +35,8 @@
    question).
 8. No choice in my updated save differs from the one that I took in both its words and the flags
    that it sets.
-9. A draft reads the same whether or not its lines begin with a byte-order mark.
+9. A draft reads the same whichever line ends it has, and whether or not its lines begin with a
+   byte-order mark.
 
 ## Other rules that a user would notice
 - Two texts are identical if they differ only in spacing, line breaks or how accents are encoded.
@@ -61,5 +62,5 @@
 - A broken path never resumes, even if its later passages are still there. So if the new draft opens
   with a different passage, every path is broken at the start.
 - A choice that leads to a missing passage is an error in either draft, and so is `[[` within prose.
-- Lines end with LF or CR LF. A draft with any other line ending is read as one long line.
+- Each LF, CR LF or CR alone counts as one line end in the line number of an error.
 - A reader may have several saves. A field that a save doesn't define is refused, and not dropped.

@@ -37,8 +37,8 @@ label that's unique in its passage and the passage that it leads to. `[[Jetty]]`
 `[[Jetty -> Jetty]]`. A choice is legal if all the flags that it `needs` are set, and none of those
 after `unless`. A flag is one word. Every other line is the passage's text.
 
-A byte-order mark at the start of any line is ignored, so a draft can be joined from chapter files,
-as long as each ends its last line.
+Lines may end in LF, CR LF or CR, in any mix. A byte-order mark at the start of any line is ignored,
+so a draft can be joined from chapter files, as long as each ends its last line.
 
 ## Saves
     {"saves": [{"reader": "Ann", "path": ["Climb to the cottage", "Take the key"]}]}

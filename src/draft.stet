@@ -21,7 +21,8 @@ pub data Error { line_number: Int, problem: Problem }
 
 pub fn parse(source: Str) -> Story {
   composed = unicode.nfc(source)  // Editors differ in how they encode an accent.
-  lines = composed.lines().map(line => unicode.trim(without_byte_order_marks(line)))
+  with_lf_ends = composed.replace("\r\n", "\n").replace("\r", "\n")
+  lines = with_lf_ends.lines().map(line => unicode.trim(without_byte_order_marks(line)))
   places = find_places(lines)
   var passages = List<Passage>()
   for index, line in lines {

@@ -65,7 +65,8 @@ test "a damaged draft is read, or refused at one of its lines" (position: u16, i
   at = Int(position) % sample.size
   damaged = "{sample.first_bytes(at)}{insert}{sample.last_bytes(sample.size - at - 1)}"
   _ = parse(damaged) catch e {
-    expect 1 <= e.line_number <= damaged.lines().size
+    lone_crs = damaged.count("\r") - damaged.count("\r\n")
+    expect 1 <= e.line_number <= damaged.lines().size + lone_crs
     return
   }
 }
