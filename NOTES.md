@@ -1,27 +1,10 @@
 # Notes
 
 ## Open questions about the spec
-- **Is renaming the target of a `[[Jetty]]` link only a rename?** It rewords the choice too, and in
-  two cases that goes against rule 7. `[[Jetty -> Pier]]` avoids both.
-  - A passage takes a name that another had, as when passages swap names or are renumbered. The
-    label now leads to another text, just as if the author had moved the texts, so the reader stops
-    there. If the two texts are identical, the reader is moved to the other one, with its flags, and
-    the path counts as whole. The alternative is to have a short link follow its passage, so that
-    swapping the texts of `[[Spare]]` and `[[Kill]]` would swap the readers' choices.
-  - Passages with identical text lose the labels that alone told them apart, so rule 4 leaves them
-    unpaired, and the reader stops there.
-- **When a passage is split in two, which half is the passage?** Today links can outweigh wording.
-  A half that gets five of its choices wins over one that keeps nearly all of its text, and readers
-  then stop before both. The alternative is to prefer the half that the same choice leads to.
-- **Should a reader be carried through a passage that the author has inserted into their path?**
-  Today they aren't, even if it has only one way out. The path counts as broken just before it, so
-  nobody is given a choice that they didn't make. A new opening passage therefore sends every reader
-  back to the start.
-- **Should a passage's name count as evidence?** The spec says "by text and links", so it doesn't.
-- **What makes a choice legal?** The spec only says that choices set flags. Here a choice can also
-  need a flag, or be closed by one. Nothing clears a flag.
-- **What about a save that doesn't fit the old draft?** It most likely belongs to another draft, so
-  the run is refused and nothing is written. Leaving it out would lose a reader.
+- **Should a byte-order mark in the middle of a line begin a new line?** It lands there when a
+  chapter file doesn't end its last line. Today it doesn't, so the next chapter's first heading
+  becomes part of that line. After prose, and if no choice leads to that heading, its text and
+  choices are silently added to the passage before.
 
 ## Rules that must always hold
 1. My updated save is a place that I could reach by legal choices in the new draft.
@@ -31,8 +14,7 @@
 4. Passages with identical text are told apart by their links, or left unpaired.
 5. No passage is paired with two others.
 6. Nobody's save is lost, and the drafts and the recorded paths are never overwritten.
-7. If the author only renames or reorders passages, I keep my whole path (but see the first
-   question).
+7. If the author only renames or reorders passages, and keeps the labels, I keep my whole path.
 8. No choice in my updated save differs from the one that I took in both its words and the flags
    that it sets.
 9. A draft reads the same whichever line ends it has, and whether or not its lines begin with a
@@ -43,10 +25,14 @@
 - How an accent is encoded doesn't matter in a name, a label or a flag either, in a draft or a save.
   Updated saves have those in the composed form (NFC), whichever form the new draft uses.
 - A text that appears exactly once in each draft is always paired, unless it's empty.
+- A passage's name is never evidence for a pair.
 - Other passages are paired when each is clearly the other's best match. That takes wording that's
   50% alike, or 25% and a shared neighbor. Failing that, it takes the same choice leading to both,
   both opening the story, three links in common (a link whose label changed counts for half), or
   the same text without words and a shared neighbor.
+- When a passage is split, each half is weighed by its wording and links like any other passage. So
+  a half that gets five of its choices can win over one that keeps nearly all of its text, and
+  readers then stop before both.
 - If later links contradict the pair of a passage whose text recurs, that pair is withdrawn, along
   with any that rested on it. The passage may then be paired with another that its links single out.
 - Likeness ignores case, punctuation, symbols and word order, and counts rare words for more.
@@ -57,10 +43,21 @@
 - A label that's only punctuation has no words to keep, so any change to it is a rewording.
 - Punctuation separates words, so "Dont" and "Don't" are different words.
 - A choice that keeps its label but leads to another passage breaks the path.
+- A short link's name is its label, so renaming its target rewords the choice. That can cost readers
+  in two ways:
+  - A passage takes a name that another had, as when passages swap names or are renumbered. The
+    label now leads to another text, so the reader stops there. If the two texts are identical, the
+    reader is moved to the other one, with its flags, and the path counts as whole.
+  - Passages with identical text lose the labels that alone told them apart, so rule 4 leaves them
+    unpaired, and the reader stops there.
+- A passage that's inserted into a reader's path breaks it just before that passage, even if it has
+  only one way out.
+- Only its `needs` and `unless` can make a choice illegal, and nothing clears a flag.
 - If a choice is closed by a condition that it always had, the report says that the path now sets
   that flag, or no longer does, so that the author mends the earlier choice.
 - A broken path never resumes, even if its later passages are still there. So if the new draft opens
   with a different passage, every path is broken at the start.
 - A choice that leads to a missing passage is an error in either draft, and so is `[[` within prose.
 - Each LF, CR LF or CR alone counts as one line end in the line number of an error.
+- One save that doesn't fit the old draft refuses the whole run, and nothing is written.
 - A reader may have several saves. A field that a save doesn't define is refused, and not dropped.

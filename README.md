@@ -50,7 +50,8 @@ with its path.
 ## Revising without stopping readers
 A choice that keeps its label, or changes only its case and punctuation, may set other flags. A
 choice whose words have changed must lead to the same passage and set exactly the same flags, in any
-order. Otherwise it has no match, and its readers stop before it.
+order. Otherwise it has no match, and its readers stop before it. They also stop if two choices with
+the same target and flags are reworded at once, since nothing tells those apart.
 
 To change both a label and its flags, make two revisions, one after the other. Change the label, and
 run the command with `--out`. Then change the flags, and run it from that draft, on those updated
@@ -60,6 +61,11 @@ A replaced choice that leads to the same passage and sets the same flags can't b
 reworded one, so it still matches. If "Spare the king" becomes "Kill the king" and neither sets a
 flag, its readers have killed him, and their paths count as whole. The report lists every label that
 changed, so read it. To stop those readers, have the new choice set a flag of its own.
+
+If you renumber passages or swap their names, use the long form of links, and keep the labels:
+`[[Row ashore -> 2]]` can become `[[Row ashore -> 3]]`. A short link's name is its label, so
+renaming its target rewords the choice. That can stop readers, or move one to the wrong one of two
+identical passages.
 
 ## What's proved
 The proofs begin with the drafts and saves as they were read. They cover every run that finishes,
@@ -108,10 +114,11 @@ Each draft has an opening, every choice leads to a passage, and no label is repe
   no clear match between texts that don't recur is missed.
 - That a reworded choice is matched when it should be, and with the right one. This is compared with
   a plain model on random choices.
-- That renaming and reordering passages keeps a path through identical or empty texts, or through
-  `[[Jetty]]` links that change with the name. NOTES.md has two kinds of such renames, including
-  renumbering, that break a path or can move a reader to the wrong one of two identical passages.
-- Reading drafts and saves, the report, the messages and the exit codes.
+- That renaming and reordering passages, with the labels kept, keeps a path through identical or
+  empty texts. So does renaming the targets of `[[Jetty]]` links, but for two cases in NOTES.md.
+- That a draft reads the same, with errors on the same lines, whichever line ends it has and
+  whichever lines begin with a byte-order mark. This is tried on random drafts.
+- The rest of reading drafts and saves, the report, the messages and the exit codes.
 - That an input is recognized under another name, and that a crash leaves the output file old or
   new, never a part.
 

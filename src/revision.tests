@@ -68,7 +68,7 @@ test "a new opening sends the reader to the start" {
     == Update { save, broken: :other_opening }
 }
 
-// See the first open question in NOTES.md.
+// See the rule on short links in NOTES.md.
 test "a rename isn't guessed at if it swaps short links, or rewords all that tells twins apart" {
   (old_ends, new_ends, obstacle) = each(
     (
@@ -89,7 +89,7 @@ test "a rename isn't guessed at if it swaps short links, or rewords all that tel
   expect revision.replay("ann", [step]).broken == :at_step(step, obstacle)
 }
 
-// See the first open question in NOTES.md.
+// See the rule on short links in NOTES.md.
 test "renumbering passages under short links breaks paths, or can move a reader to a twin" {
   fork = ":: 1 / Gate. / [[2]] sets left / [[3]] sets right / :: 2 / Ice. / :: 3 / Sand."
   renumbered = fork.replace("3", "4").replace("2", "3")
