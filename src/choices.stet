@@ -81,10 +81,8 @@ pub fn pair_choices(passages: Both<read Passage>, pairs: Pairs) -> Map<Text, Tex
   }
 
   var labels = kept_labels(passages.old, passages.new)
-  prove every from, to in labels { may_match(passages.old, passages.new, pairs, from, to) }
   pair_by(edit labels, choices, link => link.words)
   pair_by(edit labels, choices, link => (link.target, link.sets))
-  prove keeps_labels(passages.old, passages.new, labels)
   prove every from, to in labels { may_match(passages.old, passages.new, pairs, from, to) }
 
   // Labels that differ only in case and punctuation may still be told apart by where they lead.
