@@ -1,24 +1,30 @@
 # Notes
 
 ## Open questions about the spec
-- **Should a byte-order mark in the middle of a line begin a new line?** It lands there when a
-  chapter file doesn't end its last line. Today it doesn't, so the next chapter's first heading
-  becomes part of that line. After prose, and if no choice leads to that heading, its text and
-  choices are silently added to the passage before.
+- **May a bridge begin at a new opening that's paired?** That happens when a later passage is moved
+  to the front, and its only choice leads to the old opening. Today "a new opening" means an
+  unpaired one, as it does for a bridge that cuts, so every path is broken at the start.
+- **May a reader be left before their own last choice, if it was one of several and is now forced?**
+  Today they are, since the rest of the bridge is forced in the new draft. They can only take that
+  choice again, but until they do, it and its flags aren't in their save.
 
 ## Rules that must always hold
 1. My updated save is a place that I could reach by legal choices in the new draft.
 2. My updated save has exactly the flags that those choices set.
 3. If my path is broken, I stop at its last valid passage, no sooner and no later, and the author
-   is told where.
+   is told where. With `--bridge`, a bridged step is valid.
 4. Passages with identical text are told apart by their links, or left unpaired.
 5. No passage is paired with two others.
 6. Nobody's save is lost, and the drafts and the recorded paths are never overwritten.
 7. If the author only renames or reorders passages, and keeps the labels, I keep my whole path.
 8. No choice in my updated save differs from the one that I took in both its words and the flags
-   that it sets.
+   that it sets. A forced choice that a bridge adds stands for none of mine.
 9. A draft reads the same whichever line ends it has, and whether or not its lines begin with a
    byte-order mark.
+10. No decision is made for me or taken from me: every choice that a bridge adds to my path, or
+    leaves out of it, is forced.
+11. `--bridge` never costs me anything: my updated path begins with the one that I'd have without
+    it, and is the same if that one is whole.
 
 ## Other rules that a user would notice
 - Two texts are identical if they differ only in spacing, line breaks or how accents are encoded.
@@ -32,7 +38,7 @@
   the same text without words and a shared neighbor.
 - When a passage is split, each half is weighed by its wording and links like any other passage. So
   a half that gets five of its choices can win over one that keeps nearly all of its text, and
-  readers then stop before both.
+  without `--bridge`, readers then stop before both.
 - If later links contradict the pair of a passage whose text recurs, that pair is withdrawn, along
   with any that rested on it. The passage may then be paired with another that its links single out.
 - Likeness ignores case, punctuation, symbols and word order, and counts rare words for more.
@@ -50,14 +56,37 @@
     reader is moved to the other one, with its flags, and the path counts as whole.
   - Passages with identical text lose the labels that alone told them apart, so rule 4 leaves them
     unpaired, and the reader stops there.
-- A passage that's inserted into a reader's path breaks it just before that passage, even if it has
-  only one way out.
+- Without `--bridge`, a passage that's inserted into a reader's path breaks it just before that
+  passage, even if it has only one way out.
 - Only its `needs` and `unless` can make a choice illegal, and nothing clears a flag.
 - If a choice is closed by a condition that it always had, the report says that the path now sets
   that flag, or no longer does, so that the author mends the earlier choice.
 - A broken path never resumes, even if its later passages are still there. So if the new draft opens
-  with a different passage, every path is broken at the start.
+  with a different passage, every path that no bridge carries past it is broken at the start.
 - A choice that leads to a missing passage is an error in either draft, and so is `[[` within prose.
+- A byte-order mark in mid-line doesn't begin a new line, so a heading after it is part of that line.
 - Each LF, CR LF or CR alone counts as one line end in the line number of an error.
 - One save that doesn't fit the old draft refuses the whole run, and nothing is written.
 - A reader may have several saves. A field that a save doesn't define is refused, and not dropped.
+
+With `--bridge`:
+- Wherever a path would break, a bridge is tried first. A choice is forced if it's the only one in
+  its passage. One of two isn't, even if the other is closed.
+- A bridge that adds replaces one choice between paired passages by a way through unpaired ones. One
+  choice on it has exactly the reader's label, and the others are forced. An unpaired new opening's
+  forced choices are taken likewise, if they lead to the old opening's partner.
+- A bridge that cuts replaces a stretch through unpaired passages by one choice. That has exactly
+  the label of one choice on the stretch, and the others were forced. An unpaired old opening's
+  forced choices are dropped likewise, if they led to the new opening's partner.
+- No bridge both adds and cuts. Where there's no bridge, no part of one is taken, and the reason for
+  the break is the usual one. That includes a reader who was saved inside a cut passage.
+- Added choices set their flags, and dropped ones don't.
+- If a path ends with a bridge that adds, it's whole, and the reader is left at the first of the
+  bridge's unpaired passages from which the rest of it is forced, if there is one.
+- "After 2 of 5 choices" counts recorded choices, with the dropped and without the added. `unread`
+  lists the new draft's unpaired passages in which the updated path takes a choice, and `cut` the
+  old draft's passages that bridges left out. Each gives a name once, in the order first met.
+- If several choices would do for a bridge that cuts, it takes the one whose label the reader took
+  first. One that's closed doesn't count.
+- Every choice on a bridge must be legal in its turn, even those that the reader is left before.
+- A path that breaks just after a bridge that adds stops at the far end of that bridge.
