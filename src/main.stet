@@ -21,6 +21,7 @@ data Options {
   new_draft: cli.File,
   saves: cli.File,
   out: cli.File?,  // write the updated saves here (without it, only report)
+  bridge: Bool,    // carry readers across passages that were added, cut, split or joined
 }
 
 Options is cli.Cli { old_draft as "OLD", new_draft as "NEW", saves as "SAVES" }
@@ -82,7 +83,7 @@ fn run(options: Options) -> Bool {
 
   // What's written is the update of every save that was read, from the old draft to the new.
   claim before write_saves(_, outcomes) {
-    any readers.update_all(revision, recorded) returned _ {
+    any readers.update_all(revision, recorded, _) returned _ {
       are_outcomes_of(revision, recorded, outcomes)
         and (any read_draft(path) returned story {
           path == options.old_draft.path() and story == revision.drafts.old
@@ -109,7 +110,7 @@ fn run(options: Options) -> Bool {
 
   recorded = read_saves(options.saves.path()).saves
   revision = Revision(drafts)
-  outcomes = readers.update_all(revision, recorded) catch bad {
+  outcomes = readers.update_all(revision, recorded, options.bridge) catch bad {
     fail Failure.bad_input(
       bad.list.map(save => report.bad_save(revision.drafts.old, recorded, save))
     )

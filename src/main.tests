@@ -197,11 +197,16 @@ fn ann_climbed() -> Save {
 }
 
 // Writes these inputs, and runs the command on them without --out.
-fn dry_run(old_source: Str, new_source: Str, recorded: List<Save>) -> CommandResult {
+fn dry_run(
+  old_source: Str,
+  new_source: Str,
+  recorded: List<Save>,
+  options: Str = "",
+) -> CommandResult {
   write_file("old", old_source)
   write_file("new", new_source)
   write_file("saves", saves.encode(SaveFile { saves: recorded }))
-  run_command("old new saves")
+  run_command("old new saves {options}")
 }
 
 fn reported(exit_code: u8, report_text: Str) -> CommandResult {
@@ -322,5 +327,94 @@ test "each kind of line end counts as one in the line number of an error" with s
   with_tool(() => {
     expect dry_run(king_draft, mixed, [ann_spared()])
       == refused("new:5: this choice leads to a passage that doesn't exist")
+  })
+}
+
+// So that a passage fits on one line of these drafts, " / " also breaks a line.
+fn bridged_run(old_source: Str, new_source: Str, recorded: List<Save>) -> CommandResult {
+  dry_run(old_source.replace(" / ", "\n"), new_source.replace(" / ", "\n"), recorded, "--bridge")
+}
+
+test "a bridge crosses a split passage each time, and the report names it once" with scenarios {
+  earlier = """
+    :: Gate / The gate stands open. / [[Go in -> Yard]]
+    :: Yard / Geese wander between carts. / [[Climb -> Stair]] sets tired / [[Look down -> Well]]
+    :: Stair / Worn steps wind up into darkness.
+    :: Well / Something glints far below. / [[Step back -> Yard]]
+    """
+
+  later = """
+    :: Gate / The gate stands open. / [[Go in -> Yard]]
+    :: Yard / Geese wander between carts. / [[Continue -> Yard 2]]
+    :: Yard 2 / One hisses at strangers. / [[Climb -> Stair]] sets tired / [[Look down -> Well]]
+    :: Stair / Worn steps wind up into darkness.
+    :: Well / Something glints far below. / [[Step back -> Yard]]
+    """
+
+  recorded = [
+    Save { reader: "Ann", path: ["Go in", "Look down", "Step back", "Climb"] },
+    Save { reader: "Bo", path: ["Go in"] },
+  ]
+
+  report_text = """
+    Passages: 4 in the old draft, 5 in the new, 4 paired
+      "Yard 2" in the new draft is unpaired
+
+    Paths: 2 whole, 0 broken
+      "Ann" is at "Stair"
+        unread: "Yard 2"
+      "Bo" is at "Yard"
+    """
+
+  with_tool(() => {
+    expect bridged_run(earlier, later, recorded) == reported(0, report_text)
+  })
+}
+
+test "no bridge goes through a fork, a closed choice or a circle" with scenarios {
+  earlier = """
+    :: Gate / The gate stands open. / [[Go in -> Yard]] / [[Climb -> Stair]]
+      [[Look down -> Well]]
+    :: Yard / Geese wander between carts.
+    :: Stair / Worn steps wind up into darkness.
+    :: Well / Something glints far below.
+    """
+
+  later = """
+    :: Gate / The gate stands open. / [[Go in -> Fork]] / [[Climb -> Door]]
+      [[Look down -> Mist]]
+    :: Fork / Paths part beside an oak. / [[Walk -> Yard]] / [[Fly -> Yard]] needs wings
+    :: Door / Iron bars block any entry. / [[Unlock it -> Stair]] needs key
+    :: Mist / Nothing but grey all around. / [[Wander -> Bog]]
+    :: Bog / Mud swallows both boots. / [[Wade -> Mist]]
+    :: Yard / Geese wander between carts.
+    :: Stair / Worn steps wind up into darkness.
+    :: Well / Something glints far below.
+    """
+
+  recorded = [
+    Save { reader: "Ann", path: ["Go in"] },
+    Save { reader: "Bo", path: ["Climb"] },
+    Save { reader: "Cy", path: ["Look down"] },
+  ]
+
+  report_text = """
+    Passages: 4 in the old draft, 8 in the new, 4 paired
+      "Fork" in the new draft is unpaired
+      "Door" in the new draft is unpaired
+      "Mist" in the new draft is unpaired
+      "Bog" in the new draft is unpaired
+
+    Paths: 0 whole, 3 broken
+      "Ann" stops at "Gate", after 0 of 1 choice (was at "Yard")
+        the choice "Go in" led to "Yard", and now leads to another passage, "Fork"
+      "Bo" stops at "Gate", after 0 of 1 choice (was at "Stair")
+        the choice "Climb" led to "Stair", and now leads to another passage, "Door"
+      "Cy" stops at "Gate", after 0 of 1 choice (was at "Well")
+        the choice "Look down" led to "Well", and now leads to another passage, "Mist"
+    """
+
+  with_tool(() => {
+    expect bridged_run(earlier, later, recorded) == reported(1, report_text)
   })
 }

@@ -68,18 +68,29 @@ pub fn Reading.choose(edit self, label: Text) -> Refusal? {
   claim if result is some(reason) { is_true_refusal(@story, @path, label, reason) }
 
   choice = @story.passages[@place].choice(label) else return :no_such_choice
-  if refusal(choice, @flags) is some(reason) { return reason }
+  if refusal(choice, flag => @flags.has(flag)) is some(reason) { return reason }
   @path.push(label)
   @place = choice.target
   @flags.extend(choice.sets)
   none
 }
 
-fn refusal(choice: Choice, flags: Set<Text>) -> Refusal? {
-  if choice.needs.first_where(flag => not flags.has(flag)) is some(flag) {
-    return :lacks_flag(flag)
+// Whether each of these choices would be legal in its turn. Trying them on a copy of the reading
+// would take as long as its whole path.
+pub fn Reading.allows(self, labels: [Text]) -> Bool {
+  var place = @place, gained = Set<Text>()
+  for label in labels {
+    choice = @story.passages[place].choice(label) else return false
+    if refusal(choice, flag => @flags.has(flag) or gained.has(flag)) is not none { return false }
+    place = choice.target
+    gained.extend(choice.sets)
   }
 
-  if choice.unless.first_where(flag => flags.has(flag)) is some(flag) { return :has_flag(flag) }
+  true
+}
+
+fn refusal(choice: Choice, is_set: fn(Text) -> Bool) -> Refusal? {
+  if choice.needs.first_where(flag => not is_set(flag)) is some(flag) { return :lacks_flag(flag) }
+  if choice.unless.first_where(flag => is_set(flag)) is some(flag) { return :has_flag(flag) }
   none
 }

@@ -26,3 +26,14 @@ test "an illegal choice is refused, and changes nothing" {
   expect reading.choose("Take the key") is none
   expect reading.choose("Take the key") == :has_flag("key")
 }
+
+test "looking ahead counts the flags that are set so far, and those set on the way" {
+  story = draft.parse(house)
+  var reading = Reading(story)
+  expect reading.allows([]) and reading.allows(["Take the key", "Unlock the door"])
+  expect not reading.allows(["Take the key", "Take the key"])
+  expect not reading.allows(["Unlock the door"]) and not reading.allows(["Sing"])
+
+  expect reading.choose("Take the key") is none
+  expect reading.allows(["Unlock the door"]) and not reading.allows(["Take the key"])
+}

@@ -31,7 +31,7 @@ pub spec fn are_outcomes_of(revision: Revision, recorded: [Save], outcomes: [Out
     and every index, outcome in outcomes { is_outcome_of(revision, recorded[index], outcome) }
 }
 
-pub fn update_all(revision: Revision, recorded: [Save]) -> List<Outcome> {
+pub fn update_all(revision: Revision, recorded: [Save], may_bridge: Bool = false) -> List<Outcome> {
   claim succeeds == every save in recorded { fits(revision.drafts.old, save) }
   claim if succeeds { are_outcomes_of(revision, recorded, result) }
 
@@ -48,7 +48,7 @@ pub fn update_all(revision: Revision, recorded: [Save]) -> List<Outcome> {
       continue
     }
 
-    update = revision.replay(save.reader, route.steps)
+    update = revision.replay(save.reader, route.steps, may_bridge)
     proof unchanged_path_is_kept(revision, save.path, route.steps, update)
     proof no_choice_is_replaced(revision, save.path, route.steps, update)
     outcomes.push(Outcome { update, route })

@@ -91,7 +91,7 @@ fn outcome_lines(revision: Revision, outcome: Outcome) -> List<Text> {
   here = quoted(save.passage else panic("an updated save has a passage"))
   var lines = List<Text>()
   if outcome.update.broken is some(broken) {
-    progress = "after {save.path.size} of {outcome.route.steps.size.with_noun("choice")}"
+    progress = "after {outcome.update.kept} of {outcome.route.steps.size.with_noun("choice")}"
     was_at = name_of(revision.drafts.old, outcome.route.end)
     lines.push("  {quoted(save.reader)} stops at {here}, {progress} (was at {was_at})")
     lines.push("    {explain(revision, broken)}")
@@ -99,12 +99,25 @@ fn outcome_lines(revision: Revision, outcome: Outcome) -> List<Text> {
     lines.push("  {quoted(save.reader)} is at {here}")
   }
 
+  unread = unpaired_names(revision, :new, outcome.update.crossed)
+  if not unread.is_empty() { lines.push("    unread: {unread.join(", ")}") }
+
   flags = Set.of(save.flags else panic("an updated save has flags"))
   lost = outcome.route.flags.difference(flags)
   gained = flags.difference(outcome.route.flags)
   if not lost.is_empty() { lines.push("    flags lost: {flag_list(lost)}") }
   if not gained.is_empty() { lines.push("    flags gained: {flag_list(gained)}") }
   lines
+}
+
+// The unpaired passages in which these steps are taken, each once, in the order first met.
+fn unpaired_names(revision: Revision, side: Side, steps: [Step]) -> List<Text> {
+  var places = Set<Place>()
+  for step in steps {
+    if revision.matching.pairs.partner(side, step.from) is none { places.add(step.from) }
+  }
+
+  places.map(place => name_of(revision.drafts.on(side), place))
 }
 
 fn flag_list(flags: Set<Text>) -> Text {

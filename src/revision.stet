@@ -1,4 +1,5 @@
 // Replays a recorded path in the new draft.
+import ./bridges { Bridge }
 import ./choices { are_choices_paired, has_same_words, sets_same_flags }
 import ./matching { Matching, pairs_unchanged }
 import ./pairs { Both, Pairs }
@@ -68,8 +69,12 @@ pub type Obstacle =
   | leads_elsewhere(Place)
   | closed(Refusal)
 
-// The updated save's path has one choice for each step that was kept.
-pub data Update { save: Save, broken: Break? }
+pub data Update {
+  save: Save,
+  kept: Size,                // how many of the recorded choices the reader got past
+  crossed: List<Step> = [],  // the choices that the updated path takes on bridges
+  broken: Break?,
+}
 
 // Whether, after `path`, the step's counterpart is legal and leads to its passage's partner.
 spec fn can_follow(revision: Revision, path: [Text], step: Step) -> Bool {
@@ -122,28 +127,48 @@ pub spec fn has_true_reason(revision: Revision, update: Update) -> Bool {
   }
 }
 
-pub fn Revision.replay(self, reader: Str, steps: [Step]) -> Update {
+pub fn Revision.replay(self, reader: Str, steps: [Step], may_bridge: Bool = false) -> Update {
   proved require is_connected(@drafts.old, steps)
   claim result.save.reader == reader
   claim is_reachable(@drafts.new, result.save)
-  claim stops_at_last_valid(self, steps, result)
+  claim if not may_bridge { stops_at_last_valid(self, steps, result) }
   claim has_true_reason(self, result)
 
-  var reading = Reading(@drafts.new)
-  if @new_place(start) != start {
-    return Update { save: Save.of(reader, reading), broken: :other_opening }
-  }
+  var progress = Progress { reading: Reading(@drafts.new) }
+  if @new_place(start) != start { return progress.update(reader, :other_opening) }
 
-  for index, step in steps {
-    invariant reading.path.size == index and retraces(self, reading.path, steps)
-    invariant @new_place(if index == 0 { start } else { steps[index - 1].to }) == reading.place
+  while steps.get(progress.kept) is some(step) {
+    obstacle = @follow(edit progress.reading, step) else {
+      progress.kept += 1
+      continue
+    }
 
-    if @follow(edit reading, step) is some(obstacle) {
-      return Update { save: Save.of(reader, reading), broken: :at_step(step, obstacle) }
+    if may_bridge
+        and bridges.find(@drafts, @matching.pairs, progress.reading, steps[progress.kept..])
+          is some(bridge) {
+      progress.cross(bridge)
+    } else {
+      return progress.update(reader, :at_step(step, obstacle))
     }
   }
 
-  Update { save: Save.of(reader, reading), broken: none }
+  progress.update(reader, none)
+}
+
+// An update in the making.
+type Progress { reading: Reading, kept: Size = 0, crossed: List<Step> = [] }
+
+fn Progress.cross(edit self, bridge: Bridge) {
+  for step in bridge.way {
+    if @reading.choose(step.label) is not none { panic("a bridge is legal") }
+  }
+
+  @kept += bridge.span
+  @crossed.extend(bridge.way)
+}
+
+fn Progress.update(self, reader: Str, broken: Break?) -> Update {
+  Update { save: Save.of(reader, @reading), kept: @kept, crossed: @crossed, broken }
 }
 
 // Takes the step in the new draft, or says why it can't be taken.

@@ -31,41 +31,48 @@ test "a whole path gets the new draft's labels, passage and flags" {
     flags: ["dizzy", "key", "proud"],
   }
 
-  expect climb(revised) == Update { save, broken: none }
+  expect climb(revised) == Update { save, kept: 3, broken: none }
 }
 
 test "a path stops before a passage that's gone, without that choice's flags" {
   revised = original.replace("Climb", "Dig").replace("You can see for miles", "A damp cellar")
   expect climb(revised)
-    == Update { save: on_stairs(["inside", "key"]), broken: at_climb(:passage_gone) }
+    == Update { save: on_stairs(["inside", "key"]), kept: 2, broken: at_climb(:passage_gone) }
 }
 
 test "a path stops at a choice that's gone, or leads elsewhere" {
   save = on_stairs(["inside", "key"])
   expect climb(original.replace("Climb -> Tower", "Descend -> Hall"))
-    == Update { save, broken: at_climb(:choice_gone) }
+    == Update { save, kept: 2, broken: at_climb(:choice_gone) }
   expect climb(original.replace("Climb -> Tower", "Climb -> Hall"))
-    == Update { save, broken: at_climb(:leads_elsewhere(1)) }
+    == Update { save, kept: 2, broken: at_climb(:leads_elsewhere(1)) }
 }
 
 test "a path stops at a choice that its new flags don't allow" {
-  expect climb(original.replace("sets key", "sets coin"))
-    == Update { save: on_stairs(["coin", "inside"]), broken: at_climb(:closed(:lacks_flag("key"))) }
-  expect climb(original.replace("needs key", "unless inside"))
-    == Update { save: on_stairs(["inside", "key"]), broken: at_climb(:closed(:has_flag("inside"))) }
+  expect climb(original.replace("sets key", "sets coin")) == Update {
+    save: on_stairs(["coin", "inside"]),
+    kept: 2,
+    broken: at_climb(:closed(:lacks_flag("key"))),
+  }
+
+  expect climb(original.replace("needs key", "unless inside")) == Update {
+    save: on_stairs(["inside", "key"]),
+    kept: 2,
+    broken: at_climb(:closed(:has_flag("inside"))),
+  }
 }
 
 test "a path doesn't resume after a break, though its later passages are still there" {
   revised = original.replace("Enter -> Hall", "Enter -> Porch") + " / :: Porch / Moss. / [[Hall]]"
   save = Save { reader: "ann", path: [], passage: "Gate", flags: [] }
   enter = Step { from: 0, label: "Enter", to: 1 }
-  expect climb(revised) == Update { save, broken: :at_step(enter, :leads_elsewhere(4)) }
+  expect climb(revised) == Update { save, kept: 0, broken: :at_step(enter, :leads_elsewhere(4)) }
 }
 
 test "a new opening sends the reader to the start" {
   save = Save { reader: "ann", path: [], passage: "Prologue", flags: [] }
   expect climb(":: Prologue / Long ago. / [[Gate]] / {original}")
-    == Update { save, broken: :other_opening }
+    == Update { save, kept: 0, broken: :other_opening }
 }
 
 // See the rule on short links in NOTES.md.
@@ -101,5 +108,5 @@ test "renumbering passages under short links breaks paths, or can move a reader 
 
   twinned = Revision(drafts_of(fork.replace("Ice", "Sand"), renumbered.replace("Ice", "Sand")))
   save = Save { reader: "ann", path: ["3"], passage: "3", flags: ["left"] }
-  expect twinned.replay("ann", [right]) == Update { save, broken: none }
+  expect twinned.replay("ann", [right]) == Update { save, kept: 1, broken: none }
 }

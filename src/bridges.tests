@@ -1,0 +1,63 @@
+import ./helpers { drafts_of }
+import ./revision { Revision, Update }
+import ./saves { Save }
+
+// Replays a path with bridges, once it has checked that only identical texts were paired.
+fn bridged(old_source: Str, new_source: Str, path: List<Text>) -> Update {
+  revision = Revision(drafts_of(old_source, new_source))
+  for place, passage in revision.drafts.old.passages {
+    expect revision.new_place(place)
+      == revision.drafts.new.passages.find_where(other => other.text == passage.text)
+  }
+
+  steps = Save { reader: "ann", path }.route(revision.drafts.old).steps
+  revision.replay("ann", steps, may_bridge: true)
+}
+
+// The updated path, if it's whole.
+fn Update.whole_path(self) -> List<Text>? {
+  if @broken is none { @save.path } else { none }
+}
+
+fn Update.stops_at_once(self) -> Bool {
+  @broken is not none and @kept == 0 and @save.path.is_empty() and @crossed.is_empty()
+}
+
+const ending = ":: B / Hall. / [[Up -> C]] / :: C / Roof."
+const direct = ":: A / Gate. / [[Go -> B]] / {ending}"
+
+test "the reader's choice may come anywhere on a bridge that adds, and needn't be forced" {
+  (first, second, third) = each(("Go", "On", "On"), ("On", "Go", "On"), ("On", "On", "Go"))
+  later = """
+    :: A / Gate. / [[{first} -> X]]
+    :: X / Mist. / [[{second} -> Y]]
+    :: Y / Bog. / [[{third} -> B]]
+    {ending}
+    """.replace("[[Go", "[[Stay -> A]] / [[Go")
+  expect bridged(direct, later, ["Go", "Up"]).whole_path() == [first, second, third, "Up"]
+}
+
+test "a bridge that adds needs the reader's exact label, and takes only one decision from it" {
+  start_of_later = each(
+    "[[On -> X]] / :: X / Mist. / [[go -> B]]",
+    "[[Go -> X]] / [[Stay -> A]] / :: X / Mist. / [[Go -> B]] / [[Stay -> X]]",
+  )
+
+  expect bridged(direct, ":: A / Gate. / {start_of_later} / {ending}", ["Go"]).stops_at_once()
+}
+
+test "a bridge that adds doesn't go through a paired passage" {
+  later = """
+    :: A / Gate. / [[Go -> X]]
+    :: X / Mist. / [[On -> C]]
+    {ending} / [[Down -> B]]
+    """
+
+  expect bridged(direct, later, ["Go"]).stops_at_once()
+}
+
+test "a flag that's set on a bridge can open or close the rest of it" {
+  later = ":: A / Gate. / [[Go -> X]] sets wet / :: X / Mist. / [[On -> B]] needs wet / {ending}"
+  expect bridged(direct, later, ["Go", "Up"]).save.flags == ["wet"]
+  expect bridged(direct, later.replace("needs", "unless"), ["Go", "Up"]).stops_at_once()
+}
