@@ -2,7 +2,7 @@
 import ./pairs { Both, Pairs }
 import ./play { Reading }
 import ./saves { Step }
-import ./story { Place, Story }
+import ./story { Place, Story, start }
 
 // The way through the new draft that stands for the next `span` steps of a recorded path.
 pub data Bridge { span: Size, way: List<Step> }
@@ -11,6 +11,25 @@ pub data Bridge { span: Size, way: List<Step> }
 pub fn find(drafts: Both<Story>, pairs: Pairs, reading: Reading, steps: [Step]) -> Bridge? {
   goal = try pairs.partner(:old, steps[0].to)
   Bridge { span: 1, way: try way_that_adds(drafts.new, pairs, reading, steps[0].label, goal) }
+}
+
+// The bridge for a path whose openings aren't each other's partners.
+pub fn find_at_opening(drafts: Both<Story>, pairs: Pairs) -> Bridge? {
+  if pairs.partner(:new, start) is not none { return none }
+  goal = try pairs.partner(:old, start)
+  way = try way_ahead(drafts.new, pairs, start, none)
+  if not can_reach(Reading(drafts.new), way, goal) { return none }
+  Bridge { span: 0, way }
+}
+
+// The part of a way that's taken if the path ends with it, so that the reader gets to read as many
+// of the added passages as they can without deciding again.
+pub fn stopping_early(story: Story, pairs: Pairs, way: [Step]) -> [Step] {
+  last = way.find_last_where(
+    step => pairs.partner(:new, step.from) is not none or not is_forced(story, step)
+  )
+
+  if last is some(index) { way[..index + 1] } else { way[..0] }
 }
 
 fn way_that_adds(
@@ -22,16 +41,16 @@ fn way_that_adds(
 ) -> List<Step>? {
   way = try way_ahead(story, pairs, reading.place, label)
   has_label = deciding_steps(story, way).any(step => step.label == label)
-  if has_label and way.last()?.to == goal and reading.allows(labels_of(way)) { way } else { none }
+  if has_label and can_reach(reading, way, goal) { way } else { none }
 }
 
 // Goes on to the next paired passage by forced choices, and by `label` where there are several. A
 // bridge can take no others, so there's only this way to try.
-fn way_ahead(story: Story, pairs: Pairs, from: Place, label: Text) -> List<Step>? {
+fn way_ahead(story: Story, pairs: Pairs, from: Place, label: Text?) -> List<Step>? {
   var way = List<Step>(), place = from, seen = Set<Place>()
   while seen.add(place) {
     passage = story.passages[place]
-    choice = if passage.choices is [only] { only } else { try passage.choice(label) }
+    choice = if passage.choices is [only] { only } else { try passage.choice(try label) }
     way.push(Step { from: place, label: choice.label, to: choice.target })
     place = choice.target
     if pairs.partner(:new, place) is not none { return way }
@@ -49,4 +68,6 @@ fn deciding_steps(story: Story, steps: [Step]) -> [Step] {
 
 fn is_forced(story: Story, step: Step) -> Bool { story.passages[step.from].choices.size == 1 }
 
-fn labels_of(steps: [Step]) -> List<Text> { steps.map(step => step.label) }
+fn can_reach(reading: Reading, way: [Step], goal: Place) -> Bool {
+  way.last()?.to == goal and reading.allows(way.map(step => step.label))
+}

@@ -61,3 +61,46 @@ test "a flag that's set on a bridge can open or close the rest of it" {
   expect bridged(direct, later, ["Go", "Up"]).save.flags == ["wet"]
   expect bridged(direct, later.replace("needs", "unless"), ["Go", "Up"]).stops_at_once()
 }
+
+test "a path that ends with a bridge is left where the rest of the bridge is forced" {
+  (fork_at, left_at) = each(("Gate.", "X"), ("Mist.", "Y"), ("Bog.", "B"))
+  later =
+    ":: A / Gate. / [[Go -> X]] / :: X / Mist. / [[Go -> Y]] / :: Y / Bog. / [[Go -> B]]".replace(
+      fork_at,
+      "{fork_at} / [[Stay -> A]]",
+    )
+  update = bridged(direct, "{later} / {ending}", ["Go"])
+  expect update.save.passage == left_at and update.broken is none
+}
+
+const prologue = ":: P / Once. / [[Next -> Q]] / :: Q / Twice. / [[Begin -> A]]"
+
+test "a new opening's forced choices are taken, unless the path is empty" {
+  later = "{prologue} / {direct}"
+  expect bridged(direct, later, ["Go"]).whole_path() == ["Next", "Begin", "Go"]
+  expect bridged(direct, later, []).whole_path()?.is_empty() == true
+}
+
+test "a new opening isn't bridged past a fork, a closed choice, a circle or a paired passage" {
+  (from, to) = each(
+    ("Twice.", "Twice. / [[Skip -> A]]"),
+    ("-> A]]", "-> A]] needs key"),
+    ("-> A", "-> P"),
+    ("-> A", "-> B"),
+  )
+
+  later = "{prologue.replace(from, to)} / {direct}"
+  expect bridged(direct, later, ["Go"]).stops_at_once()
+  expect bridged(direct, later, []).stops_at_once()
+}
+
+// See the open question in NOTES.md.
+test "a paired passage that's moved to the front isn't bridged" {
+  (gate, hall) = (":: A / Gate. / [[Go -> B]]", ":: B / Hall. / [[Back -> A]]")
+  expect bridged("{gate} / {hall}", "{hall} / {gate}", ["Go"]).stops_at_once()
+}
+
+test "a path that breaks just after a bridge stops at its far end" {
+  update = bridged(direct, "{prologue} / {direct.replace("B]]", "B]] needs key")}", ["Go"])
+  expect update.save.path == ["Next", "Begin"] and update.kept == 0 and update.broken is not none
+}

@@ -418,3 +418,62 @@ test "no bridge goes through a fork, a closed choice or a circle" with scenarios
     expect bridged_run(earlier, later, recorded) == reported(1, report_text)
   })
 }
+
+test "readers are carried past a prologue and a storm, but only with --bridge" with scenarios {
+  earlier = """
+    :: Gate / The gate stands open. / [[Go in -> Yard]]
+    :: Yard / Geese wander between carts. / [[Climb -> Stair]] / [[Look down -> Well]]
+    :: Stair / Worn steps wind up into darkness. / [[Go on -> Roof]]
+    :: Roof / You can see every valley from here.
+    :: Well / Something glints far below.
+    """
+
+  later = """
+    :: Prologue / Long ago, a queen built this keep. / [[Begin -> Gate]]
+    :: Gate / The gate stands open. / [[Go in -> Yard]]
+    :: Yard / Geese wander between carts. / [[Climb -> Storm]] / [[Look down -> Well]]
+    :: Storm / Rain soaks your coat. / [[Hurry -> Stair]] sets wet
+    :: Stair / Worn steps wind up into darkness. / [[Go on -> Roof]]
+    :: Roof / You can see every valley from here.
+    :: Well / Something glints far below.
+    """
+
+  recorded = [
+    Save { reader: "Ann", path: ["Go in", "Climb", "Go on"] },
+    Save { reader: "Bo", path: ["Go in", "Climb"] },
+    Save { reader: "Cy", path: [] },
+  ]
+
+  report_text = """
+    Passages: 5 in the old draft, 7 in the new, 5 paired
+      "Prologue" in the new draft is unpaired
+      "Storm" in the new draft is unpaired
+
+    Paths: 3 whole, 0 broken
+      "Ann" is at "Roof"
+        unread: "Prologue", "Storm"
+        flags gained: "wet"
+      "Bo" is at "Storm"
+        unread: "Prologue"
+      "Cy" is at "Prologue"
+    """
+
+  unbridged_text = """
+    Passages: 5 in the old draft, 7 in the new, 5 paired
+      "Prologue" in the new draft is unpaired
+      "Storm" in the new draft is unpaired
+
+    Paths: 0 whole, 3 broken
+      "Ann" stops at "Prologue", after 0 of 3 choices (was at "Roof")
+        the story no longer opens with the old draft's "Gate"
+      "Bo" stops at "Prologue", after 0 of 2 choices (was at "Stair")
+        the story no longer opens with the old draft's "Gate"
+      "Cy" stops at "Prologue", after 0 of 0 choices (was at "Gate")
+        the story no longer opens with the old draft's "Gate"
+    """
+
+  with_tool(() => {
+    expect bridged_run(earlier, later, recorded) == reported(0, report_text)
+    expect run_command("old new saves") == reported(1, unbridged_text)
+  })
+}

@@ -134,8 +134,15 @@ pub fn Revision.replay(self, reader: Str, steps: [Step], may_bridge: Bool = fals
   claim if not may_bridge { stops_at_last_valid(self, steps, result) }
   claim has_true_reason(self, result)
 
+  pairs = @matching.pairs
   var progress = Progress { reading: Reading(@drafts.new) }
-  if @new_place(start) != start { return progress.update(reader, :other_opening) }
+  if @new_place(start) != start {
+    if may_bridge and bridges.find_at_opening(@drafts, pairs) is some(bridge) {
+      progress.cross(bridge, pairs, steps.size)
+    } else {
+      return progress.update(reader, :other_opening)
+    }
+  }
 
   while steps.get(progress.kept) is some(step) {
     obstacle = @follow(edit progress.reading, step) else {
@@ -143,10 +150,9 @@ pub fn Revision.replay(self, reader: Str, steps: [Step], may_bridge: Bool = fals
       continue
     }
 
-    if may_bridge
-        and bridges.find(@drafts, @matching.pairs, progress.reading, steps[progress.kept..])
-          is some(bridge) {
-      progress.cross(bridge)
+    rest = steps[progress.kept..]
+    if may_bridge and bridges.find(@drafts, pairs, progress.reading, rest) is some(bridge) {
+      progress.cross(bridge, pairs, steps.size)
     } else {
       return progress.update(reader, :at_step(step, obstacle))
     }
@@ -158,13 +164,19 @@ pub fn Revision.replay(self, reader: Str, steps: [Step], may_bridge: Bool = fals
 // An update in the making.
 type Progress { reading: Reading, kept: Size = 0, crossed: List<Step> = [] }
 
-fn Progress.cross(edit self, bridge: Bridge) {
-  for step in bridge.way {
+fn Progress.cross(edit self, bridge: Bridge, pairs: Pairs, step_count: Size) {
+  @kept += bridge.span
+  way = if @kept == step_count {
+    bridges.stopping_early(@reading.story, pairs, bridge.way)
+  } else {
+    bridge.way[..]
+  }
+
+  for step in way {
     if @reading.choose(step.label) is not none { panic("a bridge is legal") }
   }
 
-  @kept += bridge.span
-  @crossed.extend(bridge.way)
+  @crossed.extend(way)
 }
 
 fn Progress.update(self, reader: Str, broken: Break?) -> Update {
