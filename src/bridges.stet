@@ -1,4 +1,4 @@
-// Finds a way across passages that were added, where a path would otherwise break.
+// Finds a way across passages that were added or cut, where a path would otherwise break.
 import ./pairs { Both, Pairs }
 import ./play { Reading }
 import ./saves { Step }
@@ -9,17 +9,34 @@ pub data Bridge { span: Size, way: List<Step> }
 
 // The bridge for these steps, of which the first would break the path.
 pub fn find(drafts: Both<Story>, pairs: Pairs, reading: Reading, steps: [Step]) -> Bridge? {
-  goal = try pairs.partner(:old, steps[0].to)
-  Bridge { span: 1, way: try way_that_adds(drafts.new, pairs, reading, steps[0].label, goal) }
+  stretch = try stretch_ahead(pairs, steps)
+  goal = pairs.partner(:old, stretch[stretch.size - 1].to) else panic("a stretch ends at a pair")
+  way = if stretch is [only] {
+    try way_that_adds(drafts.new, pairs, reading, only.label, goal)
+  } else {
+    try way_that_cuts(deciding_steps(drafts.old, stretch), reading, goal)
+  }
+
+  Bridge { span: stretch.size, way }
 }
 
-// The bridge for a path whose openings aren't each other's partners.
-pub fn find_at_opening(drafts: Both<Story>, pairs: Pairs) -> Bridge? {
-  if pairs.partner(:new, start) is not none { return none }
-  goal = try pairs.partner(:old, start)
-  way = try way_ahead(drafts.new, pairs, start, none)
-  if not can_reach(Reading(drafts.new), way, goal) { return none }
-  Bridge { span: 0, way }
+// The bridge for a path whose openings aren't each other's partners. One of them has to be paired,
+// or it would both add and cut, and the other mustn't be.
+pub fn find_at_opening(drafts: Both<Story>, pairs: Pairs, steps: [Step]) -> Bridge? {
+  match (pairs.partner(:old, start), pairs.partner(:new, start)) {
+    (some(goal), none) => {
+      way = try way_ahead(drafts.new, pairs, start, none)
+      if not can_reach(Reading(drafts.new), way, goal) { return none }
+      Bridge { span: 0, way }
+    }
+    (none, some(goal)) => {
+      stretch = try stretch_ahead(pairs, steps)
+      if stretch.last()?.to != goal { return none }
+      if not stretch.all(step => is_forced(drafts.old, step)) { return none }
+      Bridge { span: stretch.size, way: [] }
+    }
+    else => none
+  }
 }
 
 // The part of a way that's taken if the path ends with it, so that the reader gets to read as many
@@ -42,6 +59,22 @@ fn way_that_adds(
   way = try way_ahead(story, pairs, reading.place, label)
   has_label = deciding_steps(story, way).any(step => step.label == label)
   if has_label and can_reach(reading, way, goal) { way } else { none }
+}
+
+// Takes the first of these steps' labels that now leads straight to the goal.
+fn way_that_cuts(deciding: [Step], reading: Reading, goal: Place) -> List<Step>? {
+  here = reading.story.passages[reading.place]
+  taken = try deciding.first_where(
+    step => here.choice(step.label)?.target == goal and reading.allows([step.label])
+  )
+
+  [Step { from: reading.place, label: taken.label, to: goal }]
+}
+
+// The recorded steps as far as the next paired passage.
+fn stretch_ahead(pairs: Pairs, steps: [Step]) -> [Step]? {
+  last = try steps.find_where(step => pairs.partner(:old, step.to) is not none)
+  steps[..last + 1]
 }
 
 // Goes on to the next paired passage by forced choices, and by `label` where there are several. A

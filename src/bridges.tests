@@ -104,3 +104,49 @@ test "a path that breaks just after a bridge stops at its far end" {
   update = bridged(direct, "{prologue} / {direct.replace("B]]", "B]] needs key")}", ["Go"])
   expect update.save.path == ["Next", "Begin"] and update.kept == 0 and update.broken is not none
 }
+
+const ferry = """
+  :: A / Gate. / [[Cross -> X]]
+  :: X / Ferry. / [[Land -> Y]]
+  :: Y / Toll. / [[Pay -> B]]
+  {ending}
+  """
+
+fn by_ferry(old_source: Str, choices: Str) -> Update {
+  bridged(old_source, ":: A / Gate. / {choices} / {ending}", ["Cross", "Land", "Pay", "Up"])
+}
+
+test "a bridge that cuts takes the open choice whose label the reader took first" {
+  expect by_ferry(ferry, "[[Pay -> B]] / [[Land -> B]]").whole_path() == ["Land", "Up"]
+  expect by_ferry(ferry, "[[Pay -> B]] / [[Land -> B]] needs key").whole_path() == ["Pay", "Up"]
+  expect by_ferry(ferry, "[[Pay -> B]] / [[Land -> C]]").whole_path() == ["Pay", "Up"]
+  expect by_ferry(ferry, "[[pay -> B]] / [[Land! -> B]]").stops_at_once()
+}
+
+test "a bridge that cuts keeps the reader's one decision, and can't keep two" {
+  choices = "[[Cross -> B]] / [[Land -> B]] / [[Pay -> B]]"
+  one = ferry.replace("Toll.", "Toll. / [[Refuse -> A]] needs nerve")
+  expect by_ferry(one, choices).whole_path() == ["Pay", "Up"]
+  expect by_ferry(one, "[[Cross -> B]]").stops_at_once()
+  expect by_ferry(one.replace("Ferry.", "Ferry. / [[Swim -> Y]]"), choices).stops_at_once()
+}
+
+test "no bridge both adds and cuts" {
+  expect by_ferry(ferry, "[[Wait -> Z]] / :: Z / Fog. / [[Pay -> B]]").stops_at_once()
+
+  // This is as close to Q, by its choice, as to P, by opening the story, so it's left unpaired.
+  other_prologue = ":: Z / Fog. / [[Begin -> A]]"
+  path: List<Text> = ["Next", "Begin", "Go"]
+  expect bridged("{prologue} / {direct}", "{other_prologue} / {direct}", path).stops_at_once()
+}
+
+test "a cut opening's choices are dropped, if they were forced and the reader got past them" {
+  earlier = "{prologue} / {direct}"
+  expect bridged(earlier, direct, ["Next", "Begin", "Go"]).whole_path() == ["Go"]
+  expect bridged(earlier, direct, ["Next", "Begin"]).whole_path()?.is_empty() == true
+  expect bridged(earlier, direct, ["Next"]).stops_at_once()
+  expect bridged(earlier, direct, []).stops_at_once()
+
+  forked = earlier.replace("Twice.", "Twice. / [[Skip -> A]]")
+  expect bridged(forked, direct, ["Next", "Begin", "Go"]).stops_at_once()
+}

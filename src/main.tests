@@ -477,3 +477,198 @@ test "readers are carried past a prologue and a storm, but only with --bridge" w
     expect run_command("old new saves") == reported(1, unbridged_text)
   })
 }
+
+test "readers are carried past cut and joined passages, unless they were saved in one"
+    with scenarios {
+  earlier = """
+    :: Prologue / Long ago, a queen built this keep. / [[Begin -> Gate]]
+    :: Gate / The gate stands open. / [[Cross -> Ferry]] / [[Look down -> Well]]
+    :: Ferry / An old boatman rows without speaking. / [[Land -> Toll]]
+    :: Toll / Two pennies, says his daughter. / [[Pay -> Yard]] sets paid
+    :: Yard / Geese wander between carts. / [[Continue -> Yard 2]]
+    :: Yard 2 / One hisses at strangers. / [[Climb -> Stair]] / [[Look down -> Well]]
+    :: Stair / Worn steps wind up into darkness.
+    :: Well / Something glints far below.
+    """
+
+  later = """
+    :: Gate / The gate stands open. / [[Cross -> Yard]] / [[Look down -> Well]]
+    :: Yard / Geese wander between carts. / [[Climb -> Stair]] / [[Look down -> Well]]
+    :: Stair / Worn steps wind up into darkness.
+    :: Well / Something glints far below.
+    """
+
+  recorded = [
+    Save { reader: "Ann", path: ["Begin", "Cross", "Land", "Pay", "Continue", "Climb"] },
+    Save { reader: "Bo", path: ["Begin", "Cross", "Land"] },
+  ]
+
+  report_text = """
+    Passages: 8 in the old draft, 4 in the new, 4 paired
+      "Prologue" in the old draft is unpaired
+      "Ferry" in the old draft is unpaired
+      "Toll" in the old draft is unpaired
+      "Yard 2" in the old draft is unpaired
+
+    Paths: 1 whole, 1 broken
+      "Ann" is at "Stair"
+        cut: "Prologue", "Ferry", "Toll", "Yard 2"
+        flags lost: "paid"
+      "Bo" stops at "Gate", after 1 of 3 choices (was at "Toll")
+        the choice "Cross" led to "Ferry", which is unpaired
+        cut: "Prologue"
+    """
+
+  with_tool(() => {
+    expect bridged_run(earlier, later, recorded) == reported(1, report_text)
+  })
+}
+
+test "no bridge kills the king, or drops a decision" with scenarios {
+  earlier = """
+    :: Gate / The gate stands open. / [[Go in -> Hall]] / [[Go round -> Fork]]
+    :: Hall / A king kneels. / [[Spare the king -> Dawn]]
+    :: Fork / Paths part beside an oak. / [[Left -> Yard]] / [[Right -> Yard]]
+    :: Dawn / Sunlight floods over rooftops.
+    :: Yard / Geese wander between carts.
+    """
+
+  later = """
+    :: Gate / The gate stands open. / [[Go in -> Hall]] / [[Go round -> Yard]]
+    :: Hall / A king kneels. / [[Kill the king -> Axe]]
+    :: Axe / Steel falls once. / [[Continue -> Dawn]]
+    :: Dawn / Sunlight floods over rooftops.
+    :: Yard / Geese wander between carts.
+    """
+
+  recorded = [
+    Save { reader: "Ann", path: ["Go in", "Spare the king"] },
+    Save { reader: "Bo", path: ["Go round", "Left"] },
+  ]
+
+  report_text = """
+    Passages: 5 in the old draft, 5 in the new, 4 paired
+      "Fork" in the old draft is unpaired
+      "Axe" in the new draft is unpaired
+
+    Paths: 0 whole, 2 broken
+      "Ann" stops at "Hall", after 1 of 2 choices (was at "Dawn")
+        the choice "Spare the king", which led to "Dawn", has no match in the new draft
+      "Bo" stops at "Gate", after 0 of 2 choices (was at "Yard")
+        the choice "Go round" led to "Fork", which is unpaired
+    """
+
+  with_tool(() => {
+    expect bridged_run(earlier, later, recorded) == reported(1, report_text)
+  })
+}
+
+test "the flags that bridges add and drop can close later choices" with scenarios {
+  earlier = """
+    :: Gate / The gate stands open. / [[Go in -> Yard]] / [[Cross -> Ferry]]
+    :: Yard / Geese wander between carts. / [[Climb -> Roof]] unless wet
+    :: Ferry / An old boatman rows without speaking. / [[Pay -> Door]] sets paid
+    :: Door / Iron bars block any entry. / [[Show the ticket -> Hall]] needs paid
+    :: Roof / You can see every valley from here.
+    :: Hall / A king kneels.
+    """
+
+  later = """
+    :: Gate / The gate stands open. / [[Go in -> Storm]] / [[Cross -> Door]]
+    :: Storm / Rain soaks your coat. / [[Hurry -> Yard]] sets wet
+    :: Yard / Geese wander between carts. / [[Climb -> Roof]] unless wet
+    :: Door / Iron bars block any entry. / [[Show the ticket -> Hall]] needs paid
+    :: Roof / You can see every valley from here.
+    :: Hall / A king kneels.
+    """
+
+  recorded = [
+    Save { reader: "Ann", path: ["Go in", "Climb"] },
+    Save { reader: "Bo", path: ["Cross", "Pay", "Show the ticket"] },
+  ]
+
+  report_text = """
+    Passages: 6 in the old draft, 6 in the new, 5 paired
+      "Ferry" in the old draft is unpaired
+      "Storm" in the new draft is unpaired
+
+    Paths: 0 whole, 2 broken
+      "Ann" stops at "Yard", after 1 of 2 choices (was at "Roof")
+        the choice "Climb" is closed by the flag "wet", which this path now sets
+        unread: "Storm"
+        flags gained: "wet"
+      "Bo" stops at "Door", after 2 of 3 choices (was at "Hall")
+        the choice "Show the ticket" still needs the flag "paid", which this path no longer sets
+        cut: "Ferry"
+        flags lost: "paid"
+    """
+
+  with_tool(() => {
+    expect bridged_run(earlier, later, recorded) == reported(1, report_text)
+  })
+}
+
+test "a reader at \"To be continued\" gets to read the new chapter" with scenarios {
+  earlier = """
+    :: Gate / The gate stands open. / [[Ferry]]
+    :: Ferry / An old boatman rows without speaking. / [[Yard]]
+    :: Yard / Geese wander between carts. / [[Later]]
+    :: Later / To be continued.
+    """
+
+  later = """
+    :: Gate / The gate stands open. / [[Yard]]
+    :: Yard / Geese wander between carts. / [[Cellar]]
+    :: Cellar / Barrels line damp walls. / [[Vault]]
+    :: Vault / Gold, heaps of it. / [[Later]]
+    :: Later / To be continued.
+    """
+
+  recorded = [
+    Save { reader: "Ann", path: ["Ferry", "Yard", "Later"] },
+    Save { reader: "Bo", path: ["Ferry", "Yard"] },
+  ]
+
+  report_text = """
+    Passages: 4 in the old draft, 5 in the new, 3 paired
+      "Ferry" in the old draft is unpaired
+      "Cellar" in the new draft is unpaired
+      "Vault" in the new draft is unpaired
+
+    Paths: 2 whole, 0 broken
+      "Ann" is at "Cellar"
+        cut: "Ferry"
+      "Bo" is at "Yard"
+        cut: "Ferry"
+    """
+
+  with_tool(() => {
+    expect bridged_run(earlier, later, recorded) == reported(0, report_text)
+  })
+}
+
+test "bridged saves are written in the usual form, and go on to the next revision" with scenarios {
+  stormy = ":: Prologue\nLong ago.\n[[Gate]]\n{farm_draft}:: Storm\nRain.\n[[Run -> Stair]] sets wet\n".replace(
+    "Walk on -> Stair",
+    "Walk on -> Storm",
+  )
+  with_tool(() => {
+    write_file("plain", farm_draft)
+    write_file("stormy", stormy)
+    write_file("saves", saves.encode(SaveFile { saves: [ann_climbed()] }))
+
+    expect run_command("plain stormy saves --bridge --out added").exit_code == 0
+    expect saves.decode(read_file("added") else "").saves == [
+      Save {
+        reader: "Ann",
+        path: ["Gate", "Take the lamp", "Walk on", "Run", "Climb"],
+        passage: "Roof",
+        flags: ["lamp", "tired", "warm", "wet"],
+      },
+    ]
+
+    expect run_command("stormy plain added --bridge --out back").exit_code == 0
+    expect saves.decode(read_file("back") else "").saves
+      == [Save { ..ann_climbed(), passage: "Roof", flags: ["lamp", "tired", "warm"] }]
+  })
+}

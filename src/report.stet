@@ -100,7 +100,9 @@ fn outcome_lines(revision: Revision, outcome: Outcome) -> List<Text> {
   }
 
   unread = unpaired_names(revision, :new, outcome.update.crossed)
+  cut = unpaired_names(revision, :old, outcome.route.steps[..outcome.update.kept])
   if not unread.is_empty() { lines.push("    unread: {unread.join(", ")}") }
+  if not cut.is_empty() { lines.push("    cut: {cut.join(", ")}") }
 
   flags = Set.of(save.flags else panic("an updated save has flags"))
   lost = outcome.route.flags.difference(flags)

@@ -137,7 +137,7 @@ pub fn Revision.replay(self, reader: Str, steps: [Step], may_bridge: Bool = fals
   pairs = @matching.pairs
   var progress = Progress { reading: Reading(@drafts.new) }
   if @new_place(start) != start {
-    if may_bridge and bridges.find_at_opening(@drafts, pairs) is some(bridge) {
+    if may_bridge and bridges.find_at_opening(@drafts, pairs, steps) is some(bridge) {
       progress.cross(bridge, pairs, steps.size)
     } else {
       return progress.update(reader, :other_opening)
