@@ -648,10 +648,9 @@ test "a reader at \"To be continued\" gets to read the new chapter" with scenari
 }
 
 test "bridged saves are written in the usual form, and go on to the next revision" with scenarios {
-  stormy = ":: Prologue\nLong ago.\n[[Gate]]\n{farm_draft}:: Storm\nRain.\n[[Run -> Stair]] sets wet\n".replace(
-    "Walk on -> Stair",
-    "Walk on -> Storm",
-  )
+  stormy = ":: Prologue\nLong ago.\n[[Gate]]\n"
+    + farm_draft.replace("Walk on -> Stair", "Walk on -> Storm")
+    + ":: Storm\nRain.\n[[Run -> Stair]] sets wet\n"
   with_tool(() => {
     write_file("plain", farm_draft)
     write_file("stormy", stormy)
