@@ -1,14 +1,116 @@
 // Finds a way across passages that were added or cut, where a path would otherwise break.
-import ./pairs { Both, Pairs }
-import ./play { Reading }
+import ./pairs { Both, Pairs, Side }
+import ./play { Reading, end_of }
 import ./saves { Step }
 import ./story { Place, Story, start }
 
 // The way through the new draft that stands for the next `span` steps of a recorded path.
 pub data Bridge { span: Size, way: List<Step> }
 
+pub spec fn labels_of(steps: [Step]) -> [Text] { steps.map(step => step.label) }
+
+pub spec fn is_only_choice(story: Story, step: Step) -> Bool {
+  story.passages.get(step.from) is some(passage) and passage.choices.size == 1
+}
+
+pub spec fn are_all_forced(story: Story, steps: [Step]) -> Bool {
+  every step in steps { is_only_choice(story, step) }
+}
+
+pub spec fn are_others_forced(story: Story, steps: [Step], index: Int) -> Bool {
+  every other, step in steps { other == index or is_only_choice(story, step) }
+}
+
+// Whether the steps lead to a paired passage, through unpaired ones alone.
+pub spec fn is_stretch(pairs: Pairs, side: Side, steps: [Step]) -> Bool {
+  steps.size > 0 and every index, step in steps {
+    (pairs.partner(side, step.to) is not none) == (index == steps.size - 1)
+  }
+}
+
+// Whether the steps are choices of the story, one after another.
+pub spec fn is_chain(story: Story, from: Place, steps: [Step]) -> Bool {
+  every index, step in steps {
+    step.from == (if index == 0 { from } else { steps[index - 1].to })
+      and story.passages.get(step.from) is some(passage)
+      and passage.choice(step.label)?.target == step.to
+  }
+}
+
+// Whether a reader at the end of `path` can take each of these steps in its turn.
+pub spec fn is_legal_way(story: Story, path: [Text], way: [Step]) -> Bool {
+  end_of(story, path) is some(here)
+    and is_chain(story, here, way)
+    and end_of(story, path + labels_of(way)) is not none
+}
+
+// The ticket's rule for both kinds of bridge: the recorded stretch and the new way end at partners,
+// one of them is a single choice, and they share a label, apart from which they're both forced.
+pub spec fn is_bridge(drafts: Both<Story>, pairs: Pairs, stretch: [Step], way: [Step]) -> Bool {
+  is_stretch(pairs, :old, stretch)
+    and is_stretch(pairs, :new, way)
+    and pairs.partner(:old, stretch[stretch.size - 1].to) == way[way.size - 1].to
+    and (stretch.size == 1 or way.size == 1)
+    and any taken in 0..stretch.size {
+      any given in 0..way.size {
+        stretch[taken].label == way[given].label
+          and are_others_forced(drafts.old, stretch, taken)
+          and are_others_forced(drafts.new, way, given)
+      }
+    }
+}
+
+// Whether one draft's opening is unpaired, and these forced steps lead from it to the partner of
+// the other's.
+pub spec fn is_prologue(story: Story, pairs: Pairs, side: Side, steps: [Step]) -> Bool {
+  pairs.partner(side, start) is none
+    and is_stretch(pairs, side, steps)
+    and pairs.partner(side, steps[steps.size - 1].to) == start
+    and are_all_forced(story, steps)
+}
+
+pub spec fn is_opening_bridge(
+  drafts: Both<Story>,
+  pairs: Pairs,
+  stretch: [Step],
+  way: [Step],
+) -> Bool {
+  (stretch.is_empty() and is_prologue(drafts.new, pairs, :new, way))
+    or (way.is_empty() and is_prologue(drafts.old, pairs, :old, stretch))
+}
+
+// Whether a reader at the end of `path` has a bridge for the first of these steps.
+pub spec fn can_bridge(drafts: Both<Story>, pairs: Pairs, path: [Text], steps: [Step]) -> Bool {
+  opaque
+
+  any span in 0..=steps.size {
+    any way: List<Step> {
+      is_bridge(drafts, pairs, steps[..span], way) and is_legal_way(drafts.new, path, way)
+    }
+  }
+}
+
+pub spec fn can_bridge_opening(drafts: Both<Story>, pairs: Pairs, steps: [Step]) -> Bool {
+  opaque
+
+  any span in 0..=steps.size {
+    any way: List<Step> {
+      is_opening_bridge(drafts, pairs, steps[..span], way) and is_legal_way(drafts.new, [], way)
+    }
+  }
+}
+
 // The bridge for these steps, of which the first would break the path.
 pub fn find(drafts: Both<Story>, pairs: Pairs, reading: Reading, steps: [Step]) -> Bridge? {
+  proved require identical(reading.story, drafts.new)
+  claim if result is some(bridge) {
+    bridge.span <= steps.size
+      and is_bridge(drafts, pairs, steps[..bridge.span], bridge.way)
+      and is_legal_way(drafts.new, reading.path, bridge.way)
+  } else {
+    not can_bridge(drafts, pairs, reading.path, steps)
+  }
+
   stretch = try stretch_ahead(pairs, steps)
   goal = pairs.partner(:old, stretch[stretch.size - 1].to) else panic("a stretch ends at a pair")
   way = if stretch is [only] {
@@ -23,6 +125,14 @@ pub fn find(drafts: Both<Story>, pairs: Pairs, reading: Reading, steps: [Step]) 
 // The bridge for a path whose openings aren't each other's partners. One of them has to be paired,
 // or it would both add and cut, and the other mustn't be.
 pub fn find_at_opening(drafts: Both<Story>, pairs: Pairs, steps: [Step]) -> Bridge? {
+  claim if result is some(bridge) {
+    bridge.span <= steps.size
+      and is_opening_bridge(drafts, pairs, steps[..bridge.span], bridge.way)
+      and is_legal_way(drafts.new, [], bridge.way)
+  } else {
+    not can_bridge_opening(drafts, pairs, steps)
+  }
+
   match (pairs.partner(:old, start), pairs.partner(:new, start)) {
     (some(goal), none) => {
       way = try way_ahead(drafts.new, pairs, start, none)
@@ -73,15 +183,78 @@ fn way_that_cuts(deciding: [Step], reading: Reading, goal: Place) -> List<Step>?
 
 // The recorded steps as far as the next paired passage.
 fn stretch_ahead(pairs: Pairs, steps: [Step]) -> [Step]? {
+  claim if result is some(stretch) {
+    stretch.size <= steps.size
+      and stretch == steps[..stretch.size]
+      and is_stretch(pairs, :old, stretch)
+  }
+
+  claim every span in 0..=steps.size {
+    if is_stretch(pairs, :old, steps[..span]) { result is some(stretch) and stretch.size == span }
+  }
+
   last = try steps.find_where(step => pairs.partner(:old, step.to) is not none)
   steps[..last + 1]
+}
+
+spec fn is_way_ahead(story: Story, pairs: Pairs, from: Place, label: Text?, way: [Step]) -> Bool {
+  is_chain(story, from, way)
+    and is_stretch(pairs, :new, way)
+    and every step in way { is_only_choice(story, step) or label == step.label }
+}
+
+// Each passage decides the next, so a way that came back to one would never end.
+proof fn way_ahead_has_no_circle(
+  story: Story,
+  pairs: Pairs,
+  from: Place,
+  label: Text?,
+  way: [Step],
+  first: Int,
+  second: Int,
+) {
+  require is_way_ahead(story, pairs, from, label, way) and 0 <= first < second < way.size
+  decreases way.size - second
+  claim way[first].from != way[second].from
+
+  if second + 1 < way.size {
+    way_ahead_has_no_circle(story, pairs, from, label, way, first + 1, second + 1)
+  }
 }
 
 // Goes on to the next paired passage by forced choices, and by `label` where there are several. A
 // bridge can take no others, so there's only this way to try.
 fn way_ahead(story: Story, pairs: Pairs, from: Place, label: Text?) -> List<Step>? {
+  claim if result is some(way) { is_way_ahead(story, pairs, from, label, way) }
+  claim every other: List<Step> {
+    if is_way_ahead(story, pairs, from, label, other) { result == other }
+  }
+
+  prove every other: List<Step>, first: Size, second: Size {
+    if is_way_ahead(story, pairs, from, label, other) and first < second < other.size {
+      other[first].from != other[second].from
+    }
+  } by {
+    way_ahead_has_no_circle(story, pairs, from, label, other, first, second)
+  }
+
   var way = List<Step>(), place = from, seen = Set<Place>()
   while seen.add(place) {
+    invariant is_chain(story, from, way) and place == (way.last()?.to else from)
+    invariant every step in way {
+      pairs.partner(:new, step.to) is none and (is_only_choice(story, step) or label == step.label)
+    }
+
+    invariant every passed in seen {
+      any step in way { step.from == passed }
+    }
+
+    invariant every other: List<Step> {
+      if is_way_ahead(story, pairs, from, label, other) {
+        way.size < other.size and other[..way.size] == way
+      }
+    }
+
     passage = story.passages[place]
     choice = if passage.choices is [only] { only } else { try passage.choice(try label) }
     way.push(Step { from: place, label: choice.label, to: choice.target })
@@ -94,6 +267,16 @@ fn way_ahead(story: Story, pairs: Pairs, from: Place, label: Text?) -> List<Step
 
 // The steps that can stand for all of these, because the others are forced.
 fn deciding_steps(story: Story, steps: [Step]) -> [Step] {
+  claim every step in result {
+    any index in 0..steps.size {
+      steps[index] == step and are_others_forced(story, steps, index)
+    }
+  }
+
+  claim every index, step in steps {
+    if are_others_forced(story, steps, index) { result.has(step) }
+  }
+
   first = steps.find_where(step => not is_forced(story, step)) else return steps
   is_alone = steps[first + 1..].all(step => is_forced(story, step))
   if is_alone { steps[first..first + 1] } else { steps[..0] }
@@ -102,5 +285,8 @@ fn deciding_steps(story: Story, steps: [Step]) -> [Step] {
 fn is_forced(story: Story, step: Step) -> Bool { story.passages[step.from].choices.size == 1 }
 
 fn can_reach(reading: Reading, way: [Step], goal: Place) -> Bool {
+  claim result
+    == (way.last()?.to == goal and end_of(reading.story, reading.path + labels_of(way)) is not none)
+
   way.last()?.to == goal and reading.allows(way.map(step => step.label))
 }

@@ -78,8 +78,22 @@ pub fn Reading.choose(edit self, label: Text) -> Refusal? {
 // Whether each of these choices would be legal in its turn. Trying them on a copy of the reading
 // would take as long as its whole path.
 pub fn Reading.allows(self, labels: [Text]) -> Bool {
+  claim result == (end_of(@story, @path + labels) is not none)
+
   var place = @place, gained = Set<Text>()
-  for label in labels {
+  for index, label in labels {
+    invariant end_of(@story, @path + labels[..index]) == place
+    invariant every flag: Text {
+      (@flags.has(flag) or gained.has(flag)) == has_set(@story, @path + labels[..index], flag)
+    }
+
+    spec next = @path + labels[..index + 1]
+    prove next[..next.size - 1] == @path + labels[..index] and next.last() == label
+    prove if end_of(@story, next) is none { end_of(@story, @path + labels) is none } by {
+      prove (@path + labels)[..next.size] == next
+      illegal_path_stays_illegal(@story, @path + labels, next.size)
+    }
+
     choice = @story.passages[place].choice(label) else return false
     if refusal(choice, flag => @flags.has(flag) or gained.has(flag)) is not none { return false }
     place = choice.target
