@@ -149,9 +149,24 @@ pub fn find_at_opening(drafts: Both<Story>, pairs: Pairs, steps: [Step]) -> Brid
   }
 }
 
+// Whether this step is in an added passage, and nothing would be decided by taking it.
+pub spec fn is_left_to_read(story: Story, pairs: Pairs, step: Step) -> Bool {
+  pairs.partner(:new, step.from) is none and is_only_choice(story, step)
+}
+
+// Whether `size` steps lead to the first unpaired passage from which the rest of the way is forced,
+// or to its end if there's none.
+pub spec fn stops_early_at(story: Story, pairs: Pairs, way: [Step], size: Int) -> Bool {
+  0 <= size <= way.size
+    and (every index in size..way.size { is_left_to_read(story, pairs, way[index]) })
+    and (size == 0 or not is_left_to_read(story, pairs, way[size - 1]))
+}
+
 // The part of a way that's taken if the path ends with it, so that the reader gets to read as many
 // of the added passages as they can without deciding again.
 pub fn stopping_early(story: Story, pairs: Pairs, way: [Step]) -> [Step] {
+  claim stops_early_at(story, pairs, way, result.size) and result == way[..result.size]
+
   last = way.find_last_where(
     step => pairs.partner(:new, step.from) is not none or not is_forced(story, step)
   )

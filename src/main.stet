@@ -84,7 +84,7 @@ fn run(options: Options) -> Bool {
   // What's written is the update of every save that was read, from the old draft to the new.
   claim before write_saves(_, outcomes) {
     any readers.update_all(revision, recorded, _) returned _ {
-      are_outcomes_of(revision, recorded, outcomes)
+      are_outcomes_of(revision, recorded, options.bridge, outcomes)
         and (any read_draft(path) returned story {
           path == options.old_draft.path() and story == revision.drafts.old
         })

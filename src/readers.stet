@@ -1,7 +1,7 @@
 // Updates every reader's save, or none.
 import ./revision {
   Revision, Update, has_no_replaced_choice, has_true_reason, no_choice_is_replaced, reads_the_same,
-  stops_at_last_valid, unchanged_path_is_kept,
+  stops_at_last_bridged, stops_at_last_valid, unchanged_path_is_kept,
 }
 import ./saves { Misfit, Route, Save, fits, is_reachable, is_route_of }
 
@@ -13,34 +13,50 @@ pub data BadSave { index: Size, misfit: Misfit }
 // All the saves that don't fit the old draft, so that they can be mended in one go.
 pub data BadSaves { list: List<BadSave> }
 
-spec fn is_outcome_of(revision: Revision, recorded: Save, outcome: Outcome) -> Bool {
+spec fn is_outcome_of(
+  revision: Revision,
+  recorded: Save,
+  may_bridge: Bool,
+  outcome: Outcome,
+) -> Bool {
   outcome.update.save.reader == recorded.reader
     and is_reachable(revision.drafts.new, outcome.update.save)
     and is_route_of(revision.drafts.old, recorded.path, outcome.route.steps)
-    and stops_at_last_valid(revision, outcome.route.steps, outcome.update)
     and has_true_reason(revision, outcome.update)
-    and has_no_replaced_choice(revision.drafts, recorded.path, outcome.update.save.path)
-    and if reads_the_same(revision.drafts, recorded.path) {
+    and if may_bridge {
+      stops_at_last_bridged(revision, outcome.route.steps, outcome.update)
+    } else {
+      stops_at_last_valid(revision, outcome.route.steps, outcome.update)
+        and has_no_replaced_choice(revision.drafts, recorded.path, outcome.update.save.path)
+    }
+    and if not may_bridge and reads_the_same(revision.drafts, recorded.path) {
       outcome.update.save.path == recorded.path and outcome.update.broken is none
     }
 }
 
 // Nobody's save is lost, or given to someone else.
-pub spec fn are_outcomes_of(revision: Revision, recorded: [Save], outcomes: [Outcome]) -> Bool {
-  outcomes.size == recorded.size
-    and every index, outcome in outcomes { is_outcome_of(revision, recorded[index], outcome) }
+pub spec fn are_outcomes_of(
+  revision: Revision,
+  recorded: [Save],
+  may_bridge: Bool,
+  outcomes: [Outcome],
+) -> Bool {
+  outcomes.size == recorded.size and every index, outcome in outcomes {
+    is_outcome_of(revision, recorded[index], may_bridge, outcome)
+  }
 }
 
 pub fn update_all(revision: Revision, recorded: [Save], may_bridge: Bool = false) -> List<Outcome> {
   claim succeeds == every save in recorded { fits(revision.drafts.old, save) }
-  claim if succeeds { are_outcomes_of(revision, recorded, result) }
+  claim if succeeds { are_outcomes_of(revision, recorded, may_bridge, result) }
 
   var outcomes = List<Outcome>(), bad = List<BadSave>()
   for index, save in recorded {
     invariant bad.is_empty() == every done in 0..index { fits(revision.drafts.old, recorded[done]) }
     invariant if bad.is_empty() {
-      outcomes.size == index
-        and every done, outcome in outcomes { is_outcome_of(revision, recorded[done], outcome) }
+      outcomes.size == index and every done, outcome in outcomes {
+        is_outcome_of(revision, recorded[done], may_bridge, outcome)
+      }
     }
 
     route = save.route(revision.drafts.old) catch misfit {
@@ -49,8 +65,11 @@ pub fn update_all(revision: Revision, recorded: [Save], may_bridge: Bool = false
     }
 
     update = revision.replay(save.reader, route.steps, may_bridge)
-    proof unchanged_path_is_kept(revision, save.path, route.steps, update)
-    proof no_choice_is_replaced(revision, save.path, route.steps, update)
+    if not may_bridge {
+      proof unchanged_path_is_kept(revision, save.path, route.steps, update)
+      proof no_choice_is_replaced(revision, save.path, route.steps, update)
+    }
+
     outcomes.push(Outcome { update, route })
   }
 

@@ -1,5 +1,10 @@
 // Replays a recorded path in the new draft.
-import ./bridges { Bridge }
+part bridged, proofs/bridged
+
+import ./bridges {
+  Bridge, can_bridge, can_bridge_opening, is_bridge, is_legal_way, is_opening_bridge, labels_of,
+  stops_early_at,
+}
 import ./choices { are_choices_paired, has_same_words, sets_same_flags }
 import ./matching { Matching, pairs_unchanged }
 import ./pairs { Both, Pairs }
@@ -95,7 +100,11 @@ spec fn retraces(revision: Revision, path: [Text], steps: [Step]) -> Bool {
 // The spec's rule: the path is kept up to its last valid passage, and is broken if that isn't all.
 pub spec fn stops_at_last_valid(revision: Revision, steps: [Step], update: Update) -> Bool {
   path = update.save.path
-  if revision.new_place(start) != start { return path.is_empty() and update.broken is not none }
+  if update.kept != path.size { return false }
+  if revision.new_place(start) != start {
+    return path.is_empty() and update.broken is some(:other_opening)
+  }
+
   if not retraces(revision, path, steps) { return false }
   next = steps.get(path.size) else return update.broken is none
   not can_follow(revision, path, next) and update.broken is some(:at_step(step, _)) and step == next
@@ -122,8 +131,7 @@ pub spec fn has_true_reason(revision: Revision, update: Update) -> Bool {
   broken = update.broken else return true
   match broken {
     :other_opening => revision.new_place(start) != start
-    :at_step(step, obstacle) => revision.new_place(start) == start
-      and is_true_obstacle(revision, update.save.path, step, obstacle)
+    :at_step(step, obstacle) => is_true_obstacle(revision, update.save.path, step, obstacle)
   }
 }
 
@@ -132,12 +140,15 @@ pub fn Revision.replay(self, reader: Str, steps: [Step], may_bridge: Bool = fals
   claim result.save.reader == reader
   claim is_reachable(@drafts.new, result.save)
   claim if not may_bridge { stops_at_last_valid(self, steps, result) }
+  claim if may_bridge { stops_at_last_bridged(self, steps, result) }
   claim has_true_reason(self, result)
 
   pairs = @matching.pairs
   var progress = Progress { reading: Reading(@drafts.new) }
+  proof opening_is_carried(self, steps, 0, [])
   if @new_place(start) != start {
     if may_bridge and bridges.find_at_opening(@drafts, pairs, steps) is some(bridge) {
+      proof opening_is_carried(self, steps, bridge.span, bridge.way)
       progress.cross(bridge, pairs, steps.size)
     } else {
       return progress.update(reader, :other_opening)
@@ -145,6 +156,13 @@ pub fn Revision.replay(self, reader: Str, steps: [Step], may_bridge: Bool = fals
   }
 
   while steps.get(progress.kept) is some(step) {
+    invariant identical(progress.reading.story, @drafts.new)
+    invariant is_carried(self, steps, progress.kept, progress.reading.path)
+    invariant may_bridge
+      or (progress.reading.path.size == progress.kept
+        and retraces(self, progress.reading.path, steps))
+
+    proof step_is_carried(self, steps, progress.kept, progress.reading.path)
     obstacle = @follow(edit progress.reading, step) else {
       progress.kept += 1
       continue
@@ -152,6 +170,9 @@ pub fn Revision.replay(self, reader: Str, steps: [Step], may_bridge: Bool = fals
 
     rest = steps[progress.kept..]
     if may_bridge and bridges.find(@drafts, pairs, progress.reading, rest) is some(bridge) {
+      proof leg_is_carried(
+        self, steps, progress.kept, progress.reading.path, bridge.span, bridge.way,
+      )
       progress.cross(bridge, pairs, steps.size)
     } else {
       return progress.update(reader, :at_step(step, obstacle))
@@ -165,6 +186,12 @@ pub fn Revision.replay(self, reader: Str, steps: [Step], may_bridge: Bool = fals
 type Progress { reading: Reading, kept: Size = 0, crossed: List<Step> = [] }
 
 fn Progress.cross(edit self, bridge: Bridge, pairs: Pairs, step_count: Size) {
+  claim identical(@reading.story, old @reading.story) and @kept == old @kept + bridge.span
+  claim any size: Size {
+    is_taken_to(@reading.story, pairs, @kept == step_count, bridge.way, size)
+      and @reading.path == old @reading.path + labels_of(bridge.way[..size])
+  }
+
   @kept += bridge.span
   way = if @kept == step_count {
     bridges.stopping_early(@reading.story, pairs, bridge.way)
@@ -172,7 +199,10 @@ fn Progress.cross(edit self, bridge: Bridge, pairs: Pairs, step_count: Size) {
     bridge.way[..]
   }
 
-  for step in way {
+  for index, step in way {
+    invariant identical(@reading.story, old @reading.story)
+    invariant @reading.path == old @reading.path + labels_of(way[..index])
+
     if @reading.choose(step.label) is not none { panic("a bridge is legal") }
   }
 

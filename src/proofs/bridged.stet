@@ -1,0 +1,170 @@
+// The lemmas for bridged.stet.
+part of revision
+
+proof fn route_is_extended(story: Story, route: [Step], way: [Step]) {
+  require is_route_of(story, labels_of(route), route) and is_legal_way(story, labels_of(route), way)
+  decreases way.size
+  claim is_route_of(story, labels_of(route + way), route + way)
+  claim if way.last() is some(last) { end_of(story, labels_of(route + way)) == last.to }
+
+  last = way.last() else return
+  earlier = way[..way.size - 1]
+  whole = labels_of(route) + labels_of(way)
+  prove whole == labels_of(route + way)
+  prove whole[..whole.size - 1] == labels_of(route) + labels_of(earlier)
+  prove whole[..whole.size - 1] == labels_of(route + earlier) and whole.last() == last.label
+  route_is_extended(story, route, earlier)
+  prove end_of(story, whole[..whole.size - 1]) == last.from and end_of(story, whole) == last.to
+  route_takes_step(story, labels_of(route + earlier), route + earlier, last)
+  prove route + earlier + [last] == route + way
+  prove labels_of(route + earlier) + [last.label] == whole
+}
+
+proof fn route_takes_step(story: Story, path: [Text], route: [Step], step: Step) {
+  require is_route_of(story, path, route)
+  require end_of(story, path) == step.from and end_of(story, path + [step.label]) == step.to
+  claim is_route_of(story, path + [step.label], route + [step])
+}
+
+proof fn leg_is_added(
+  revision: Revision,
+  recorded: [Step],
+  way: [Step],
+  stretch: [Step],
+  leg: [Step],
+) {
+  require stands_for(revision, recorded, way) and is_leg(revision, stretch, leg)
+  claim stands_for(revision, recorded + stretch, way + leg)
+
+  prove stretch.size > 0 and leg.size > 0
+  prove stands_for(revision, (recorded + stretch)[..recorded.size], (way + leg)[..way.size])
+  prove is_leg(revision, (recorded + stretch)[recorded.size..], (way + leg)[way.size..])
+}
+
+proof fn opening_is_carried(revision: Revision, steps: [Step], span: Int, way: [Step]) {
+  require is_connected(revision.drafts.old, steps) and 0 <= span <= steps.size
+  require is_legal_way(revision.drafts.new, [], way)
+  claim every size: Size {
+    if (is_opening_bridge(revision.drafts, revision.matching.pairs, steps[..span], way)
+          or (revision.new_place(start) == start and span == 0 and way.is_empty()))
+        and is_taken_to(
+          revision.drafts.new,
+          revision.matching.pairs,
+          span == steps.size,
+          way,
+          size,
+        ) {
+      is_carried(revision, steps, span, labels_of(way[..size]))
+    }
+  } by {
+    route_is_extended(revision.drafts.new, [], way)
+    prove stands_for(revision, steps[..span], way)
+    prove is_carried_by(revision, steps, span, labels_of(way[..size]), Way { steps: way }.steps)
+  }
+}
+
+proof fn leg_is_carried(
+  revision: Revision,
+  steps: [Step],
+  kept: Int,
+  path: [Text],
+  span: Int,
+  leg: [Step],
+) {
+  require is_connected(revision.drafts.old, steps) and 0 <= kept < steps.size
+  require is_carried(revision, steps, kept, path) and 0 <= span <= steps.size - kept
+  require is_leg(revision, steps[kept..][..span], leg)
+    and is_legal_way(revision.drafts.new, path, leg)
+  claim every size: Size {
+    if is_taken_to(
+      revision.drafts.new,
+      revision.matching.pairs,
+      kept + span == steps.size,
+      leg,
+      size,
+    ) {
+      is_carried(revision, steps, kept + span, path + labels_of(leg[..size]))
+    }
+  } by {
+    prove every way: Way {
+      if is_carried_by(revision, steps, kept, path, way.steps) {
+        is_carried(revision, steps, kept + span, path + labels_of(leg[..size]))
+      }
+    } by {
+      leg_extends_way(revision, steps, kept, path, way.steps, span, leg, size)
+    }
+  }
+}
+
+proof fn leg_extends_way(
+  revision: Revision,
+  steps: [Step],
+  kept: Int,
+  path: [Text],
+  way: [Step],
+  span: Int,
+  leg: [Step],
+  size: Int,
+) {
+  require is_connected(revision.drafts.old, steps) and 0 <= kept < steps.size
+  require is_carried_by(revision, steps, kept, path, way) and 0 <= span <= steps.size - kept
+  require end_of(revision.drafts.new, path) is some(here)
+    and revision.new_place(steps[kept].from) == here
+  require is_leg(revision, steps[kept..][..span], leg)
+    and is_legal_way(revision.drafts.new, path, leg)
+  require is_taken_to(
+    revision.drafts.new,
+    revision.matching.pairs,
+    kept + span == steps.size,
+    leg,
+    size,
+  )
+  claim is_carried(revision, steps, kept + span, path + labels_of(leg[..size]))
+
+  prove span > 0
+    and leg.size > 0
+    and revision.new_place(steps[kept + span - 1].to) == leg[leg.size - 1].to
+  prove path == labels_of(way) and is_route_of(revision.drafts.new, path, way)
+
+  route_is_extended(revision.drafts.new, way, leg)
+  prove steps[..kept + span] == steps[..kept] + steps[kept..][..span]
+  leg_is_added(revision, steps[..kept], way, steps[kept..][..span], leg)
+  prove revision.matching.pairs.partner(:new, leg[0].from) is not none
+  prove size > 0
+  prove (way + leg)[..way.size + size] == way + leg[..size]
+  prove path + labels_of(leg[..size]) == labels_of(way + leg[..size])
+  prove is_taken_to(
+    revision.drafts.new,
+    revision.matching.pairs,
+    kept + span == steps.size,
+    way + leg,
+    way.size + size,
+  )
+  prove is_carried_by(
+    revision,
+    steps,
+    kept + span,
+    path + labels_of(leg[..size]),
+    Way { steps: way + leg }.steps,
+  )
+}
+
+proof fn step_is_carried(revision: Revision, steps: [Step], kept: Int, path: [Text]) {
+  require is_connected(revision.drafts.old, steps) and 0 <= kept < steps.size
+  require is_carried(revision, steps, kept, path)
+  claim if can_follow(revision, path, steps[kept])
+      and revision.new_label(steps[kept]) is some(label) {
+    is_carried(revision, steps, kept + 1, path + [label])
+  }
+
+  step = steps[kept]
+  if not can_follow(revision, path, step) { return }
+  from = revision.new_place(step.from) else return
+  label = revision.new_label(step) else return
+  to = revision.new_place(step.to) else return
+  leg: List<Step> = [Step { from, label, to }]
+  prove labels_of(leg) == [label] and labels_of(leg[..1]) == [label]
+  prove is_leg(revision, steps[kept..][..1], leg)
+  leg_is_carried(revision, steps, kept, path, 1, leg)
+  prove is_taken_to(revision.drafts.new, revision.matching.pairs, kept + 1 == steps.size, leg, 1)
+}
