@@ -79,3 +79,35 @@ pub spec fn stops_at_last_bridged(revision: Revision, steps: [Step], update: Upd
     and update.broken is some(:at_step(step, _))
     and step == next
 }
+
+// Whether a replay without bridges would break at the end of `path`.
+spec fn breaks_at(revision: Revision, steps: [Step], path: [Text]) -> Bool {
+  if revision.new_place(start) != start { return path.is_empty() }
+  retraces(revision, path, steps)
+    and steps.get(path.size) is some(next)
+    and not can_follow(revision, path, next)
+}
+
+spec fn reaches_break(revision: Revision, steps: [Step], path: [Text]) -> Bool {
+  any size in 0..=path.size { breaks_at(revision, steps, path[..size]) }
+}
+
+// Up to where a path would break, it's replayed as if there were no bridges.
+pub spec fn bridges_only_breaks(revision: Revision, steps: [Step], update: Update) -> Bool {
+  stops_at_last_valid(revision, steps, update) or reaches_break(revision, steps, update.save.path)
+}
+
+// The ticket's harm: the updated path begins with the one that the reader would have without
+// bridges, and is the same if that one is whole.
+pub spec fn costs_nothing(revision: Revision, steps: [Step], update: Update) -> Bool {
+  opaque
+
+  every unbridged: Update {
+    if stops_at_last_valid(revision, steps, unbridged) {
+      unbridged.save.path.is_prefix_of(update.save.path)
+        and if unbridged.broken is none {
+          update.save.path == unbridged.save.path and update.broken is none
+        }
+    }
+  }
+}

@@ -1,7 +1,8 @@
 // Updates every reader's save, or none.
 import ./revision {
-  Revision, Update, has_no_replaced_choice, has_true_reason, no_choice_is_replaced, reads_the_same,
-  stops_at_last_bridged, stops_at_last_valid, unchanged_path_is_kept,
+  Revision, Update, bridging_costs_nothing, costs_nothing, has_no_replaced_choice, has_true_reason,
+  no_choice_is_replaced, reads_the_same, stops_at_last_bridged, stops_at_last_valid,
+  unchanged_path_is_kept,
 }
 import ./saves { Misfit, Route, Save, fits, is_reachable, is_route_of }
 
@@ -19,17 +20,20 @@ spec fn is_outcome_of(
   may_bridge: Bool,
   outcome: Outcome,
 ) -> Bool {
+  opaque
+
   outcome.update.save.reader == recorded.reader
     and is_reachable(revision.drafts.new, outcome.update.save)
     and is_route_of(revision.drafts.old, recorded.path, outcome.route.steps)
     and has_true_reason(revision, outcome.update)
     and if may_bridge {
       stops_at_last_bridged(revision, outcome.route.steps, outcome.update)
+        and costs_nothing(revision, outcome.route.steps, outcome.update)
     } else {
       stops_at_last_valid(revision, outcome.route.steps, outcome.update)
         and has_no_replaced_choice(revision.drafts, recorded.path, outcome.update.save.path)
     }
-    and if not may_bridge and reads_the_same(revision.drafts, recorded.path) {
+    and if reads_the_same(revision.drafts, recorded.path) {
       outcome.update.save.path == recorded.path and outcome.update.broken is none
     }
 }
@@ -65,11 +69,14 @@ pub fn update_all(revision: Revision, recorded: [Save], may_bridge: Bool = false
     }
 
     update = revision.replay(save.reader, route.steps, may_bridge)
-    if not may_bridge {
-      proof unchanged_path_is_kept(revision, save.path, route.steps, update)
+    proof unchanged_path_is_kept(revision, save.path, route.steps, update)
+    if may_bridge {
+      proof bridging_costs_nothing(revision, route.steps, update)
+    } else {
       proof no_choice_is_replaced(revision, save.path, route.steps, update)
     }
 
+    prove is_outcome_of(revision, save, may_bridge, Outcome { update, route })
     outcomes.push(Outcome { update, route })
   }
 

@@ -141,6 +141,7 @@ pub fn Revision.replay(self, reader: Str, steps: [Step], may_bridge: Bool = fals
   claim is_reachable(@drafts.new, result.save)
   claim if not may_bridge { stops_at_last_valid(self, steps, result) }
   claim if may_bridge { stops_at_last_bridged(self, steps, result) }
+  claim bridges_only_breaks(self, steps, result)
   claim has_true_reason(self, result)
 
   pairs = @matching.pairs
@@ -158,8 +159,9 @@ pub fn Revision.replay(self, reader: Str, steps: [Step], may_bridge: Bool = fals
   while steps.get(progress.kept) is some(step) {
     invariant identical(progress.reading.story, @drafts.new)
     invariant is_carried(self, steps, progress.kept, progress.reading.path)
-    invariant may_bridge
-      or (progress.reading.path.size == progress.kept
+    invariant (may_bridge and reaches_break(self, steps, progress.reading.path))
+      or (@new_place(start) == start
+        and progress.reading.path.size == progress.kept
         and retraces(self, progress.reading.path, steps))
 
     proof step_is_carried(self, steps, progress.kept, progress.reading.path)
@@ -253,7 +255,7 @@ pub proof fn unchanged_path_is_kept(
   update: Update,
 ) {
   require is_route_of(revision.drafts.old, path, steps)
-  require stops_at_last_valid(revision, steps, update)
+  require bridges_only_breaks(revision, steps, update)
   claim if reads_the_same(revision.drafts, path) {
     update.save.path == path and update.broken is none
   }

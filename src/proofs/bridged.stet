@@ -168,3 +168,35 @@ proof fn step_is_carried(revision: Revision, steps: [Step], kept: Int, path: [Te
   leg_is_carried(revision, steps, kept, path, 1, leg)
   prove is_taken_to(revision.drafts.new, revision.matching.pairs, kept + 1 == steps.size, leg, 1)
 }
+
+pub proof fn bridging_costs_nothing(revision: Revision, steps: [Step], update: Update) {
+  require bridges_only_breaks(revision, steps, update)
+  claim costs_nothing(revision, steps, update)
+
+  path = update.save.path
+  prove every unbridged: Update {
+    if stops_at_last_valid(revision, steps, unbridged) {
+      unbridged.save.path.is_prefix_of(path)
+        and if unbridged.broken is none { path == unbridged.save.path and update.broken is none }
+    }
+  } by {
+    size = if stops_at_last_valid(revision, steps, update) {
+      path.size
+    } else {
+      range_list(0, path.size + 1).first_where(at => breaks_at(revision, steps, path[..at])) else 0
+    }
+
+    prove 0 <= size <= path.size
+    if revision.new_place(start) == start {
+      retraced_paths_agree(revision, steps, path[..size], unbridged.save.path)
+      retraced_paths_agree(revision, steps, unbridged.save.path, path[..size])
+      prove unbridged.save.path == path[..size]
+    }
+  }
+}
+
+proof fn retraced_paths_agree(revision: Revision, steps: [Step], shorter: [Text], longer: [Text]) {
+  require retraces(revision, shorter, steps) and retraces(revision, longer, steps)
+  claim if shorter.size <= longer.size { longer[..shorter.size] == shorter }
+  claim if shorter.size < longer.size { can_follow(revision, shorter, steps[shorter.size]) }
+}
