@@ -111,3 +111,45 @@ pub spec fn costs_nothing(revision: Revision, steps: [Step], update: Update) -> 
     }
   }
 }
+
+// Whether `given` has the label of the reader's choice, or is its match and not a replacement.
+spec fn is_same_choice(revision: Revision, step: Step, given: Step) -> Bool {
+  opaque
+
+  given.label == step.label
+    or (revision.new_label(step) == given.label
+      and revision.drafts.old.passages.get(step.from)?.choice(step.label) is some(earlier)
+      and revision.drafts.new.passages.get(given.from)?.choice(given.label) is some(later)
+      and (has_same_words(earlier, later) or sets_same_flags(earlier, later)))
+}
+
+// Whether the two take the same choices in the same order, once some forced ones are struck out.
+spec fn differs_by_forced(revision: Revision, recorded: [Step], way: [Step]) -> Bool {
+  decreases recorded.size + way.size
+
+  (recorded.is_empty() and way.is_empty())
+    or (recorded.last() is some(dropped)
+      and is_only_choice(revision.drafts.old, dropped)
+      and differs_by_forced(revision, recorded[..recorded.size - 1], way))
+    or (way.last() is some(added)
+      and is_only_choice(revision.drafts.new, added)
+      and differs_by_forced(revision, recorded, way[..way.size - 1]))
+    or (recorded.last() is some(step)
+      and way.last() is some(given)
+      and is_same_choice(revision, step, given)
+      and differs_by_forced(revision, recorded[..recorded.size - 1], way[..way.size - 1]))
+}
+
+// The ticket's other harm: no decision is made for the reader, or taken from them. What they got
+// past differs only by forced choices from the updated path, with any forced ones that lie ahead.
+pub spec fn keeps_decisions(revision: Revision, steps: [Step], update: Update) -> Bool {
+  opaque
+
+  (story, path) = (revision.drafts.new, update.save.path)
+  update.kept <= steps.size and any way: Way {
+    is_route_of(story, labels_of(way.steps), way.steps)
+      and path.is_prefix_of(labels_of(way.steps))
+      and are_all_forced(story, way.steps[path.size..])
+      and differs_by_forced(revision, steps[..update.kept], way.steps)
+  }
+}

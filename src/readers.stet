@@ -1,8 +1,8 @@
 // Updates every reader's save, or none.
 import ./revision {
-  Revision, Update, bridging_costs_nothing, costs_nothing, has_no_replaced_choice, has_true_reason,
-  no_choice_is_replaced, reads_the_same, stops_at_last_bridged, stops_at_last_valid,
-  unchanged_path_is_kept,
+  Revision, Update, bridging_costs_nothing, bridging_keeps_decisions, costs_nothing,
+  has_no_replaced_choice, has_true_reason, keeps_decisions, no_choice_is_replaced, reads_the_same,
+  stops_at_last_bridged, stops_at_last_valid, unchanged_path_is_kept,
 }
 import ./saves { Misfit, Route, Save, fits, is_reachable, is_route_of }
 
@@ -29,6 +29,7 @@ spec fn is_outcome_of(
     and if may_bridge {
       stops_at_last_bridged(revision, outcome.route.steps, outcome.update)
         and costs_nothing(revision, outcome.route.steps, outcome.update)
+        and keeps_decisions(revision, outcome.route.steps, outcome.update)
     } else {
       stops_at_last_valid(revision, outcome.route.steps, outcome.update)
         and has_no_replaced_choice(revision.drafts, recorded.path, outcome.update.save.path)
@@ -72,6 +73,7 @@ pub fn update_all(revision: Revision, recorded: [Save], may_bridge: Bool = false
     proof unchanged_path_is_kept(revision, save.path, route.steps, update)
     if may_bridge {
       proof bridging_costs_nothing(revision, route.steps, update)
+      proof bridging_keeps_decisions(revision, route.steps, update)
     } else {
       proof no_choice_is_replaced(revision, save.path, route.steps, update)
     }

@@ -2,8 +2,8 @@
 part bridged, proofs/bridged
 
 import ./bridges {
-  Bridge, can_bridge, can_bridge_opening, is_bridge, is_legal_way, is_opening_bridge, labels_of,
-  stops_early_at,
+  Bridge, are_all_forced, are_others_forced, can_bridge, can_bridge_opening, is_bridge,
+  is_legal_way, is_only_choice, is_opening_bridge, labels_of, stops_early_at,
 }
 import ./choices { are_choices_paired, has_same_words, sets_same_flags }
 import ./matching { Matching, pairs_unchanged }

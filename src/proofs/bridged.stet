@@ -200,3 +200,116 @@ proof fn retraced_paths_agree(revision: Revision, steps: [Step], shorter: [Text]
   claim if shorter.size <= longer.size { longer[..shorter.size] == shorter }
   claim if shorter.size < longer.size { can_follow(revision, shorter, steps[shorter.size]) }
 }
+
+pub proof fn bridging_keeps_decisions(revision: Revision, steps: [Step], update: Update) {
+  require stops_at_last_bridged(revision, steps, update)
+  claim keeps_decisions(revision, steps, update)
+
+  path = update.save.path
+  if update.broken is some(:other_opening) {
+    prove differs_by_forced(revision, steps[..update.kept], Way { steps: [] }.steps)
+    return
+  }
+
+  prove every way: Way {
+    if is_carried_by(revision, steps, update.kept, path, way.steps) {
+      keeps_decisions(revision, steps, update)
+    }
+  } by {
+    way_differs_by_forced(revision, steps[..update.kept], way.steps)
+    prove path.is_prefix_of(labels_of(way.steps))
+    prove are_all_forced(revision.drafts.new, way.steps[path.size..])
+  }
+}
+
+proof fn way_differs_by_forced(revision: Revision, recorded: [Step], way: [Step]) {
+  require stands_for(revision, recorded, way)
+  decreases recorded.size
+  claim differs_by_forced(revision, recorded, way)
+
+  if is_opening_bridge(revision.drafts, revision.matching.pairs, recorded, way) {
+    forced_are_struck_out(revision, recorded, way, 0, 0)
+    return
+  }
+
+  prove every kept in 0..recorded.size {
+    every taken in 0..way.size {
+      if stands_for(revision, recorded[..kept], way[..taken])
+          and is_leg(revision, recorded[kept..], way[taken..]) {
+        differs_by_forced(revision, recorded, way)
+      }
+    }
+  } by {
+    way_differs_by_forced(revision, recorded[..kept], way[..taken])
+    leg_differs_by_forced(revision, recorded, way, kept, taken)
+  }
+}
+
+proof fn leg_differs_by_forced(
+  revision: Revision,
+  recorded: [Step],
+  way: [Step],
+  kept: Int,
+  taken: Int,
+) {
+  require 0 <= kept < recorded.size and 0 <= taken < way.size
+  require differs_by_forced(revision, recorded[..kept], way[..taken])
+  require is_leg(revision, recorded[kept..], way[taken..])
+  claim differs_by_forced(revision, recorded, way)
+
+  (stretch, leg) = (recorded[kept..], way[taken..])
+  if stretch is [step] and leg is [given] and is_counterpart(revision, step, given) {
+    counterpart_is_same_choice(revision, step, given)
+    return
+  }
+
+  prove every ours in 0..stretch.size {
+    every theirs in 0..leg.size {
+      if stretch[ours].label == leg[theirs].label
+          and are_others_forced(revision.drafts.old, stretch, ours)
+          and are_others_forced(revision.drafts.new, leg, theirs) {
+        differs_by_forced(revision, recorded, way)
+      }
+    }
+  } by {
+    (old_at, new_at) = (kept + ours, taken + theirs)
+    forced_are_struck_out(revision, recorded[..old_at], way[..new_at], kept, taken)
+    prove is_same_choice(revision, recorded[old_at], way[new_at])
+    prove differs_by_forced(revision, recorded[..old_at + 1], way[..new_at + 1])
+    forced_are_struck_out(revision, recorded, way, old_at + 1, new_at + 1)
+  }
+}
+
+proof fn counterpart_is_same_choice(revision: Revision, step: Step, given: Step) {
+  require is_counterpart(revision, step, given)
+  claim is_same_choice(revision, step, given)
+
+  earlier = revision.drafts.old.passages.get(step.from) else return
+  later = revision.drafts.new.passages.get(given.from) else return
+  labels = revision.new_labels.get(step.from) else return
+  prove are_choices_paired(earlier, later, revision.matching.pairs, labels)
+}
+
+proof fn forced_are_struck_out(
+  revision: Revision,
+  recorded: [Step],
+  way: [Step],
+  kept: Int,
+  taken: Int,
+) {
+  require 0 <= kept <= recorded.size and 0 <= taken <= way.size
+  require differs_by_forced(revision, recorded[..kept], way[..taken])
+  require every index in kept..recorded.size {
+    is_only_choice(revision.drafts.old, recorded[index])
+  }
+
+  require every index in taken..way.size { is_only_choice(revision.drafts.new, way[index]) }
+  decreases recorded.size + way.size
+  claim differs_by_forced(revision, recorded, way)
+
+  if kept < recorded.size {
+    forced_are_struck_out(revision, recorded[..recorded.size - 1], way, kept, taken)
+  } else if taken < way.size {
+    forced_are_struck_out(revision, recorded, way[..way.size - 1], kept, taken)
+  }
+}
