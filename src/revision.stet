@@ -202,7 +202,6 @@ fn Progress.cross(edit self, bridge: Bridge, pairs: Pairs, step_count: Size) {
   }
 
   for index, step in way {
-    invariant identical(@reading.story, old @reading.story)
     invariant @reading.path == old @reading.path + labels_of(way[..index])
 
     if @reading.choose(step.label) is not none { panic("a bridge is legal") }

@@ -10,20 +10,8 @@ proof fn route_is_extended(story: Story, route: [Step], way: [Step]) {
   last = way.last() else return
   earlier = way[..way.size - 1]
   whole = labels_of(route) + labels_of(way)
-  prove whole == labels_of(route + way)
-  prove whole[..whole.size - 1] == labels_of(route) + labels_of(earlier)
   prove whole[..whole.size - 1] == labels_of(route + earlier) and whole.last() == last.label
   route_is_extended(story, route, earlier)
-  prove end_of(story, whole[..whole.size - 1]) == last.from and end_of(story, whole) == last.to
-  route_takes_step(story, labels_of(route + earlier), route + earlier, last)
-  prove route + earlier + [last] == route + way
-  prove labels_of(route + earlier) + [last.label] == whole
-}
-
-proof fn route_takes_step(story: Story, path: [Text], route: [Step], step: Step) {
-  require is_route_of(story, path, route)
-  require end_of(story, path) == step.from and end_of(story, path + [step.label]) == step.to
-  claim is_route_of(story, path + [step.label], route + [step])
 }
 
 proof fn leg_is_added(
@@ -37,8 +25,6 @@ proof fn leg_is_added(
   claim stands_for(revision, recorded + stretch, way + leg)
 
   prove stretch.size > 0 and leg.size > 0
-  prove stands_for(revision, (recorded + stretch)[..recorded.size], (way + leg)[..way.size])
-  prove is_leg(revision, (recorded + stretch)[recorded.size..], (way + leg)[way.size..])
 }
 
 proof fn opening_is_carried(revision: Revision, steps: [Step], span: Int, way: [Step]) {
@@ -163,8 +149,6 @@ proof fn step_is_carried(revision: Revision, steps: [Step], kept: Int, path: [Te
   label = revision.new_label(step) else return
   to = revision.new_place(step.to) else return
   leg: List<Step> = [Step { from, label, to }]
-  prove labels_of(leg) == [label] and labels_of(leg[..1]) == [label]
-  prove is_leg(revision, steps[kept..][..1], leg)
   leg_is_carried(revision, steps, kept, path, 1, leg)
   prove is_taken_to(revision.drafts.new, revision.matching.pairs, kept + 1 == steps.size, leg, 1)
 }
@@ -179,26 +163,7 @@ pub proof fn bridging_costs_nothing(revision: Revision, steps: [Step], update: U
       unbridged.save.path.is_prefix_of(path)
         and if unbridged.broken is none { path == unbridged.save.path and update.broken is none }
     }
-  } by {
-    size = if stops_at_last_valid(revision, steps, update) {
-      path.size
-    } else {
-      range_list(0, path.size + 1).first_where(at => breaks_at(revision, steps, path[..at])) else 0
-    }
-
-    prove 0 <= size <= path.size
-    if revision.new_place(start) == start {
-      retraced_paths_agree(revision, steps, path[..size], unbridged.save.path)
-      retraced_paths_agree(revision, steps, unbridged.save.path, path[..size])
-      prove unbridged.save.path == path[..size]
-    }
   }
-}
-
-proof fn retraced_paths_agree(revision: Revision, steps: [Step], shorter: [Text], longer: [Text]) {
-  require retraces(revision, shorter, steps) and retraces(revision, longer, steps)
-  claim if shorter.size <= longer.size { longer[..shorter.size] == shorter }
-  claim if shorter.size < longer.size { can_follow(revision, shorter, steps[shorter.size]) }
 }
 
 pub proof fn bridging_keeps_decisions(revision: Revision, steps: [Step], update: Update) {
@@ -217,8 +182,6 @@ pub proof fn bridging_keeps_decisions(revision: Revision, steps: [Step], update:
     }
   } by {
     way_differs_by_forced(revision, steps[..update.kept], way.steps)
-    prove path.is_prefix_of(labels_of(way.steps))
-    prove are_all_forced(revision.drafts.new, way.steps[path.size..])
   }
 }
 
@@ -274,9 +237,7 @@ proof fn leg_differs_by_forced(
   } by {
     (old_at, new_at) = (kept + ours, taken + theirs)
     forced_are_struck_out(revision, recorded[..old_at], way[..new_at], kept, taken)
-    prove is_same_choice(revision, recorded[old_at], way[new_at])
     prove differs_by_forced(revision, recorded[..old_at + 1], way[..new_at + 1])
-    forced_are_struck_out(revision, recorded, way, old_at + 1, new_at + 1)
   }
 }
 
