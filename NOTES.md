@@ -7,6 +7,9 @@
 - **May a reader be left before their own last choice, if it was one of several and is now forced?**
   Today they are, since the rest of the bridge is forced in the new draft. They can only take that
   choice again, but until they do, it and its flags aren't in their save.
+- **Should a split or a join be bridged when neither half is paired?** If one half keeps most of the
+  text and the other gets the choices, they can match the whole about equally well, and all three
+  are left unpaired. Pairing is as it was, and no bridge both adds and cuts, so readers stop there.
 
 ## Rules that must always hold
 1. My updated save is a place that I could reach by legal choices in the new draft.
@@ -69,23 +72,7 @@
 - One save that doesn't fit the old draft refuses the whole run, and nothing is written.
 - A reader may have several saves. A field that a save doesn't define is refused, and not dropped.
 
-With `--bridge`:
-- Wherever a path would break, a bridge is tried first. A choice is forced if it's the only one in
-  its passage. One of two isn't, even if the other is closed.
-- A bridge that adds replaces one choice between paired passages by a way through unpaired ones. One
-  choice on it has exactly the reader's label, and the others are forced. An unpaired new opening's
-  forced choices are taken likewise, if they lead to the old opening's partner.
-- A bridge that cuts replaces a stretch through unpaired passages by one choice. That has exactly
-  the label of one choice on the stretch, and the others were forced. An unpaired old opening's
-  forced choices are dropped likewise, if they led to the new opening's partner.
-- No bridge both adds and cuts. Where there's no bridge, no part of one is taken, and the reason for
-  the break is the usual one. That includes a reader who was saved inside a cut passage.
-- Added choices set their flags, and dropped ones don't.
-- If a path ends with a bridge that adds, it's whole, and the reader is left at the first of the
-  bridge's unpaired passages from which the rest of it is forced, if there is one.
-- "After 2 of 5 choices" counts recorded choices, with the dropped and without the added. `unread`
-  lists the new draft's unpaired passages in which the updated path takes a choice, and `cut` the
-  old draft's passages that bridges left out. Each gives a name once, in the order first met.
+With `--bridge`, whose main rules are in README.md:
 - If several choices would do for a bridge that cuts, it takes the one whose label the reader took
   first. One that's closed doesn't count.
 - Every choice on a bridge must be legal in its turn, even those that the reader is left before.

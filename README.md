@@ -20,6 +20,8 @@ Without `--out` it only reports. It never overwrites an input, so you can mend t
 it again. It exits with 0 if every path is whole, 1 if one is broken (as in the example; the saves
 are still written), 2 for bad input, when nothing is written, and 3 if it couldn't write.
 
+If you added, cut, split or joined passages, add [`--bridge`](#bridges).
+
 ## Drafts
     :: Door
     The lighthouse door is iron, and it is locked.
@@ -67,6 +69,60 @@ If you renumber passages or swap their names, use the long form of links, and ke
 renaming its target rewords the choice. That can stop readers, or move one to the wrong one of two
 identical passages.
 
+## Bridges
+With `--bridge`, passages are paired as usual, but wherever a path would break, a bridge is tried
+first. It carries the reader on if they have nothing new to decide. A choice is *forced* if it's the
+only one in its passage. One of two isn't, even if the other is closed.
+
+**A split** takes a bridge that adds. Say that the passage on the left becomes the two on the right:
+
+    :: Yard                                 :: Yard
+    Geese wander between carts,             Geese wander between carts,
+    over cobbles slick with rain.           over cobbles slick with rain.
+    One hisses.                             [[Continue -> Yard 2]]
+    [[Climb -> Stair]]
+    [[Look down -> Well]]                   :: Yard 2
+                                            One hisses.
+                                            [[Climb -> Stair]]
+                                            [[Look down -> Well]]
+
+A path that took "Climb" now takes "Continue" and "Climb". Such a bridge stands for one choice
+between paired passages, and goes through unpaired ones alone. One choice on it has the reader's
+label, and the others are forced. An unpaired new opening's forced choices are taken likewise, if
+they lead through unpaired passages to the old opening's partner.
+
+**A join** takes a bridge that cuts. If the two on the right become the one on the left, a path that
+took "Continue" and "Climb" now takes "Climb" alone. Such a bridge is one choice that stands for a
+stretch through unpaired passages. It has the label of one choice on that stretch, and the reader's
+others there were forced. An unpaired old opening's forced choices are dropped likewise, if they led
+through unpaired passages to the new opening's partner.
+
+The limits:
+- The label must be exactly the same, even in case and punctuation. To reword it too, make two
+  revisions.
+- No bridge both adds and cuts. To replace passages, cut them in one revision and add the new ones
+  in the next.
+- One half of a split or a join has to be paired with the whole. If the halves match it about
+  equally well, by wording and links, the report lists all three as unpaired, and readers stop.
+- Every choice on a bridge must be legal in its turn. Added choices set their flags and dropped ones
+  don't, which may open or close later choices.
+- Where there's no bridge, no part of one is taken, and the reader stops for the usual reason. That
+  includes a reader who was saved inside a cut passage, such as "Yard 2" in the join.
+
+A path may cross many bridges, and still counts as whole. If it ends with a bridge that adds, the
+reader is left at the first of its unpaired passages from which the rest of it is forced, if there
+is one. So readers waiting at "To be continued" get to read the new chapter, and an empty path stays
+at a new prologue.
+
+    "Ann" is at "Roof"
+      unread: "Prologue", "Storm"
+      cut: "Ferry"
+
+`unread` lists the new draft's unpaired passages in which the updated path takes a choice, and `cut`
+the old draft's passages that bridges left out. Each gives a name once, in the order first met.
+"After 2 of 5 choices" counts recorded choices, with those that were dropped and without those that
+were added. `--out` writes bridged paths like any others, fit for the next revision.
+
 ## What's proved
 The proofs begin with the drafts and saves as they were read. They cover every run that finishes,
 and don't rule out a panic.
@@ -75,7 +131,7 @@ Saves:
 - Every updated save is reachable by legal choices in the new draft, and has exactly the flags that
   those choices set.
 - No choice in an updated save differs from the one that the reader took in both its words and the
-  flags that it sets.
+  flags that it sets. With `--bridge`, that leaves aside the forced choices that bridges add.
 - Saves that were read are refused exactly when one of them doesn't fit the old draft.
 - With `--out`, a run that succeeds writes one updated save for each recorded one, in order and for
   the same reader, as JSON that reads back the same.
@@ -83,13 +139,23 @@ Saves:
 
 Paths:
 - A path is kept up to its last valid passage and no further. A step is valid if its choice has a
-  match that's legal, and that leads to the partner of the passage that it led to. The path is
-  marked as broken exactly when it's cut short or the two openings aren't paired.
+  match that's legal, and that leads to the partner of the passage that it led to. Without
+  `--bridge`, the path is marked as broken exactly when it's cut short or the two openings aren't
+  paired.
 - The reason that's found for a break is true: the openings aren't paired, the next passage is
   unpaired, the choice has no match and its label is gone, it leads to that other passage, or that
   flag closes it. Putting the reason into words is only tested.
 - A path is kept whole if its labels are still legal and still lead through the same texts, each of
   which appears once in each draft and isn't empty. Names, order and other passages don't matter.
+
+With `--bridge`:
+- An updated path is made of valid steps and legal bridges as they're described above, and is broken
+  only where there's neither. A reader whose path ends with a bridge is left where it says above.
+- No decision is made for a reader or taken from them. The recorded choices that they got past, and
+  their updated path with any forced choices that they were left before, differ only by forced
+  choices and by rewordings that were matched.
+- An updated path begins with the one that the reader would have without `--bridge`, and is the same
+  if that one is whole.
 
 Pairs:
 - No passage is paired with two others.
@@ -114,6 +180,8 @@ Each draft has an opening, every choice leads to a passage, and no label is repe
   no clear match between texts that don't recur is missed.
 - That a reworded choice is matched when it should be, and with the right one. This is compared with
   a plain model on random choices.
+- Which choice a bridge that cuts takes if several would do, and the report's `unread` and `cut`.
+  These and the bridged paths are compared with a plain model on random drafts.
 - That renaming and reordering passages, with the labels kept, keeps a path through identical or
   empty texts. So does renaming the targets of `[[Jetty]]` links, but for two cases in NOTES.md.
 - That a draft reads the same, with errors on the same lines, whichever line ends it has and

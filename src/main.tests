@@ -671,3 +671,37 @@ test "bridged saves are written in the usual form, and go on to the next revisio
       == [Save { ..ann_climbed(), passage: "Roof", flags: ["lamp", "tired", "warm"] }]
   })
 }
+
+const whole_yard = """
+  :: Yard / Geese wander between carts, over cobbles slick with rain. / One hisses.
+    [[Climb -> Stair]] / [[Look down -> Well]]
+  :: Stair / Worn steps wind up into darkness.
+  :: Well / Something glints far below.
+  """
+
+fn split_yard() -> Text {
+  whole_yard.replace("One", "[[Continue -> Yard 2]] / :: Yard 2 / One")
+}
+
+test "the README's split and join are bridged" with scenarios {
+  with_tool(() => {
+    split = bridged_run(whole_yard, split_yard(), [Save { reader: "Ann", path: ["Climb"] }])
+    expect split.stdout.contains("\"Ann\" is at \"Stair\"\n    unread: \"Yard 2\"\n\n")
+
+    joined =
+      bridged_run(split_yard(), whole_yard, [Save { reader: "Ann", path: ["Continue", "Climb"] }])
+    expect joined.stdout.contains("\"Ann\" is at \"Stair\"\n    cut: \"Yard 2\"\n\n")
+  })
+}
+
+test "a split isn't bridged if its halves match the whole equally well" with scenarios {
+  (earlier, later) = (
+    whole_yard.replace(", over cobbles slick with rain", ""),
+    split_yard().replace(", over cobbles slick with rain", ""),
+  )
+
+  with_tool(() => {
+    ran = bridged_run(earlier, later, [Save { reader: "Ann", path: ["Climb"] }])
+    expect ran.exit_code == 1 and ran.stdout.count("is unpaired") == 3
+  })
+}
