@@ -67,7 +67,8 @@
 - A broken path never resumes, even if its later passages are still there. So if the new draft opens
   with a different passage, every path that no bridge carries past it is broken at the start.
 - A choice that leads to a missing passage is an error in either draft, and so is `[[` within prose.
-- A byte-order mark in mid-line doesn't begin a new line, so a heading after it is part of that line.
+- A byte-order mark in mid-line doesn't begin a new line, so a heading after it is part of that
+  line.
 - Each LF, CR LF or CR alone counts as one line end in the line number of an error.
 - One save that doesn't fit the old draft refuses the whole run, and nothing is written.
 - A reader may have several saves. A field that a save doesn't define is refused, and not dropped.
