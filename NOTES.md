@@ -1,22 +1,18 @@
 # Notes
 
 ## Open questions about the spec
-- **May a bridge begin at a new opening that's paired?** That happens when a later passage is moved
-  to the front, and its only choice leads to the old opening. Today "a new opening" means an
-  unpaired one, as it does for a bridge that cuts, so every path is broken at the start.
-- **May a reader be left before their own last choice, if it was one of several and is now forced?**
-  Today they are, since the rest of the bridge is forced in the new draft. They can only take that
-  choice again, but until they do, it and its flags aren't in their save.
-- **Should a split or a join be bridged when neither half is paired?** If one half keeps most of the
-  text and the other gets the choices, they can match the whole about equally well, and all three
-  are left unpaired. Pairing is as it was, and no bridge both adds and cuts, so readers stop there.
+- **May `--pair` name a passage whose text recurs, if its links don't single it out?** The ticket
+  doesn't list that among the pairs that can't be made, but rule 4 is in SPEC.md and the ticket
+  doesn't lift it. So today the run is refused, and the author has to make the texts or the links
+  differ. If the author's word should be enough, rule 4 needs that exception.
 
 ## Rules that must always hold
 1. My updated save is a place that I could reach by legal choices in the new draft.
 2. My updated save has exactly the flags that those choices set.
 3. If my path is broken, I stop at its last valid passage, no sooner and no later, and the author
    is told where. With `--bridge`, a bridged step is valid.
-4. Passages with identical text are told apart by their links, or left unpaired.
+4. Passages with identical text are told apart by their links, or left unpaired. A named pair that
+   would break this refuses the run.
 5. No passage is paired with two others.
 6. Nobody's save is lost, and the drafts and the recorded paths are never overwritten.
 7. If the author only renames or reorders passages, and keeps the labels, I keep my whole path.
@@ -28,13 +24,15 @@
     leaves out of it, is forced.
 11. `--bridge` never costs me anything: my updated path begins with the one that I'd have without
     it, and is the same if that one is whole.
+12. Every pair that the author names is used, or the run is refused. None is silently dropped.
+13. Without `--pair`, every answer is what it was before there was such an option.
 
 ## Other rules that a user would notice
 - Two texts are identical if they differ only in spacing, line breaks or how accents are encoded.
 - How an accent is encoded doesn't matter in a name, a label or a flag either, in a draft or a save.
   Updated saves have those in the composed form (NFC), whichever form the new draft uses.
 - A text that appears exactly once in each draft is always paired, unless it's empty.
-- A passage's name is never evidence for a pair.
+- A passage's name is never evidence for a pair. Only `--pair` goes by names.
 - Other passages are paired when each is clearly the other's best match. That takes wording that's
   50% alike, or 25% and a shared neighbor. Failing that, it takes the same choice leading to both,
   both opening the story, three links in common (a link whose label changed counts for half), or
@@ -44,6 +42,7 @@
   without `--bridge`, readers then stop before both.
 - If later links contradict the pair of a passage whose text recurs, that pair is withdrawn, along
   with any that rested on it. The passage may then be paired with another that its links single out.
+  A named pair is never withdrawn.
 - Likeness ignores case, punctuation, symbols and word order, and counts rare words for more.
 - The choices of paired passages are matched by label, then by label without case and punctuation
   (its words and symbols must be the same, one for one), then by leading to the same passage and
@@ -78,3 +77,12 @@ With `--bridge`, whose main rules are in README.md:
   first. One that's closed doesn't count.
 - Every choice on a bridge must be legal in its turn, even those that the reader is left before.
 - A path that breaks just after a bridge that adds stops at the far end of that bridge.
+- No bridge begins at a new opening that's paired. So if a later passage is moved to the front,
+  every path is broken at the start, even if its only choice leads to the old opening.
+- A reader may be left before their own last choice if it's now forced, even if it was one of
+  several. Until they take it again, it and its flags aren't in their save.
+
+With `--pair`, whose main rules are in README.md:
+- Whether links single out a named passage whose text recurs is judged once all other pairs are
+  made, named or not. Passages with no text count as having the same text.
+- If several pairs can't be made, the message is about one of them.
