@@ -109,7 +109,7 @@ fn run(options: Options) -> Bool {
   }
 
   recorded = read_saves(options.saves.path()).saves
-  revision = Revision(drafts)
+  revision = Revision(drafts) catch _ { panic("no pair is named") }
   outcomes = readers.update_all(revision, recorded, options.bridge) catch bad {
     fail Failure.bad_input(
       bad.list.map(save => report.bad_save(revision.drafts.old, recorded, save))

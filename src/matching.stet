@@ -1,8 +1,8 @@
 // Pairs the passages of two drafts. Their names and their order are never used as evidence.
 //
-// Unchanged passages are paired first. Then two passages are paired when each is clearly the
-// other's best match by wording and links. Each new pair is evidence about its neighbors, so the
-// pairing spreads along the links.
+// Unchanged passages are paired first, with those that the author named. Then two passages are
+// paired when each is clearly the other's best match by wording and links. Each new pair is
+// evidence about its neighbors, so the pairing spreads along the links.
 import random
 import ./links { Links, has_same_way_in, shared_weights, whole_link }
 import ./pairs { Both, Pairs, Side }
@@ -18,7 +18,18 @@ const link_points = 15
 const clear_lead = 10
 
 // The pairs, and how alike the wording is in each pair that took a search, by its old passage.
-pub data Matching { pairs: Pairs, likenesses: Map<Place, Percent> }
+pub data Matching {
+  pairs: Pairs,
+  named: Pairs,  // those of the pairs that the author made by hand
+  likenesses: Map<Place, Percent>,
+}
+
+// A pair that the author named, and why it can't be made.
+pub data BadPair { pair: Both<Place>, conflict: Conflict }
+
+pub type Conflict =
+  | unchanged(Both<Place>)  // One of its passages belongs to this pair, which has the same text.
+  | not_told_apart          // One of its passages has a twin, and links don't single it out.
 
 // A text that appears exactly once in each draft is always paired, unless it's empty.
 pub spec fn pairs_unchanged(old_draft: Story, new_draft: Story, pairs: Pairs) -> Bool {
@@ -33,24 +44,44 @@ spec fn keeps_pairs(before: Pairs, after: Pairs) -> Bool {
   }
 }
 
-pub fn pair_passages(drafts: Both<Story>) -> Matching {
-  claim pairs_unchanged(drafts.old, drafts.new, result.pairs)
-  claim are_twins_told_apart(drafts.old, drafts.new, result.pairs)
+pub fn pair_passages(drafts: Both<Story>, named: Pairs = Pairs()) -> Matching {
+  claim if succeeds { pairs_unchanged(drafts.old, drafts.new, result.pairs) }
+  claim if succeeds { are_twins_told_apart(drafts.old, drafts.new, result.pairs) }
 
   twins = Both { old: Twins(drafts.old), new: Twins(drafts.new) }
   links = Both { old: Links(drafts.old), new: Links(drafts.new) }
-  settled = pair_unchanged(twins)
+  settled = with_named(pair_unchanged(twins), named)
   var search = Search { old_draft: drafts.old, twins, links, wording: Wording(drafts, settled) }
 
   // A twin that stood out when it was paired may no longer, once more of its neighbors are known.
   // Other pairs may rest on it, and then on each other, so the search starts over without it.
   loop {
-    var matching = Matching { pairs: settled, likenesses: Map() }
+    var matching = Matching { pairs: settled, named, likenesses: Map() }
     for standard in Standard.all { search.pair_all(edit matching, standard) }
     doubtful = doubtful_twins(matching.pairs, twins, links)
     if doubtful.is_empty() { return matching }
-    for from, to in doubtful { search.withdrawn.add((from, to)) }
+
+    // A named pair can't be withdrawn. It's judged last, since one that can may be what's against
+    // it.
+    withdrawn = doubtful.filter((from, _) => not named.forward.has(from))
+    if withdrawn.is_empty() {
+      first = doubtful.entry_list()[0]
+      fail BadPair { pair: Both { old: first.key, new: first.value }, conflict: :not_told_apart }
+    }
+
+    for from, to in withdrawn { search.withdrawn.add((from, to)) }
   }
+}
+
+fn with_named(unchanged: Pairs, named: Pairs) -> Pairs {
+  var pairs = copy unchanged
+  for from, to in named.forward {
+    pair = Both { old: from, new: to }
+    if unchanged.rival(pair) is some(rival) { fail BadPair { pair, conflict: :unchanged(rival) } }
+    if not unchanged.has(pair) { pairs.add(pair) }
+  }
+
+  pairs
 }
 
 fn doubtful_twins(pairs: Pairs, twins: Both<Twins>, links: Both<Links>) -> Map<Place, Place> {

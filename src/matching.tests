@@ -1,9 +1,11 @@
 import ./helpers { drafts_of }
 
-// Lists the pairs by name, in the old draft's order.
-fn paired(old_source: Str, new_source: Str) -> Text {
+// Lists the pairs by name, in the old draft's order. `by_hand` has the places of the named ones.
+fn paired(old_source: Str, new_source: Str, by_hand: List<(Place, Place)> = []) -> Text {
   drafts = drafts_of(old_source, new_source)
-  pairs = pair_passages(drafts).pairs
+  var named = Pairs()
+  for (from, to) in by_hand { named.add(Both { old: from, new: to }) }
+  pairs = pair_passages(drafts, named).pairs
   var names = List<Text>()
   for place, passage in drafts.old.passages {
     partner = pairs.partner(:old, place) else continue
@@ -237,4 +239,76 @@ test "a maze of identical rooms is paired from its entrance" {
     """
 
   expect paired(maze, maze) == "A=A B=B C=C D=D"
+}
+
+test "a named pair needs no likeness, and counts for its neighbors" {
+  old_draft = ":: A / Gate. / [[Swim -> B]] / :: B / Cold water. / [[On -> C]] / :: C / Camp."
+  new_draft = ":: A / Gate. / [[Climb -> X]] / :: X / Sheer rock. / [[On -> Y]] / :: Y / Hut."
+  expect paired(old_draft, new_draft) == "A=A"
+  expect paired(old_draft, new_draft, [(1, 1)]) == "A=A B=X C=Y"
+}
+
+test "a named pair comes before a better match" {
+  old_draft = ":: A / Gate. / :: B / A walrus is pouring the tea."
+  new_draft = ":: A / Gate. / :: X / A walrus is spilling the tea. / :: Y / Rain."
+  expect paired(old_draft, new_draft) == "A=A B=X"
+  expect paired(old_draft, new_draft, [(1, 2)]) == "A=A B=Y"
+}
+
+test "an unchanged passage may be named with its partner, and with no other" {
+  old_draft = ":: A / Gate. / :: B / Hall."
+  new_draft = ":: X / Gate. / :: Y / Roof."
+  expect paired(old_draft, new_draft, [(0, 0)]) == "A=X"
+
+  (from, to) = each((0, 1), (1, 0))
+  expect paired(old_draft, new_draft, [(from, to)]) fails BadPair {
+    pair: Both { old: from, new: to },
+    conflict: :unchanged(Both { old: 0, new: 0 }),
+  }
+}
+
+test "the only passage without text may be given another partner" {
+  expect paired(":: A / Gate. / :: B", ":: A / Gate. / :: B / :: C / Hall.", [(1, 2)]) == "A=A B=C"
+}
+
+test "a named twin is refused unless its links single it out" {
+  text = each("You die.", "")
+  twins = ":: B / {text} / :: C / {text}"
+  old_draft = ":: A / Gate. / [[Jump -> B]] / [[Drink -> C]] / {twins}"
+  expect paired(old_draft, old_draft, [(1, 1)]) == "A=A B=B C=C"
+  expect paired(old_draft, old_draft, [(1, 2)]) fails BadPair { conflict: :not_told_apart, .. }
+
+  reworded = ":: A / Gate. / [[Leap -> B]] / [[Sip -> C]] / {twins}"
+  expect paired(old_draft, reworded, [(1, 1)]) fails BadPair {
+    pair: Both { old: 1, new: 1 },
+    conflict: :not_told_apart,
+  }
+}
+
+test "a named twin may be singled out by pairs that are found later" {
+  rest = ":: C / Fog. / :: End / The ship sails at"
+  old_draft = ":: A / Gate. / :: B / Fog. / [[Out -> End]] / {rest} dawn."
+  expect paired(old_draft, old_draft.replace("dawn", "noon"), [(1, 1)]) == "A=A B=B End=End"
+}
+
+test "a named twin isn't refused for a pair that's then withdrawn" {
+  // The way in pairs B with B, whose ways out are against D=D. Then E and F pair B with C.
+  old_draft = """
+    :: A / Gate. / [[In -> B]] / [[Jump -> D]]
+    :: D / You die.
+    :: B / Fog. / [[Out -> E]] / [[Rail -> F]] / [[Dig -> D]]
+    :: E / The ship sails at dawn.
+    :: F / The old train leaves at dawn.
+    """
+  new_draft = """
+    :: A / Gate. / [[In -> B]] / [[Jump -> D]]
+    :: D / You die.
+    :: B / Fog. / [[Dig -> G]]
+    :: G / You die.
+    :: C / Fog. / [[Out -> E]] / [[Rail -> F]]
+    :: E / The ship sails at noon.
+    :: F / The old train leaves at noon.
+    """
+
+  expect paired(old_draft, new_draft, [(1, 1)]) == "A=A D=D B=C E=E F=F"
 }

@@ -27,6 +27,15 @@ pub fn Pairs.partner(self, side: Side, place: Place) -> Place? {
   if side is :old { @forward.get(place) } else { @backward.get(place) }
 }
 
+pub fn Pairs.has(self, pair: Both<Place>) -> Bool { @forward.get(pair.old) == pair.new }
+
+// One of these pairs that gives a passage of `pair` another partner.
+pub fn Pairs.rival(self, pair: Both<Place>) -> Both<Place>? {
+  if @has(pair) { return none }
+  if @forward.get(pair.old) is some(to) { return Both { old: pair.old, new: to } }
+  Both { old: try @backward.get(pair.new), new: pair.new }
+}
+
 pub fn Pairs.add(edit self, pair: Both<Place>) {
   require not @forward.has(pair.old) and not @backward.has(pair.new)
 

@@ -37,10 +37,10 @@ spec fn has_labels(
     and are_choices_paired(earlier, later, pairs, labels)
 }
 
-pub fn Revision.new(take drafts: Both<Story>) -> Revision {
-  claim identical(result.drafts, old drafts)
+pub fn Revision.new(take drafts: Both<Story>, named: Pairs = Pairs()) -> Revision {
+  claim if succeeds { identical(result.drafts, old drafts) }
 
-  matched = matching.pair_passages(drafts)
+  matched = matching.pair_passages(drafts, named)
   var new_labels = Map<Place, Map<Text, Text>>()
   for from, to in matched.pairs.forward {
     invariant every place: Place {
