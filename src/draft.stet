@@ -43,6 +43,9 @@ fn without_byte_order_marks(line: Str) -> Str {
 
 fn heading_name(line: Str) -> Str? { unicode.trim(try line.strip_prefix("::")) }
 
+// The name that a heading would give, with this after its `::`.
+pub fn read_name(text: Str) -> Text { unicode.trim(unicode.nfc(text)) }
+
 // Choices can lead forward, so the names are collected first.
 fn find_places(lines: [Str]) -> Map<Text, Place> {
   var places = Map<Text, Place>()
