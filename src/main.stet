@@ -3,6 +3,7 @@ import cli
 import io
 import system
 import ./draft
+import ./named
 import ./pairs { Both }
 import ./readers { Outcome, are_outcomes_of }
 import ./report
@@ -20,11 +21,14 @@ data Options {
   old_draft: cli.File,
   new_draft: cli.File,
   saves: cli.File,
-  out: cli.File?,  // write the updated saves here (without it, only report)
-  bridge: Bool,    // carry readers across passages that were added, cut, split or joined
+  out: cli.File?,           // write the updated saves here (without it, only report)
+  bridge: Bool,             // carry readers across passages that were added, cut, split or joined
+  pair: List<cli.AnyText>,  // pair these two passages by hand (may be given many times)
 }
 
-Options is cli.Cli { old_draft as "OLD", new_draft as "NEW", saves as "SAVES" }
+Options is cli.Cli {
+  old_draft as "OLD", new_draft as "NEW", saves as "SAVES", pair as "--pair OLD=NEW"
+}
 
 type Failure = bad_input(List<Text>) | write_failed(Text)
 
@@ -109,7 +113,11 @@ fn run(options: Options) -> Bool {
   }
 
   recorded = read_saves(options.saves.path()).saves
-  revision = Revision(drafts) catch _ { panic("no pair is named") }
+  by_hand = named.read_pairs(drafts, options.pair.map(argument => argument.text())) catch e {
+    fail bad_input(report.bad_argument(drafts, e))
+  }
+
+  revision = Revision(drafts, by_hand) catch bad { fail bad_input(report.bad_pair(drafts, bad)) }
   outcomes = readers.update_all(revision, recorded, options.bridge) catch bad {
     fail Failure.bad_input(
       bad.list.map(save => report.bad_save(revision.drafts.old, recorded, save))

@@ -705,3 +705,164 @@ test "a split isn't bridged if its halves match the whole equally well" with sce
     expect ran.exit_code == 1 and ran.stdout.count("is unpaired") == 3
   })
 }
+
+const loud_yard = """
+  :: Gate / The gate stands open. / [[Go in -> Yard]]
+  :: Yard / Geese wander between carts. One hisses very loudly. / [[Climb -> Stair]]
+  :: Stair / Worn steps wind up into darkness. / [[Go on -> Roof]]
+  :: Roof / You can see every valley from here.
+  """
+
+// Runs the command on a split whose halves match the whole equally well.
+fn even_split_run(options: Str) -> CommandResult {
+  later = loud_yard.replace(" One", " / [[Continue -> Yard 2]] / :: Yard 2 / One")
+  recorded = [
+    Save { reader: "Ann", path: ["Go in", "Climb", "Go on"] },
+    Save { reader: "Bo", path: ["Go in"] },
+  ]
+
+  dry_run(loud_yard.replace(" / ", "\n"), later.replace(" / ", "\n"), recorded, options)
+}
+
+test "--pair mends a split that left both halves unpaired" with scenarios {
+  unmended_text = """
+    Passages: 4 in the old draft, 5 in the new, 3 paired
+      "Yard" in the old draft is unpaired
+      "Yard" in the new draft is unpaired
+      "Yard 2" in the new draft is unpaired
+
+    Paths: 0 whole, 2 broken
+      "Ann" stops at "Gate", after 0 of 3 choices (was at "Roof")
+        the choice "Go in" led to "Yard", which is unpaired
+      "Bo" stops at "Gate", after 0 of 1 choice (was at "Yard")
+        the choice "Go in" led to "Yard", which is unpaired
+    """
+
+  report_text = """
+    Passages: 4 in the old draft, 5 in the new, 4 paired
+      "Yard" is paired with "Yard" by hand
+      "Yard 2" in the new draft is unpaired
+
+    Paths: 2 whole, 0 broken
+      "Ann" is at "Roof"
+        unread: "Yard 2"
+      "Bo" is at "Yard"
+    """
+
+  with_tool(() => {
+    expect even_split_run("--bridge") == reported(1, unmended_text)
+    expect even_split_run("--bridge --pair Yard=Yard") == reported(0, report_text)
+
+    expect even_split_run("--pair Yard=Yard --out out --bridge").exit_code == 0
+    expect saves.decode(read_file("out") else "").saves.map(save => save.path)
+      == [["Go in", "Continue", "Climb", "Go on"], ["Go in"]]
+  })
+}
+
+const yard_draft = """
+  :: Gate / The gate stands open. / [[Go in -> Yard]]
+  :: Yard / Geese wander between carts. / [[Climb -> Stair]]
+  :: Stair / Worn steps wind up into darkness.
+  """
+
+const court_draft = """
+  :: Gate / The gate stands open. / [[Enter -> Court]]
+  :: Court / Soldiers drill under banners. / [[Climb -> Tower]]
+  :: Tower / A ladder leans against bare stone.
+  """
+
+fn yard_run(later: Str, options: Str) -> CommandResult {
+  recorded = [Save { reader: "Ann", path: ["Go in", "Climb"] }]
+  dry_run(yard_draft.replace(" / ", "\n"), later.replace(" / ", "\n"), recorded, options)
+}
+
+test "a named pair always has its line, once, and counts for its neighbors" with scenarios {
+  report_text = """
+    Passages: 3 in the old draft, 3 in the new, 3 paired
+      "Gate" is paired with "Gate" by hand
+      in "Gate", the choice "Go in" is now "Enter"
+      "Yard" is paired with "Court" by hand
+      "Stair" is now "Tower" and was rewritten (0% alike)
+
+    Paths: 1 whole, 0 broken
+      "Ann" is at "Tower"
+    """
+
+  with_tool(() => {
+    expect yard_run(court_draft, "--pair 'Yard = Court' --pair Gate=Gate --pair Yard=Court")
+      == reported(0, report_text)
+  })
+}
+
+test "a named pair doesn't open a closed choice" with scenarios {
+  later = court_draft.replace("Tower]]", "Tower]] needs rope")
+  report_text = """
+    Passages: 3 in the old draft, 3 in the new, 3 paired
+      in "Gate", the choice "Go in" is now "Enter"
+      "Yard" is paired with "Court" by hand
+      "Stair" is paired with "Tower" by hand
+
+    Paths: 0 whole, 1 broken
+      "Ann" stops at "Court", after 1 of 2 choices (was at "Stair")
+        the choice "Climb" now needs the flag "rope"
+    """
+
+  with_tool(() => {
+    expect yard_run(later, "--pair Stair=Tower --pair Yard=Court") == reported(1, report_text)
+  })
+}
+
+test "a named pair outranks wording" with scenarios {
+  gate = ":: Gate\nThe gate stands open.\n[[Go left -> Cave]] sets left\n[[Go right -> Ford]]\n"
+  earlier = gate
+    + ":: Cave\nA grey wolf waits here, thin and hungry.\n"
+    + ":: Ford\nAn old bear sleeps beside her two cubs.\n"
+  later = gate
+    + ":: Cave\nAn old bear sleeps beside her three cubs.\n"
+    + ":: Ford\nA grey wolf waits here, thin and angry.\n"
+  recorded = [Save { reader: "Ann", path: ["Go left"] }, Save { reader: "Bo", path: ["Go right"] }]
+  report_text = """
+    Passages: 3 in the old draft, 3 in the new, 3 paired
+      "Cave" is paired with "Cave" by hand
+      "Ford" was rewritten (0% alike)
+
+    Paths: 2 whole, 0 broken
+      "Ann" is at "Cave"
+      "Bo" is at "Ford"
+    """
+
+  with_tool(() => {
+    expect dry_run(earlier, later, recorded, "--pair Cave=Cave") == reported(0, report_text)
+  })
+}
+
+test "a named passage may begin with a dash" with scenarios {
+  with_tool(() => {
+    expect dry_run(":: -a-\nOne.", ":: -b-\nTwo.", [], "--pair -a-=-b-").stdout
+      .lines()
+      .has(`  "-a-" is paired with "-b-" by hand`)
+  })
+}
+
+test "a pair that can't be made is explained, and nothing is written" with scenarios {
+  with_tool(() => {
+    expect yard_run(court_draft, "--pair Yard --out out")
+      == refused(`--pair "Yard": expected two names with = between them, as in OLD=NEW`)
+    expect yard_run(court_draft, "--pair Yard=Garden --out out")
+      == refused(`--pair "Yard=Garden": the new draft has no passage named "Garden"`)
+    expect yard_run(court_draft, "--pair Court=Yard --out out")
+      == refused(`--pair "Court=Yard": the old draft has no passage named "Court"`)
+    expect even_split_run("--bridge --pair Yard=Yard --pair 'Yard=Yard 2' --out out")
+      == refused(`--pair "Yard=Yard 2": it shares a passage with --pair "Yard=Yard"`)
+    expect even_split_run("--pair 'Stair=Yard 2' --out out") == refused(
+      `--pair "Stair=Yard 2": the old "Stair" is always paired with the new "Stair", since their `
+        + "text appears exactly once in each draft"
+    )
+
+    twinned = court_draft + " / :: Turret / A ladder leans against bare stone."
+    expect yard_run(twinned, "--pair Stair=Turret --out out") == refused(
+      `--pair "Stair=Turret": the text of one of the two recurs, and its links don't single it out`
+    )
+    expect read_file("out") is none
+  })
+}

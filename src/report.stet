@@ -1,6 +1,8 @@
 // What the author is told.
 import printf
-import ./pairs { Side }
+import ./matching { BadPair }
+import ./named
+import ./pairs { Both, Side }
 import ./play { Refusal }
 import ./readers { BadSave, Outcome }
 import ./revision { Break, Revision }
@@ -35,15 +37,19 @@ fn passage_lines(revision: Revision) -> List<Text> {
   lines
 }
 
-// There's no line for a passage that's as it was.
+// There's no line for a passage that's as it was, unless the author named it.
 fn pair_lines(revision: Revision, place: Place, partner: Place) -> List<Text> {
   earlier = revision.drafts.old.passages[place]
   later = revision.drafts.new.passages[partner]
   var changes = List<Text>()
-  if earlier.name != later.name { changes.push("is now {quoted(later.name)}") }
-  if earlier.text != later.text {
-    likeness = revision.matching.likenesses.get(place) else panic("a rewrite takes a search")
-    changes.push("was rewritten ({likeness}% alike)")
+  if revision.matching.named.forward.has(place) {
+    changes.push("is paired with {quoted(later.name)} by hand")
+  } else {
+    if earlier.name != later.name { changes.push("is now {quoted(later.name)}") }
+    if earlier.text != later.text {
+      likeness = revision.matching.likenesses.get(place) else panic("a rewrite takes a search")
+      changes.push("was rewritten ({likeness}% alike)")
+    }
   }
 
   var lines = List<Text>()
@@ -173,4 +179,29 @@ pub fn bad_save(old_draft: Story, recorded: [Save], bad: BadSave) -> Text {
   }
 
   "save {bad.index + 1} ({quoted(save.reader)}) doesn't fit the old draft: {reason}"
+}
+
+pub fn bad_argument(drafts: Both<Story>, error: named.Error) -> Text {
+  reason = match error.problem {
+    :no_equals_sign => "expected two names with = between them, as in OLD=NEW"
+    :unknown_name(side, name) => "the {side.name} draft has no passage named {quoted(name)}"
+    :shares_passage(other) => "it shares a passage with {pair_option(drafts, other)}"
+  }
+
+  "--pair {quoted(error.argument)}: {reason}"
+}
+
+pub fn bad_pair(drafts: Both<Story>, bad: BadPair) -> Text {
+  reason = match bad.conflict {
+    :unchanged(pair) => "the old {name_of(drafts.old, pair.old)} is always paired with the new "
+      + "{name_of(drafts.new, pair.new)}, since their text appears exactly once in each draft"
+    :not_told_apart => "the text of one of the two recurs, and its links don't single it out"
+  }
+
+  "{pair_option(drafts, bad.pair)}: {reason}"
+}
+
+fn pair_option(drafts: Both<Story>, pair: Both<Place>) -> Text {
+  argument = "{drafts.old.passages[pair.old].name}={drafts.new.passages[pair.new].name}"
+  "--pair {quoted(argument)}"
 }
