@@ -5,6 +5,8 @@
   doesn't list that among the pairs that can't be made, but rule 4 is in SPEC.md and the ticket
   doesn't lift it. So today the run is refused, and the author has to make the texts or the links
   differ. If the author's word should be enough, rule 4 needs that exception.
+- **May `--pair` break a path if passages were only renamed or reordered?** Pairing a "You die."
+  with a "The end." can, if both texts recur. The ticket doesn't lift rule 7, so that's refused.
 
 ## Rules that must always hold
 1. My updated save is a place that I could reach by legal choices in the new draft.
@@ -15,7 +17,8 @@
    would break this refuses the run.
 5. No passage is paired with two others.
 6. Nobody's save is lost, and the drafts and the recorded paths are never overwritten.
-7. If the author only renames or reorders passages, and keeps the labels, I keep my whole path.
+7. If the author only renames or reorders passages, and keeps the labels, I keep my whole path. A
+   named pair that would break this refuses the run.
 8. No choice in my updated save differs from the one that I took in both its words and the flags
    that it sets. A forced choice that a bridge adds stands for none of mine.
 9. A draft reads the same whichever line ends it has, and whether or not its lines begin with a
@@ -85,4 +88,7 @@ With `--bridge`, whose main rules are in README.md:
 With `--pair`, whose main rules are in README.md:
 - Whether links single out a named passage whose text recurs is judged once all other pairs are
   made, named or not. Passages with no text count as having the same text.
+- The drafts count as only renamed or reordered if they have the same texts, and the same labels
+  lead from their openings through the same passages, with the same choices. A pair that would break
+  any such path is refused, whether or not a saved reader took it.
 - If several pairs can't be made, the message is about one of them.

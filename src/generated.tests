@@ -126,6 +126,39 @@ test "renaming and reordering passages costs no reader a choice" (seed: u64) {
   expect update.save == Walk { ..walk, place: shuffle.moved[walk.place] }.save(shuffle.story)
 }
 
+test "in a renamed story, no named pair costs a choice, and no right one is refused" (seed: u64) {
+  var rng = random.new(seed)
+  for _ in 0..20 {
+    story = random_story(edit rng)
+    shuffle = shuffled(edit rng, story)
+    walk = random_walk(edit rng, story)
+    steps = walk.save(story).route(story).steps
+    drafts = Both { old: story, new: shuffle.story }
+
+    var right = Pairs()
+    right.add(Both { old: walk.place, new: shuffle.moved[walk.place] })
+    expect Revision(drafts, right).replay("ann", steps).broken is none
+
+    revision = Revision(drafts, few_pairs(edit rng, drafts)) catch _ { continue }
+    update = revision.replay("ann", steps)
+    expect update.broken is none
+    expect update.save == Walk { ..walk, place: shuffle.moved[walk.place] }.save(shuffle.story)
+  }
+}
+
+// Up to three pairs, as a careless author might name them.
+fn few_pairs(edit rng: Rng, drafts: Both<Story>) -> Pairs {
+  var pairs = Pairs()
+  for _ in 0..=rng.below(3) {
+    (from, to) = (rng.below(drafts.old.passages.size), rng.below(drafts.new.passages.size))
+    if not pairs.forward.has(from) and not pairs.backward.has(to) {
+      pairs.add(Both { old: from, new: to })
+    }
+  }
+
+  pairs
+}
+
 // The story as it would be written with `[[Jetty]]` links, where a rename rewords the choices too.
 // Its texts all differ, and one of them is empty.
 fn with_short_links(story: Story, prefix: Str, wordless: Int) -> Story {

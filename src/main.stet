@@ -23,7 +23,7 @@ data Options {
   saves: cli.File,
   out: cli.File?,           // write the updated saves here (without it, only report)
   bridge: Bool,             // carry readers across passages that were added, cut, split or joined
-  pair: List<cli.AnyText>,  // pair these two passages by hand (may be given many times)
+  pair: List<cli.AnyText>,  // pair these two passages by hand
 }
 
 Options is cli.Cli {

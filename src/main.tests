@@ -863,6 +863,11 @@ test "a pair that can't be made is explained, and nothing is written" with scena
     expect yard_run(twinned, "--pair Stair=Turret --out out") == refused(
       `--pair "Stair=Turret": the text of one of the two recurs, and its links don't single it out`
     )
+
+    endings = ":: A\nGate.\n[[B]]\n[[C]]\n:: B\nDead.\n:: C\nFin.\n:: D\nDead.\n:: E\nFin."
+    expect dry_run(endings, endings, [], "--pair B=C --out out") == refused(
+      `--pair "B=C": passages were only renamed or reordered, and this pair would break a path`
+    )
     expect read_file("out") is none
   })
 }

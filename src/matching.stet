@@ -6,6 +6,7 @@
 import random
 import ./links { Links, has_same_way_in, shared_weights, whole_link }
 import ./pairs { Both, Pairs, Side }
+import ./renaming
 import ./story { Place, Story }
 import ./twins { Twins, are_of_same_drafts, are_twins_told_apart, is_told_apart, is_unchanged }
 import ./wording { Percent, Wording }
@@ -30,6 +31,7 @@ pub data BadPair { pair: Both<Place>, conflict: Conflict }
 pub type Conflict =
   | unchanged(Both<Place>)  // One of its passages belongs to this pair, which has the same text.
   | not_told_apart          // One of its passages has a twin, and links don't single it out.
+  | only_renamed            // Passages were only renamed or reordered, and it would break a path.
 
 // A text that appears exactly once in each draft is always paired, unless it's empty.
 pub spec fn pairs_unchanged(old_draft: Story, new_draft: Story, pairs: Pairs) -> Bool {
@@ -59,10 +61,13 @@ pub fn pair_passages(drafts: Both<Story>, named: Pairs = Pairs()) -> Matching {
     var matching = Matching { pairs: settled, named, likenesses: Map() }
     for standard in Standard.all { search.pair_all(edit matching, standard) }
     doubtful = doubtful_twins(matching.pairs, twins, links)
-    if doubtful.is_empty() { return matching }
+    if doubtful.is_empty() {
+      pair = renaming.misleading_pair(drafts, named, matching.pairs) else return matching
+      fail BadPair { pair, conflict: :only_renamed }
+    }
 
-    // A named pair can't be withdrawn. It's judged last, since one that can may be what's against
-    // it.
+    // A named pair can't be withdrawn. It's judged after the others, since the links that count
+    // against it may go when they do.
     withdrawn = doubtful.filter((from, _) => not named.forward.has(from))
     if withdrawn.is_empty() {
       first = doubtful.entry_list()[0]

@@ -196,6 +196,7 @@ pub fn bad_pair(drafts: Both<Story>, bad: BadPair) -> Text {
     :unchanged(pair) => "the old {name_of(drafts.old, pair.old)} is always paired with the new "
       + "{name_of(drafts.new, pair.new)}, since their text appears exactly once in each draft"
     :not_told_apart => "the text of one of the two recurs, and its links don't single it out"
+    :only_renamed => "passages were only renamed or reordered, and this pair would break a path"
   }
 
   "{pair_option(drafts, bad.pair)}: {reason}"

@@ -1,0 +1,50 @@
+// Keeps a named pair from costing readers their paths when passages were only renamed or reordered.
+import ./pairs { Both, Pairs }
+import ./story { Choice, Place, Story, start }
+
+// The named pair to blame, if passages were only renamed or reordered and `pairs` breaks a path.
+pub fn misleading_pair(drafts: Both<Story>, named: Pairs, pairs: Pairs) -> Both<Place>? {
+  if named.forward.is_empty() { return none }
+  renames = try find_renames(drafts)
+  if renames.forward.all((from, to) => pairs.forward.get(from) == to) { return none }
+
+  // Even a pair that no path leads to can mislead the search about its neighbors.
+  suspects = named.forward
+    .map((from, to) => Both { old: from, new: to })
+    .filter(pair => not renames.has(pair))
+  suspects.first_where(pair => renames.rival(pair) is not none) else suspects.first()
+}
+
+// Walks both drafts from their openings, and pairs the passages that the same labels lead to.
+// Returns none if any of those differs in more than its name and order, or the drafts' texts do.
+fn find_renames(drafts: Both<Story>) -> Pairs? {
+  if sorted_texts(drafts.old) != sorted_texts(drafts.new) { return none }
+
+  var renames = Pairs(), waiting: List<Both<Place>> = [Both { old: start, new: start }]
+  while waiting.pop() is some(pair) {
+    if renames.has(pair) { continue }
+    if renames.rival(pair) is not none { return none }
+    renames.add(pair)
+
+    earlier = drafts.old.passages[pair.old]
+    later = drafts.new.passages[pair.new]
+    if earlier.text != later.text or earlier.choices.size != later.choices.size { return none }
+    for choice in earlier.choices {
+      counterpart = try later.choice(choice.label)
+      if not has_same_flags(choice, counterpart) { return none }
+      waiting.push(Both { old: choice.target, new: counterpart.target })
+    }
+  }
+
+  renames
+}
+
+fn has_same_flags(first: Choice, second: Choice) -> Bool {
+  Set.of(first.needs) == Set.of(second.needs)
+    and Set.of(first.unless) == Set.of(second.unless)
+    and Set.of(first.sets) == Set.of(second.sets)
+}
+
+fn sorted_texts(story: Story) -> List<Str> {
+  story.passages.map(passage => passage.text[..]).sorted()
+}
