@@ -159,6 +159,17 @@ fn few_pairs(edit rng: Rng, drafts: Both<Story>) -> Pairs {
   pairs
 }
 
+// Pairs the drafts, with some random pairs by hand if that's wanted and any of them can be made.
+fn revision_of(edit rng: Rng, drafts: Both<Story>, is_by_hand: Bool) -> Revision {
+  if is_by_hand {
+    for _ in 0..10 {
+      return Revision(drafts, few_pairs(edit rng, drafts)) catch _ { continue }
+    }
+  }
+
+  Revision(drafts)
+}
+
 // The story as it would be written with `[[Jetty]]` links, where a rename rewords the choices too.
 // Its texts all differ, and one of them is empty.
 fn with_short_links(story: Story, prefix: Str, wordless: Int) -> Story {
@@ -433,7 +444,8 @@ fn with_decoy(edit rng: Rng, shape: Story) -> Both<Story> {
 
 // A reader is moved by a pair, so none may rest on itself or on one that was withdrawn. Few stories
 // have a pair withdrawn, so each run tries several.
-test "every pair can be traced back to wording or to the opening" (seed: u64) {
+test "every pair can be traced back to wording, the opening or a named pair" (seed: u64) {
+  is_by_hand = each(false, true)
   var rng = random.new(seed)
   for _ in 0..20 {
     story = random_story(edit rng)
@@ -443,9 +455,10 @@ test "every pair can be traced back to wording or to the opening" (seed: u64) {
       Both { old: story, new: revised(edit rng, story) }
     }
 
-    pairs = Revision(drafts).matching.pairs
+    matching = revision_of(edit rng, drafts, is_by_hand).matching
+    pairs = matching.pairs
 
-    var traced = Pairs()
+    var traced = copy matching.named
     for _ in 0..pairs.forward.size {
       for from, to in pairs.forward {
         if not traced.forward.has(from) and model_has_evidence(drafts, traced, from, to) {
@@ -475,6 +488,7 @@ fn with_lookalikes(edit rng: Rng, story: Story, sign: Str) -> Story {
 
 // The search skips a passage while it's blocked, and mustn't miss the moment that it no longer is.
 test "no two passages are left unpaired that are clearly each other's best match" (seed: u64) {
+  is_by_hand = each(false, true)
   var rng = random.new(seed)
   for _ in 0..20 {
     story = random_story(edit rng)
@@ -484,7 +498,7 @@ test "no two passages are left unpaired that are clearly each other's best match
       new: with_lookalikes(edit rng, new_story, "y"),
     }
 
-    pairs = Revision(drafts).matching.pairs
+    pairs = revision_of(edit rng, drafts, is_by_hand).matching.pairs
     scores = List.filled_by(drafts.old.passages.size, from => {
       List.filled_by(drafts.new.passages.size, to => model_score(drafts, pairs, from, to))
     })
@@ -496,6 +510,61 @@ test "no two passages are left unpaired that are clearly each other's best match
           and scores.count(other_row => other_row[to] > score - 10) == 1
         expect not (is_clear and model_has_evidence(drafts, pairs, from, to))
       }
+    }
+  }
+}
+
+fn holder_count(story: Story, text: Str) -> Int {
+  story.passages.count(passage => passage.text == text)
+}
+
+// Whether the ticket forbids the pair, since it takes an unchanged passage from its partner.
+fn parts_unchanged(drafts: Both<Story>, from: Int, to: Int) -> Bool {
+  both = [drafts.old.passages[from].text, drafts.new.passages[to].text]
+  both[0] != both[1]
+    and both.any(
+      text => text != ""
+        and holder_count(drafts.old, text) == 1
+        and holder_count(drafts.new, text) == 1
+    )
+}
+
+test "named pairs are all used and reported in any order, or refused for a true reason" (
+  seed: u64,
+) {
+  var rng = random.new(seed)
+  for _ in 0..20 {
+    story = random_story(edit rng)
+    drafts = Both { old: story, new: revised(edit rng, story) }
+    by_hand = few_pairs(edit rng, drafts)
+    var reversed = Pairs()
+    for entry in reverse by_hand.forward.entry_list() {
+      reversed.add(Both { old: entry.key, new: entry.value })
+    }
+
+    revision = Revision(drafts, by_hand) catch bad {
+      expect by_hand.has(bad.pair)
+      expect Revision(drafts, reversed) fails _
+      (from, to) = (bad.pair.old, bad.pair.new)
+      expect match bad.conflict {
+        :unchanged(_) => parts_unchanged(drafts, from, to)
+        :not_told_apart => holder_count(drafts.old, drafts.old.passages[from].text) > 1
+          or holder_count(drafts.new, drafts.new.passages[to].text) > 1
+        :only_renamed => drafts.old.passages.map(passage => passage.text).sorted()
+          == drafts.new.passages.map(passage => passage.text).sorted()
+      }
+
+      continue
+    }
+
+    text = report.text(revision, [])
+    expect text == report.text(Revision(drafts, reversed), [])
+    expect text.count("by hand") == by_hand.forward.size
+    old_lines = text.lines().filter(line => not line.contains("in the new draft is unpaired"))
+    for from, to in by_hand.forward {
+      expect revision.new_place(from) == to and not parts_unchanged(drafts, from, to)
+      expect old_lines.filter(line => line.starts_with("  \"p{from}\" "))
+        == ["  \"p{from}\" is paired with \"p{to}\" by hand"]
     }
   }
 }
@@ -701,9 +770,11 @@ fn model_line(revision: Revision, side: Side, title: Str, steps: [Step]) -> Text
 
 // Few walks meet the rarer kinds of bridge, so each run tries several stories.
 test "bridged paths, and what the report says of them, are what a plain model says" (seed: u64) {
+  is_by_hand = each(false, true)
   var rng = random.new(seed)
   for _ in 0..20 {
-    revision = Revision(drafts_to_bridge(edit rng))
+    drafts = drafts_to_bridge(edit rng)
+    revision = revision_of(edit rng, drafts, is_by_hand)
     recorded = random_walk(edit rng, revision.drafts.old).save(revision.drafts.old)
     outcomes = readers.update_all(revision, [recorded], may_bridge: true)
     (steps, update) = (outcomes[0].route.steps, outcomes[0].update)

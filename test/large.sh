@@ -33,10 +33,12 @@ awk -v size="$size" 'BEGIN {
   print "]}"
 }' > saves.json
 
+# expect_all_kept OLD_STYLE NEW_STYLE [OPTION...]
 expect_all_kept() {
   draft a "$1" > old.txt
   draft b "$2" > new.txt
-  "$PROGRAM" old.txt new.txt saves.json --out updated.json > report
+  shift 2
+  "$PROGRAM" old.txt new.txt saves.json --out updated.json "$@" > report
   grep -qx "Passages: $size in the old draft, $size in the new, $size paired" report
   grep -qx "Paths: 100 whole, 0 broken" report
   [ "$(grep -c "\"passage\": \"b$((size - 1))\"" updated.json)" = 100 ]
@@ -44,3 +46,8 @@ expect_all_kept() {
 
 expect_all_kept prose edited
 expect_all_kept twins twins
+
+# Every passage is named by hand, and each twin still has to be told apart.
+pairs=$(awk -v size="$size" 'BEGIN { for (at = 0; at < size; at++) print "--pair a" at "=b" at }')
+expect_all_kept twins twins $pairs
+[ "$(grep -c "by hand$" report)" = "$size" ]
