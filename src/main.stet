@@ -3,7 +3,7 @@ import cli
 import io
 import system
 import ./draft
-import ./named
+import ./named { has_every_named }
 import ./pairs { Both }
 import ./readers { Outcome, are_outcomes_of }
 import ./report
@@ -29,6 +29,8 @@ data Options {
 Options is cli.Cli {
   old_draft as "OLD", new_draft as "NEW", saves as "SAVES", pair as "--pair OLD=NEW"
 }
+
+fn Options.pair_arguments(self) -> List<Text> { @pair.map(argument => argument.text()) }
 
 type Failure = bad_input(List<Text>) | write_failed(Text)
 
@@ -101,6 +103,11 @@ fn run(options: Options) -> Bool {
     }
   }
 
+  // Every pair that the author names is among those that the saves are updated by.
+  claim before readers.update_all(revision, _, _) {
+    has_every_named(revision.drafts, options.pair_arguments(), revision.matching.pairs)
+  }
+
   if options.out is some(out) {
     refuse_overwrite(out.path(), options.old_draft.path())
     refuse_overwrite(out.path(), options.new_draft.path())
@@ -113,7 +120,7 @@ fn run(options: Options) -> Bool {
   }
 
   recorded = read_saves(options.saves.path()).saves
-  by_hand = named.read_pairs(drafts, options.pair.map(argument => argument.text())) catch e {
+  by_hand = named.read_pairs(drafts, options.pair_arguments()) catch e {
     fail bad_input(report.bad_argument(drafts, e))
   }
 

@@ -40,7 +40,7 @@ pub spec fn pairs_unchanged(old_draft: Story, new_draft: Story, pairs: Pairs) ->
   }
 }
 
-spec fn keeps_pairs(before: Pairs, after: Pairs) -> Bool {
+pub spec fn keeps_pairs(before: Pairs, after: Pairs) -> Bool {
   every from: Place {
     if before.forward.has(from) { after.forward.get(from) == before.forward.get(from) }
   }
@@ -49,6 +49,11 @@ spec fn keeps_pairs(before: Pairs, after: Pairs) -> Bool {
 pub fn pair_passages(drafts: Both<Story>, named: Pairs = Pairs()) -> Matching {
   claim if succeeds { pairs_unchanged(drafts.old, drafts.new, result.pairs) }
   claim if succeeds { are_twins_told_apart(drafts.old, drafts.new, result.pairs) }
+  claim if succeeds {
+    identical(result.named, named) and keeps_pairs(named, result.pairs)
+  }
+
+  claim if named.forward.is_empty() { succeeds }
 
   twins = Both { old: Twins(drafts.old), new: Twins(drafts.new) }
   links = Both { old: Links(drafts.old), new: Links(drafts.new) }
@@ -79,11 +84,23 @@ pub fn pair_passages(drafts: Both<Story>, named: Pairs = Pairs()) -> Matching {
 }
 
 fn with_named(unchanged: Pairs, named: Pairs) -> Pairs {
+  claim if succeeds {
+    keeps_pairs(unchanged, result) and keeps_pairs(named, result)
+  }
+
+  claim if named.forward.is_empty() { succeeds and identical(result, unchanged) }
+
   var pairs = copy unchanged
   for from, to in named.forward {
+    invariant every done: Place {
+      if named.forward.has(done) and not _rest.has(done) {
+        pairs.forward.get(done) == named.forward.get(done)
+      }
+    }
+
     pair = Both { old: from, new: to }
     if unchanged.rival(pair) is some(rival) { fail BadPair { pair, conflict: :unchanged(rival) } }
-    if not unchanged.has(pair) { pairs.add(pair) }
+    if not pairs.has(pair) { pairs.add(pair) }
   }
 
   pairs

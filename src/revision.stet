@@ -6,7 +6,7 @@ import ./bridges {
   is_legal_way, is_only_choice, is_opening_bridge, labels_of, stops_early_at,
 }
 import ./choices { are_choices_paired, has_same_words, sets_same_flags }
-import ./matching { Matching, pairs_unchanged }
+import ./matching { Matching, keeps_pairs, pairs_unchanged }
 import ./pairs { Both, Pairs }
 import ./play { Reading, Refusal, end_of, is_true_refusal }
 import ./saves { Save, Step, is_connected, is_reachable, is_route_of }
@@ -21,6 +21,7 @@ pub type Revision {
 }
   claim pairs_unchanged(@drafts.old, @drafts.new, @matching.pairs)
   claim are_twins_told_apart(@drafts.old, @drafts.new, @matching.pairs)
+  claim keeps_pairs(@matching.named, @matching.pairs)
   claim every from: Place { has_labels(@drafts, @matching.pairs, @new_labels, from) }
 
 // Whether a paired passage has its choices matched by the rules, and an unpaired one has none.
@@ -38,7 +39,11 @@ spec fn has_labels(
 }
 
 pub fn Revision.new(take drafts: Both<Story>, named: Pairs = Pairs()) -> Revision {
-  claim if succeeds { identical(result.drafts, old drafts) }
+  claim if succeeds {
+    identical(result.drafts, old drafts) and identical(result.matching.named, named)
+  }
+
+  claim if named.forward.is_empty() { succeeds }
 
   matched = matching.pair_passages(drafts, named)
   var new_labels = Map<Place, Map<Text, Text>>()
