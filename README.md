@@ -20,7 +20,8 @@ Without `--out` it only reports. It never overwrites an input, so you can mend t
 it again. It exits with 0 if every path is whole, 1 if one is broken (as in the example; the saves
 are still written), 2 for bad input, when nothing is written, and 3 if it couldn't write.
 
-If you added, cut, split or joined passages, add [`--bridge`](#bridges).
+If you added, cut, split or joined passages, add [`--bridge`](#bridges). If the report leaves a
+passage unpaired, or gives it the wrong partner, add [`--pair`](#pairing-by-hand).
 
 ## Drafts
     :: Door
@@ -103,7 +104,8 @@ The limits:
 - No bridge both adds and cuts. To replace passages, cut them in one revision and add the new ones
   in the next.
 - One half of a split or a join has to be paired with the whole. If the halves match it about
-  equally well, by wording and links, the report lists all three as unpaired, and readers stop.
+  equally well, by wording and links, the report lists all three as unpaired, and readers stop. To
+  mend that, [pair one half by hand](#pairing-by-hand).
 - Every choice on a bridge must be legal in its turn. Added choices set their flags and dropped ones
   don't, which may open or close later choices.
 - Where there's no bridge, no part of one is taken, and the reader stops for the usual reason. That
@@ -122,6 +124,46 @@ at a new prologue.
 the old draft's passages that bridges left out. Each gives a name once, in the order first met.
 "After 2 of 5 choices" counts recorded choices, with those that were dropped and without those that
 were added. `--out` writes bridged paths like any others, fit for the next revision.
+
+## Pairing by hand
+`--pair OLD=NEW` pairs a passage of the old draft with one of the new, however unlike they are. Give
+it as many times as you need, in any order, with or without `--bridge`. Say that this split leaves
+all three passages unpaired, since one half has most of the text and the other has the choices:
+
+    :: Yard                                 :: Yard
+    Geese wander between carts.             Geese wander between carts.
+    One hisses.                             [[Continue -> Yard 2]]
+    [[Climb -> Stair]]
+    [[Look down -> Well]]                   :: Yard 2
+                                            One hisses.
+                                            [[Climb -> Stair]]
+                                            [[Look down -> Well]]
+
+Name one half as the partner of the whole, and a bridge carries readers through the other:
+
+    tmp/main old.txt new.txt saves.json --bridge --pair Yard=Yard
+
+The report then has these lines:
+
+    "Yard" is paired with "Yard" by hand
+    "Yard 2" in the new draft is unpaired
+
+Named pairs are made first, and count for their neighbors like any others. Their choices are matched
+as usual, so a pair doesn't carry a reader past a choice that's gone or closed.
+
+The first `=` divides the names, so an old name that contains `=` can't be given. Each is read as in
+a heading, where case matters and the spaces around it don't. Quote a pair that has spaces, as in
+`--pair "Yard = Yard 2"`. The same pair given twice counts once.
+
+A pair is never dropped. If it can't be made, the run exits with 2, says why, and writes nothing.
+That happens if:
+- It has no `=`, or a name that isn't in its draft.
+- It shares a passage with a different named pair.
+- It gives another partner to a passage whose text appears exactly once in each draft, and isn't
+  empty.
+- The text of one of its passages recurs in that draft, and links don't single that passage out.
+  Identical texts are only ever told apart by their links, so make the texts or the links differ.
+- You only renamed or reordered passages, and it would break a path.
 
 ## What's proved
 The proofs begin with the drafts and saves as they were read. They cover every run that finishes,
@@ -159,6 +201,8 @@ With `--bridge`:
 
 Pairs:
 - No passage is paired with two others.
+- If a run gets as far as replaying paths, every pair that `--pair` names is among the pairs that it
+  uses. Naming none never refuses a run. The other proofs hold with named pairs too.
 - A text that appears exactly once in each draft is always paired, unless it's empty.
 - A passage whose text recurs in its draft is paired only if its partner shares more links with it,
   by weight, than with each other passage of that text, including one that the other lacks. Opening
@@ -168,7 +212,8 @@ Pairs:
   the same flags.
 
 The claims share a few helpers with the code, which are only tested: looking up a partner or a
-matched label, what each kind of link weighs, and splitting a label into words.
+matched label, what each kind of link weighs, splitting a label into words, and reading a name that
+`--pair` gives.
 
 ## What's checked on every run
 Each draft has an opening, every choice leads to a passage, and no label is repeated in a passage.
@@ -176,8 +221,11 @@ Each draft has an opening, every choice leads to a passage, and no label is repe
 ## What's only tested
 - That any other passages are paired, and that the pairing is the one that the author meant. It's a
   judgment, so read the report. On random stories, likeness and link weights agree with plain
-  models, names and order have no say, every pair rests on the evidence that NOTES.md asks for, and
-  no clear match between texts that don't recur is missed.
+  models, names and order have no say, every pair that wasn't named rests on the evidence that
+  NOTES.md asks for, and no clear match between texts that don't recur is missed.
+- That a named pair is refused only for the reasons above, and that the order of the pairs has no
+  say in the pairing. This is tried on random drafts, and so is the rule that no accepted pair
+  breaks a path of a story that was only renamed or reordered.
 - That a reworded choice is matched when it should be, and with the right one. This is compared with
   a plain model on random choices.
 - Which choice a bridge that cuts takes if several would do, and the report's `unread` and `cut`.

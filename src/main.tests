@@ -694,7 +694,8 @@ test "the README's split and join are bridged" with scenarios {
   })
 }
 
-test "a split isn't bridged if its halves match the whole equally well" with scenarios {
+test "a split isn't bridged if its halves match the whole equally well, until one is named"
+    with scenarios {
   (earlier, later) = (
     whole_yard.replace(", over cobbles slick with rain", ""),
     split_yard().replace(", over cobbles slick with rain", ""),
@@ -703,6 +704,12 @@ test "a split isn't bridged if its halves match the whole equally well" with sce
   with_tool(() => {
     ran = bridged_run(earlier, later, [Save { reader: "Ann", path: ["Climb"] }])
     expect ran.exit_code == 1 and ran.stdout.count("is unpaired") == 3
+
+    // This is the README's example.
+    mended = run_command("old new saves --bridge --pair Yard=Yard")
+    expect mended.exit_code == 0
+    expect mended.stdout.lines()[1..4]
+      == [`  "Yard" is paired with "Yard" by hand`, `  "Yard 2" in the new draft is unpaired`, ""]
   })
 }
 
