@@ -202,7 +202,7 @@ With `--bridge`:
 Pairs:
 - No passage is paired with two others.
 - If a run gets as far as replaying paths, every pair that `--pair` names is among the pairs that it
-  uses. Naming none never refuses a run. The other proofs hold with named pairs too.
+  uses. The pairing never refuses a run that names none. All the other proofs cover named pairs too.
 - A text that appears exactly once in each draft is always paired, unless it's empty.
 - A passage whose text recurs in its draft is paired only if its partner shares more links with it,
   by weight, than with each other passage of that text, including one that the other lacks. Opening
