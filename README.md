@@ -167,46 +167,46 @@ That happens if:
 
 ## What's proved
 The proofs begin with the drafts and saves as they were read. They cover every run that finishes,
-and don't rule out a panic.
+and don't rule out a panic. Two labels have the *same words* if they differ only in case and
+punctuation, which includes a minus sign.
 
 Saves:
 - Every updated save is reachable by legal choices in the new draft, and has exactly the flags that
   those choices set.
-- No choice in an updated save differs from the one that the reader took in both its words and the
-  flags that it sets. With `--bridge`, that leaves aside the forced choices that bridges add.
-- Saves that were read are refused exactly when one of them doesn't fit the old draft.
-- With `--out`, a run that succeeds writes one updated save for each recorded one, in order and for
-  the same reader, as JSON that reads back the same.
-- No other file is written, and that one only after the system says that it's none of the inputs.
+- Each choice in an updated save has the same words as the one that the reader took, or sets the
+  same flags, unless it's a forced choice that a bridge added. Its meaning may still have changed.
+- The saves are refused if one of them doesn't fit the old draft, and accepted if they all do.
+- With `--out`, a run that ends without an error writes one updated save for each recorded one,
+  whole or broken. They're in order, for the same readers, and in JSON that reads back the same.
+- Only the `--out` file is written, and only after the system says that it's none of the inputs.
 
 Paths:
-- A path is kept up to its last valid passage and no further. A step is valid if its choice has a
-  match that's legal, and that leads to the partner of the passage that it led to. Without
-  `--bridge`, the path is marked as broken exactly when it's cut short or the two openings aren't
-  paired.
-- The reason that's found for a break is true: the openings aren't paired, the next passage is
-  unpaired, the choice has no match and its label is gone, it leads to that other passage, or that
-  flag closes it. Putting the reason into words is only tested.
+- Without `--bridge`, a path is kept up to its last valid passage and no further. A step is valid if
+  its choice has a legal match, which leads to the partner of the passage that the reader went to.
+  The path is marked as broken exactly when it's cut short, or the openings aren't partners.
+- The reason that's found for a break is true, such as that the next passage is unpaired, or that a
+  flag closes the choice. Putting the reason into words is only tested.
 - A path is kept whole if its labels are still legal and still lead through the same texts, each of
   which appears once in each draft and isn't empty. Names, order and other passages don't matter.
 
 With `--bridge`:
 - An updated path is made of valid steps and legal bridges as they're described above, and is broken
   only where there's neither. A reader whose path ends with a bridge is left where it says above.
-- No decision is made for a reader or taken from them. The recorded choices that they got past, and
-  their updated path with any forced choices that they were left before, differ only by forced
-  choices and by rewordings that were matched.
+- No decision is made for a reader or taken from them. Every choice that a bridge adds, drops or
+  leaves for them to take again is forced.
 - An updated path begins with the one that the reader would have without `--bridge`, and is the same
   if that one is whole.
 
 Pairs:
 - No passage is paired with two others.
-- If a run gets as far as replaying paths, every pair that `--pair` names is among the pairs that it
-  uses. The pairing never refuses a run that names none. All the other proofs cover named pairs too.
+- Every pair that `--pair` names is used, or the run is refused. Without `--pair`, the pairing never
+  refuses a run. That a good pair is accepted is only tested. All the proofs cover named pairs.
 - A text that appears exactly once in each draft is always paired, unless it's empty.
-- A passage whose text recurs in its draft is paired only if its partner shares more links with it,
-  by weight, than with each other passage of that text, including one that the other lacks. Opening
-  the story counts as a link.
+- A passage whose text recurs is paired only if its links match its partner's better than those of
+  any other passage with that text. Opening the story counts as a link. This is checked on every
+  run: a pair that fails is withdrawn, or refuses the run if it was named. The check counts links to
+  every paired passage, even one that was paired because of this one. So `--pair` can get a wrong
+  pair of identical passages past it ([REVIEWS.md](REVIEWS.md), bug 1).
 - Between paired passages, two old choices never share a new one, and a choice that keeps its label
   is matched with itself. Any other match has the same words, or leads to the same passage and sets
   the same flags.
@@ -225,7 +225,8 @@ Each draft has an opening, every choice leads to a passage, and no label is repe
   NOTES.md asks for, and no clear match between texts that don't recur is missed.
 - That a named pair is refused only for the reasons above, and that the order of the pairs has no
   say in the pairing. This is tried on random drafts, and so is the rule that no accepted pair
-  breaks a path of a story that was only renamed or reordered.
+  breaks a path of a story that was only renamed or reordered. One wrong refusal is known
+  ([REVIEWS.md](REVIEWS.md), bug 2).
 - That a reworded choice is matched when it should be, and with the right one. This is compared with
   a plain model on random choices.
 - Which choice a bridge that cuts takes if several would do, and the report's `unread` and `cut`.
