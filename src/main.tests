@@ -144,6 +144,21 @@ test "bad input is explained, and nothing is written" with scenarios {
   })
 }
 
+test "a name that was cut in the middle of an emoji is refused, and not changed" with scenarios {
+  cut = `{"saves": [{"reader": "Zo\ud83d", "path": []}, {"reader": "Zo\ud83e", "path": ["Enter"]}]}`
+  with_tool(() => {
+    write_file("saves", cut)
+    ran = run_command("old new saves --out out")
+    expect ran.exit_code == 2 and ran.stdout == "" and ran.stderr.starts_with("bookmarks: saves: ")
+    expect read_file("out") is none
+
+    write_file("saves", cut.replace(`", "path`, `\ude00", "path`))
+    expect run_command("old new saves --out out").exit_code == 0
+    expect saves.decode(read_file("out") else "").saves.map(save => save.reader)
+      == ["Zo\u{1f600}", "Zo\u{1fa00}"]
+  })
+}
+
 test "saves that can't be written are an error" with scenarios {
   with_tool(() => {
     expect run_command("old new saves --out nowhere/out")

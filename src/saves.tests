@@ -52,4 +52,16 @@ test "a reader's name is kept as it was written" {
     == Save { reader: "Zoe\u{308}", path: ["Th\u{e9}"] }
 }
 
+test "half of an escaped pair is refused wherever it is" {
+  template = `{"saves": [{"reader": "1", "path": ["2"], "passage": "3", "flags": ["4"]}]}`
+  digit = each("1", "2", "3", "4")
+  half = each(`\ud83d`, `\uDE00`, `\ud83dx`, `\ude00\ud83d`, `\ud83d\ud83d\ude00`, `\\\ud83d`)
+  expect decode(template.replace(digit, half)) fails json.Error { .. }
+}
+
+test "a whole escaped pair is read, and so is what only looks like half of one" {
+  expect decode(`{"saves": [{"reader": "\ud83d\ude00 \\ud83d \ufffd", "path": []}]}`).saves
+    == [Save { reader: "\u{1f600} \\ud83d \u{fffd}", path: [] }]
+}
+
 test "what's written reads back" (file: SaveFile) { expect decode(encode(file)) == file }
