@@ -29,6 +29,7 @@
     it, and is the same if that one is whole.
 12. Every pair that the author names is used, or the run is refused. None is silently dropped.
 13. Without `--pair`, every answer is what it was before there was such an option.
+14. My updated save has exactly the name that was recorded for me.
 
 ## Other rules that a user would notice
 - Two texts are identical if they differ only in spacing, line breaks or how accents are encoded.
@@ -73,6 +74,7 @@
   line.
 - Each LF, CR LF or CR alone counts as one line end in the line number of an error.
 - One save that doesn't fit the old draft refuses the whole run, and nothing is written.
+- Half of an escaped pair, such as `\ud83d` alone, is bad input anywhere in the saves.
 - A reader may have several saves. A field that a save doesn't define is refused, and not dropped.
 
 With `--bridge`, whose main rules are in README.md:

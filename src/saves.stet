@@ -12,7 +12,8 @@ pub data SaveFile { saves: List<Save> }
 
 pub SaveFile is Json { is_saved = true }
 
-pub fn decode(source: [u8]) -> SaveFile { json.decode_saved<SaveFile>(source) }
+// A lenient reading would take half of an escaped pair for U+FFFD, and so change a reader's name.
+pub fn decode(source: [u8]) -> SaveFile { json.decode_strict<SaveFile>(source) }
 
 pub fn encode(file: SaveFile) -> Text {
   claim json.means_as_saved(result, file)
