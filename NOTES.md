@@ -76,6 +76,7 @@
 - One save that doesn't fit the old draft refuses the whole run, and nothing is written.
 - Half of an escaped pair, such as `\ud83d` alone, is bad input anywhere in the saves.
 - A reader may have several saves. A field that a save doesn't define is refused, and not dropped.
+  The message gives its name and where it is.
 
 With `--bridge`, whose main rules are in README.md:
 - If several choices would do for a bridge that cuts, it takes the one whose label the reader took

@@ -45,7 +45,7 @@ fn read_draft(path: Path) -> Story {
 
 fn read_saves(path: Path) -> SaveFile {
   source = io.read(path) catch e { fail bad_input("{e.unquoted()}") }
-  file = saves.decode(source) catch e { fail bad_input("{path.display()}: {e}") }
+  file = saves.decode(source) catch e { fail bad_input("{path.display()}: {e.public_message()}") }
   SaveFile { saves: file.saves.map(save => save.composed()) }
 }
 
