@@ -361,8 +361,17 @@ test "each kind of line end counts as one in the line number of an error" with s
 }
 
 // So that a passage fits on one line of these drafts, " / " also breaks a line.
+fn short_run(
+  old_source: Str,
+  new_source: Str,
+  recorded: List<Save>,
+  options: Str = "",
+) -> CommandResult {
+  dry_run(old_source.replace(" / ", "\n"), new_source.replace(" / ", "\n"), recorded, options)
+}
+
 fn bridged_run(old_source: Str, new_source: Str, recorded: List<Save>) -> CommandResult {
-  dry_run(old_source.replace(" / ", "\n"), new_source.replace(" / ", "\n"), recorded, "--bridge")
+  short_run(old_source, new_source, recorded, "--bridge")
 }
 
 test "a bridge crosses a split passage each time, and the report names it once" with scenarios {
@@ -906,5 +915,37 @@ test "a pair that can't be made is explained, and nothing is written" with scena
       `--pair "B=C": passages were only renamed or reordered, and this pair would break a path`
     )
     expect read_file("out") is none
+  })
+}
+
+test "rewrapping is no change, even where a line breaks without a space" with scenarios {
+  gate = ":: Gate / Four doors. / [[Left -> A]] / [[Right -> B]] / [[Up -> C]] / [[Down -> D]]"
+  earlier = """
+    {gate}
+    :: A / 暗い廊下だ。 / 何も見えない。
+    :: B / 暗い廊下だ。何も見えない。
+    :: C / You fall— / and die.
+    :: D / You fall—and die.
+    """
+
+  later = """
+    {gate}
+    :: A / 暗い廊下だ。何も見えない。
+    :: B / 暗い廊下だ。 / 何も見えない。
+    :: C / You fall—and die.
+    :: D / You fall— / and die.
+    """
+
+  recorded = [Save { reader: "Ann", path: ["Left"] }, Save { reader: "Bo", path: ["Down"] }]
+  report_text = """
+    Passages: 5 in the old draft, 5 in the new, 5 paired
+
+    Paths: 2 whole, 0 broken
+      "Ann" is at "A"
+      "Bo" is at "D"
+    """
+
+  with_tool(() => {
+    expect short_run(earlier, later, recorded) == reported(0, report_text)
   })
 }
