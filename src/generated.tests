@@ -373,6 +373,44 @@ test "a draft reads the same however its lines were saved, and so do its errors"
   }
 }
 
+// The story as it's read once these texts have had their spacing taken out, and put in elsewhere.
+fn respaced(edit rng: Rng, story: Story, chosen: [Text]) -> Story {
+  gaps = ["", "", "", "", " ", "\n", "\n\n", "\t", "\u{3000}"]
+  var passages = copy story.passages
+  for edit passage in passages {
+    if not chosen.has(passage.text) { continue }
+    letters = passage.text.replace(" ", "").char_list()
+    passage.text = letters.map(letter => "{letter}{gaps[rng.below(gaps.size)]}").join("")
+  }
+
+  draft.parse(written(Story { passages }))
+}
+
+test "respacing the texts that a revision kept changes nothing in its report" (seed: u64) {
+  var rng = random.new(seed)
+  story = random_story(edit rng)
+  new_story = revised(edit rng, story)
+  kept = story.passages.map(passage => passage.text)
+  expect report.text(Revision(Both { old: story, new: respaced(edit rng, new_story, kept) }), [])
+    == report.text(Revision(Both { old: story, new: new_story }), [])
+}
+
+test "however each draft is spaced, renaming and reordering costs no reader a choice" (seed: u64) {
+  var rng = random.new(seed)
+  story = random_story(edit rng)
+  shuffle = shuffled(edit rng, story)
+  walk = random_walk(edit rng, story)
+  all_texts = story.passages.map(passage => passage.text)
+  revision = Revision(Both {
+    old: respaced(edit rng, story, all_texts),
+    new: respaced(edit rng, shuffle.story, all_texts),
+  })
+
+  update = revision.replay("ann", walk.save(story).route(revision.drafts.old).steps)
+  expect update.broken is none
+  expect update.save == Walk { ..walk, place: shuffle.moved[walk.place] }.save(shuffle.story)
+}
+
 // A plain model of likeness, for the texts above.
 fn words_of(passage: Passage) -> List<Text> {
   passage.text.lower_ascii().trim_chars(ascii_set(".!")).words().map(word => Text(word))
