@@ -32,7 +32,9 @@
 14. My updated save has exactly the name that was recorded for me.
 
 ## Other rules that a user would notice
-- Two texts are identical if they differ only in spacing, line breaks or how accents are encoded.
+- Two texts are identical if they're the same with all spacing and line breaks taken out, however
+  their accents are encoded. So "now here" becoming "nowhere" is no change. For likeness, identical
+  texts all have the same words, which are the old draft's if it has that text.
 - How an accent is encoded doesn't matter in a name, a label or a flag either, in a draft or a save.
   Updated saves have those in the composed form (NFC), whichever form the new draft uses.
 - A text that appears exactly once in each draft is always paired, unless it's empty.

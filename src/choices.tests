@@ -127,8 +127,8 @@ test "random choices are matched as a plain model matches them" (seed: u64) {
   pairs.add(Both { old: 0, new: 1 })
   pairs.add(Both { old: 1, new: 0 })
   choices = Both { old: random_choices(edit rng), new: random_choices(edit rng) }
-  earlier = Passage { name: "A", text: "", choices: choices.old }
-  later = Passage { name: "A", text: "", choices: choices.new }
+  earlier = Passage { name: "A", text: "", prose: "", choices: choices.old }
+  later = Passage { name: "A", text: "", prose: "", choices: choices.new }
   expect pair_choices(Both { old: earlier, new: later }, pairs) == model_labels(choices)
 }
 
@@ -159,6 +159,7 @@ test "a label is matched by its wording exactly when it says the same" (seed: u6
   passages = [said, now_said].map(label_parts => Passage {
     name: "A",
     text: "",
+    prose: "",
     choices: [Choice { label: random_label(edit rng, label_parts), target: 0 }],
   })
 

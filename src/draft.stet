@@ -32,6 +32,7 @@ pub fn parse(source: Str) -> Story {
   }
 
   if passages.is_empty() { fail Error { line_number: 1, problem: :no_passages } }
+  for edit passage in passages { passage.set_prose(passage.prose) }
   Story { passages }
 }
 
@@ -61,7 +62,7 @@ fn add_line(edit passages: List<Passage>, line: Str, places: Map<Text, Place>) {
   if heading_name(line) is some(name) {
     if name.is_empty() { fail Problem.no_name }
     if places.get(name) != passages.size { fail Problem.repeated_name }
-    passages.push(Passage { name, text: "" })
+    passages.push(Passage { name, text: "", prose: "" })
     return
   }
 
@@ -71,15 +72,7 @@ fn add_line(edit passages: List<Passage>, line: Str, places: Map<Text, Place>) {
     if passage.choice(choice.label) is not none { fail Problem.repeated_label }
     passage.choices.push(choice)
   } else {
-    add_prose(edit passage.text, line)
-  }
-}
-
-// Prose is kept in one form, so that rewrapping a passage doesn't change its text.
-fn add_prose(edit text: Text, line: Str) {
-  for word in unicode.words(line) {
-    if not text.is_empty() { text.push(' ') }
-    text.add(word)
+    passage.prose.add("{line}\n")
   }
 }
 

@@ -31,8 +31,14 @@ fn random_flags(edit rng: Rng, one_in: Int) -> List<Text> {
   flags
 }
 
+fn passage_of(name: Str, prose: Str, take choices: List<Choice> = []) -> Passage {
+  var passage = Passage { name, text: "", prose: "", choices }
+  passage.set_prose(prose)
+  passage
+}
+
 fn random_passage(edit rng: Rng, name: Str, story_size: Int) -> Passage {
-  var passage = Passage { name, text: texts[rng.below(texts.size)] }
+  var passage = passage_of(name, texts[rng.below(texts.size)])
   for label in labels {
     if rng.below(2) == 0 { continue }
     passage.choices.push(Choice {
@@ -60,7 +66,7 @@ fn revised(edit rng: Rng, story: Story) -> Story {
       other = random_passage(edit rng, "p{place}", size)
       passage = story.passages.get(place) else return other
       match rng.below(6) {
-        0 => Passage { ..passage, text: other.text }
+        0 => Passage { ..other, choices: passage.choices }
         1 => Passage { ..passage, choices: other.choices }
         else => passage
       }
@@ -78,7 +84,7 @@ fn shuffled(edit rng: Rng, story: Story) -> Shuffled {
   for place, passage in story.passages {
     var choices = passage.choices.map(choice => Choice { ..choice, target: moved[choice.target] })
     rng.shuffle(edit choices)
-    passages[moved[place]] = Passage { name: "p{moved[place]}", text: passage.text, choices }
+    passages[moved[place]] = Passage { ..passage, name: "p{moved[place]}", choices }
   }
 
   Shuffled { story: Story { passages }, moved }
@@ -183,7 +189,7 @@ fn with_short_links(story: Story, prefix: Str, wordless: Int) -> Story {
       choices.sort_by(choice => choice.target)
       choices.dedup_by(choice => choice.target)
       text = if place == wordless { "" } else { "Room {place}." }
-      Passage { name: "{prefix}{place}", text, choices }
+      passage_of("{prefix}{place}", text, choices)
     }),
   }
 }
@@ -307,7 +313,7 @@ test "links weigh what a plain model says, from either side" (seed: u64) {
 fn written(story: Story) -> Text {
   var source = ""
   for passage in story.passages {
-    source.add(":: {passage.name}\n{passage.text}\n")
+    source.add(":: {passage.name}\n{passage.prose}\n")
     for choice in passage.choices {
       source.add("[[{choice.label} -> {story.passages[choice.target].name}]]")
       for (keyword, flags) in [
@@ -379,8 +385,8 @@ fn respaced(edit rng: Rng, story: Story, chosen: [Text]) -> Story {
   var passages = copy story.passages
   for edit passage in passages {
     if not chosen.has(passage.text) { continue }
-    letters = passage.text.replace(" ", "").char_list()
-    passage.text = letters.map(letter => "{letter}{gaps[rng.below(gaps.size)]}").join("")
+    letters = passage.text.char_list()
+    passage.prose = letters.map(letter => "{letter}{gaps[rng.below(gaps.size)]}").join("")
   }
 
   draft.parse(written(Story { passages }))
@@ -413,7 +419,7 @@ test "however each draft is spaced, renaming and reordering costs no reader a ch
 
 // A plain model of likeness, for the texts above.
 fn words_of(passage: Passage) -> List<Text> {
-  passage.text.lower_ascii().trim_chars(ascii_set(".!")).words().map(word => Text(word))
+  passage.prose.lower_ascii().trim_chars(ascii_set(".!")).words().map(word => Text(word))
 }
 
 fn model_rarity(drafts: Both<Story>, word: Text) -> Int {
@@ -463,20 +469,20 @@ fn with_decoy(edit rng: Rng, shape: Story) -> Both<Story> {
   decoy = rng.below(size)
   var earlier = copy shape.passages, later = copy shape.passages
   for place in 0..size {
-    earlier[place].text = "room{place} old"
-    later[place].text = match rng.below(4) {
-      0 => earlier[place].text
+    earlier[place].set_prose("room{place} old")
+    later[place].set_prose(match rng.below(4) {
+      0 => earlier[place].prose
       1 => "other{place}"
       else => "room{place} new"
-    }
+    })
   }
 
   dig = Choice { label: "Dig", target: size }
   later[decoy] = Passage { ..earlier[decoy], choices: [dig] }
-  later.push(Passage { name: "Pit", text: "Wolves." })
+  later.push(passage_of("Pit", "Wolves."))
   later.push(Passage { ..earlier[decoy], name: "Copy" })
   earlier[decoy].choices.push(dig)
-  earlier.push(Passage { name: "Pit", text: "Gold." })
+  earlier.push(passage_of("Pit", "Gold."))
   Both { old: Story { passages: earlier }, new: Story { passages: later } }
 }
 
@@ -519,7 +525,7 @@ fn with_lookalikes(edit rng: Rng, story: Story, sign: Str) -> Story {
   Story {
     passages: story.passages.map(passage => {
       room = if rng.below(3) == 0 { "hall" } else { "cave" }
-      Passage { ..passage, text: "a long dark {room} marked {sign}{passage.name}" }
+      passage_of(passage.name, "a long dark {room} marked {sign}{passage.name}", passage.choices)
     }),
   }
 }
@@ -642,7 +648,7 @@ fn with_additions(edit rng: Rng, story: Story, sign: Str) -> Story {
   for _ in 0..rng.below(7) {
     (at, end) = (rng.below(passages.size), passages.size)
     var added = random_passage(edit rng, "{sign}{end}", end + 1)
-    added.text = added.name
+    added.set_prose(added.name)
     match rng.below(6) {
       0 => {
         // The old opening moves to the end.
@@ -679,7 +685,7 @@ fn with_additions(edit rng: Rng, story: Story, sign: Str) -> Story {
 fn drafts_to_bridge(edit rng: Rng) -> Both<Story> {
   var passages = random_story(edit rng).passages
   for edit passage in passages {
-    passage.text = passage.name
+    passage.set_prose(passage.name)
     if rng.below(2) == 0 { passage.choices.truncate(1) }
   }
 

@@ -1,4 +1,5 @@
 // One draft of a branching story.
+import unicode
 
 // A passage's position in its draft.
 pub type Place = Size
@@ -14,7 +15,18 @@ pub data Choice {
   sets: List<Text> = [],
 }
 
-pub data Passage { name: Text, text: Text, choices: List<Choice> = [] }
+pub data Passage {
+  name: Text,
+  text: Text,   // without its spacing, so that identical texts are equal however they're wrapped
+  prose: Text,  // the same with a space between its words, which only likeness needs
+  choices: List<Choice> = [],
+}
+
+pub fn Passage.set_prose(edit self, written: Str) {
+  words = unicode.words(written)
+  @text = unicode.nfc(words.join(""))  // A line may have broken before an accent.
+  @prose = words.join(" ")
+}
 
 pub data Story { passages: List<Passage> } where is_well_formed(passages)
 
