@@ -43,6 +43,10 @@
   50% alike, or 25% and a shared neighbor. Failing that, it takes the same choice leading to both,
   both opening the story, three links in common (a link whose label changed counts for half), or
   the same text without words and a shared neighbor.
+- Last, a passage is paired with the one that the same choice leads to, or an opening with the
+  opening, if all that kept them apart was copies that share no link with them. A copy is a passage
+  whose text recurs in either draft, and it's passed over if it or that passage has a twin. So if a
+  passage is inserted before a twin that has no other link, it's taken for that twin, rewritten.
 - When a passage is split, each half is weighed by its wording and links like any other passage. So
   a half that gets five of its choices can win over one that keeps nearly all of its text, and
   without `--bridge`, readers then stop before both.

@@ -281,10 +281,17 @@ pub fn shared_weights(links: Both<Links>, pairs: Pairs, side: Side, place: Place
   weights
 }
 
+fn Mark.is_way_in(self) -> Bool { self is :opening | :choice(:incoming, _, _) }
+
+// Whether a choice in a paired passage leads to this old one, or it opens the story.
+pub fn has_paired_way_in(links: Both<Links>, pairs: Pairs, place: Place) -> Bool {
+  links.old.marks[place].any(mark => mark.is_way_in() and mark.translated(pairs, :old) is not none)
+}
+
 // Whether the same choice in paired passages leads to both, or both open their stories.
 pub fn has_same_way_in(links: Both<Links>, pairs: Pairs, pair: Both<Place>) -> Bool {
   links.old.marks[pair.old].any(
-    mark => mark is :opening | :choice(:incoming, _, _)
+    mark => mark.is_way_in()
       and mark.translated(pairs, :old) is some(translated)
       and links.new.marks[pair.new].has(translated)
   )

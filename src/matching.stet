@@ -4,11 +4,13 @@
 // paired when each is clearly the other's best match by wording and links. Each new pair is
 // evidence about its neighbors, so the pairing spreads along the links.
 import random
-import ./links { Links, has_same_way_in, shared_weights, whole_link }
+import ./links { Links, has_paired_way_in, has_same_way_in, shared_weights, whole_link }
 import ./pairs { Both, Pairs, Side }
 import ./renaming
 import ./story { Place, Story }
-import ./twins { Twins, are_of_same_drafts, are_twins_told_apart, is_told_apart, is_unchanged }
+import ./twins {
+  Recurrence, Twins, are_of_same_drafts, are_twins_told_apart, is_told_apart, is_unchanged,
+}
 import ./wording { Percent, Wording }
 
 // A match scores its likeness in percent, and this much for each unit of shared link weight.
@@ -58,13 +60,22 @@ pub fn pair_passages(drafts: Both<Story>, named: Pairs = Pairs()) -> Matching {
   twins = Both { old: Twins(drafts.old), new: Twins(drafts.new) }
   links = Both { old: Links(drafts.old), new: Links(drafts.new) }
   settled = with_named(pair_unchanged(twins), named)
-  var search = Search { old_draft: drafts.old, twins, links, wording: Wording(drafts, settled) }
+  var search = Search {
+    old_draft: drafts.old,
+    twins,
+    recurrences: Both {
+      old: twins.old.recurrences(twins.new),
+      new: twins.new.recurrences(twins.old),
+    },
+    links,
+    wording: Wording(drafts, settled),
+  }
 
   // A twin that stood out when it was paired may no longer, once more of its neighbors are known.
   // Other pairs may rest on it, and then on each other, so the search starts over without it.
   loop {
     var matching = Matching { pairs: settled, named, likenesses: Map() }
-    for standard in Standard.all { search.pair_all(edit matching, standard) }
+    search.pair_by_each_standard(edit matching)
     doubtful = doubtful_twins(matching.pairs, twins, links)
     if doubtful.is_empty() {
       pair = renaming.misleading_pair(drafts, named, matching.pairs) else return matching
@@ -139,13 +150,16 @@ fn pair_unchanged(twins: Both<Twins>) -> Pairs {
   pairs
 }
 
-// Links alone are the weaker evidence, so they wait until wording has paired all that it can.
-type Standard = some_wording | links_alone
+type Standard =
+  | some_wording
+  | links_alone
+  | despite_copies  // The same choice leads to both, and copies that share no link are passed over.
 
 data Evidence { likeness: Percent, link_weight: Int, has_same_way_in: Bool, has_same_text: Bool }
 
 // A neighbor on each side isn't enough, or a new branch would be paired with the one it replaced.
 fn Evidence.meets(self, standard: Standard) -> Bool {
+  if standard is :despite_copies { return @has_same_way_in }
   if @likeness >= 50 or (@likeness >= 25 and @link_weight > 0) { return true }
   if standard is :some_wording { return false }
 
@@ -156,6 +170,7 @@ fn Evidence.meets(self, standard: Standard) -> Bool {
 type Search {
   old_draft: read Story,
   twins: read Both<Twins>,
+  recurrences: Both<List<Recurrence>>,
   links: read Both<Links>,
   wording: Wording,
   withdrawn: Set<(Place, Place)> = Set(),  // pairs that later links contradicted
@@ -174,20 +189,36 @@ fn Blockers.still_block(self, pairs: Pairs) -> Bool {
 
 type Verdict = matched(Match) | blocked(Blockers)
 
+// Each standard takes weaker evidence, so it waits until those before it have paired all they can.
+fn Search.pair_by_each_standard(self, edit matching: Matching) {
+  claim keeps_pairs(old matching.pairs, matching.pairs)
+
+  var waiting = Map<Place, Blockers>()
+  @pair_all(edit matching, edit waiting, [:some_wording])
+  waiting.clear()
+  @pair_all(edit matching, edit waiting, [:links_alone])
+  waiting.retain((place, _) => not has_paired_way_in(@links, matching.pairs, place))
+  @pair_all(edit matching, edit waiting, [:links_alone, :despite_copies])
+}
+
 // A new pair mostly helps its neighbors, so they're tried next. It also takes a rival away from
 // other passages, so when the spreading stops, those that have lost a blocker are tried again.
-fn Search.pair_all(self, edit matching: Matching, standard: Standard) {
+fn Search.pair_all(
+  self,
+  edit matching: Matching,
+  edit waiting: Map<Place, Blockers>,
+  standards: [Standard],
+) {
   claim keeps_pairs(old matching.pairs, matching.pairs)
 
   everything = List.filled_by(@old_draft.passages.size, place => Place(place))
-  var waiting = Map<Place, Blockers>()
   loop {
     ready = everything.filter(place => waiting.get(place)?.still_block(matching.pairs) != true)
-    var added = @pair_round(edit matching, edit waiting, ready, standard)
+    var added = @pair_round(edit matching, edit waiting, ready, standards)
     if added.is_empty() { return }
     while not added.is_empty() {
       neighbors = Set.of(added.flat_map(place => @links.old.neighbors(place)))
-      added = @pair_round(edit matching, edit waiting, neighbors.keys(), standard)
+      added = @pair_round(edit matching, edit waiting, neighbors.keys(), standards)
     }
   }
 }
@@ -199,14 +230,14 @@ fn Search.pair_round(
   edit matching: Matching,
   edit waiting: Map<Place, Blockers>,
   places: [Place],
-  standard: Standard,
+  standards: [Standard],
 ) -> List<Place> {
   claim keeps_pairs(old matching.pairs, matching.pairs)
 
   var found = List<(Place, Match)>()
   for place in places {
     if matching.pairs.partner(:old, place) is not none { continue }
-    match @judge(matching.pairs, place, standard) {
+    match @judge_by_any(matching.pairs, place, standards) {
       :matched(best) => found.push((place, best))
       :blocked(blockers) => waiting[place] = blockers
     }
@@ -220,13 +251,28 @@ fn Search.pair_round(
   found.map(((place, _)) => place)
 }
 
+fn Search.judge_by_any(self, pairs: Pairs, place: Place, standards: [Standard]) -> Verdict {
+  var all = Blockers {}
+  for standard in standards {
+    match @judge(pairs, place, standard) {
+      :matched(best) => return :matched(best)
+      :blocked(blockers) => all = Blockers {
+        old: all.old + blockers.old,
+        new: all.new + blockers.new,
+      }
+    }
+  }
+
+  :blocked(all)
+}
+
 // Whether this unpaired old passage and its best match are clearly each other's.
 fn Search.judge(self, pairs: Pairs, place: Place, standard: Standard) -> Verdict {
   // Any two in a tie will do as blockers, so this has no say in the pairing. Always taking the
   // first would have thousands wait for the same ones, and all be tried again each time.
   var rng = random.stream(place, pairs.forward.size)
 
-  candidates = @best_matches(pairs, :old, place)
+  candidates = @best_matches(pairs, :old, place, standard)
   [best] = candidates
     else return :blocked(Blockers { new: rng.sample(candidates, 2).map(tied => tied.place) })
 
@@ -244,22 +290,43 @@ fn Search.judge(self, pairs: Pairs, place: Place, standard: Standard) -> Verdict
     return :blocked(Blockers { new: [pair.new] })
   }
 
-  rivals = @best_matches(pairs, :new, pair.new).filter(rival => rival.place != place)
+  rivals = @best_matches(pairs, :new, pair.new, standard).filter(rival => rival.place != place)
   rival = rng.choice(rivals) else return :matched(best)
   :blocked(Blockers { old: [rival.place], new: [pair.new] })
 }
 
 // The unpaired passage of the other draft that's the most like this one, with any that come close.
-fn Search.best_matches(self, pairs: Pairs, side: Side, place: Place) -> List<Match> {
+fn Search.best_matches(
+  self,
+  pairs: Pairs,
+  side: Side,
+  place: Place,
+  standard: Standard,
+) -> List<Match> {
   likenesses = @wording.likenesses(side, place)
   weights = shared_weights(@links, pairs, side, place)
-  scores = List.filled_by(weights.size, other => {
+  var scores = List.filled_by(weights.size, other => {
     score = likenesses[other] + link_points * weights[other]
     if score > 0 and pairs.partner(side.other(), other) is none { score } else { 0 }
   })
 
+  if standard is :despite_copies {
+    ours = @recurrences.on(side)[place]
+    for other, theirs in @recurrences.on(side.other()) {
+      if weights[other] == 0 and is_passed_over(ours, theirs) { scores[other] = 0 }
+    }
+  }
+
   leaders(scores)
     .map(other => Match { place: other, likeness: likenesses[other], link_weight: weights[other] })
+}
+
+// Whether a passage passes over a copy that shares no link with it. One of the two has to have a
+// twin. Then no standard can pair them, so two standards never give a passage different partners.
+table is_passed_over(passage: Recurrence, other: Recurrence) -> Bool {
+  _         | :has_twin       => true
+  :has_twin | :in_other_draft => true
+  _         | _               => false
 }
 
 // The places that score something, and that the best doesn't have a clear lead over.

@@ -190,6 +190,38 @@ test "a twin that was rewritten follows its links, and leaves the old text to th
   expect paired(new_draft, old_draft) == "A=A B=B C=C"
 }
 
+const two_waiting = """
+  :: A / Gate. / [[Left -> B]] / [[Right -> C]]
+  :: C / To be continued.
+  :: B / To be continued.
+  """
+
+const new_chapter = ":: B / Forest. / [[On -> D]] / :: D"
+
+test "a copy that shares no link gives way only to the passage that the same choice leads to" {
+  later = two_waiting.replace(":: B", new_chapter)
+  expect paired(two_waiting, later) == "A=A C=C B=B"
+  expect paired(two_waiting, later.replace("Left", "West")) == "A=A C=C"
+}
+
+test "a continued twin still has to be singled out by its links" {
+  merged = ":: A / Gate. / [[Left -> B]] / [[Right -> B]] / {new_chapter} / To be continued."
+  expect paired(two_waiting, merged) == "A=A"
+}
+
+test "a copy isn't passed over if it shares a link, even one that's found by links alone" {
+  gate = ":: A / Gate. / [[Left -> B]] / [[Right -> C]] / [[Up -> E]] / :: C / Fog."
+  old_draft = "{gate} / :: B / Fog. / [[Out -> E]] / :: E / Ice."
+  new_draft = "{gate} / {new_chapter} / Fog. / [[Out -> E]] / :: E / Sand."
+  expect paired(old_draft, new_draft) == "A=A C=C B=D E=E"
+}
+
+test "neither a text that appears once in each draft nor a mere likeness is passed over" {
+  one = ":: A / Gate. / [[Left -> B]] / :: B / To be continued."
+  expect paired(one, one.replace(":: B", new_chapter)) == "A=A B=D"
+  expect paired(two_waiting, two_waiting.replace(":: B", "{new_chapter} / Still")) == "A=A C=C"
+}
+
 test "a twin is unpaired again if later pairs contradict its links" {
   // At first only the way in is known, and it favors B. The rewritten End then favors C as much.
   old_draft = """

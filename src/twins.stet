@@ -36,6 +36,16 @@ pub fn Twins.new(story: Story) -> Twins {
 
 pub fn Twins.holder_count(self, text: Str) -> Int { @by_text.get(text)?.size else 0 }
 
+// Whether a passage's text recurs in its own draft, or else in the other.
+pub type Recurrence = has_twin | in_other_draft | nowhere
+
+pub fn Twins.recurrences(self, others: Twins) -> List<Recurrence> {
+  @story.passages.map(passage => {
+    if @holder_count(passage.text) > 1 { return Recurrence.has_twin }
+    if others.holder_count(passage.text) > 1 { :in_other_draft } else { :nowhere }
+  })
+}
+
 // Whether this passage has the text, and no other in its draft does.
 pub spec fn is_only_holder(story: Story, text: Str, place: Place) -> Bool {
   place < story.passages.size
