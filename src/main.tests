@@ -988,3 +988,59 @@ test "readers keep their place at endings that recur, when those are continued" 
     expect short_run(earlier, later, recorded, options) == reported(0, report_text)
   })
 }
+
+test "a twin may be named with the partner that it gets anyway" with scenarios {
+  earlier = """
+    :: Gate / A door. / [[In -> A]]
+    :: A / A dark hall. / [[Left -> B]] / [[Right -> C]]
+    :: B / A dark hall. / [[On -> D]]
+    :: C / A dark hall.
+    :: D / A dark hall.
+    """
+
+  later = earlier.replace("C]]", "C]] / [[On -> D]]")
+  recorded = [Save { reader: "Ann", path: ["In", "Left", "On"] }]
+  report_text = """
+    Passages: 5 in the old draft, 5 in the new, 5 paired
+      "D" is paired with "D" by hand
+
+    Paths: 1 whole, 0 broken
+      "Ann" is at "D"
+    """
+
+  with_tool(() => {
+    expect short_run(earlier, later, recorded, "--pair D=D") == reported(0, report_text)
+  })
+}
+
+test "a named pair isn't blamed for a path that breaks without it" with scenarios {
+  earlier = """
+    :: Cliff / The path ends at a cliff. / [[Jump -> Dead]]
+    :: Dead / You die.
+    :: Cave / An unfinished scene. / [[Dig -> Dead]]
+    :: Buried / You die.
+    """
+
+  later = earlier.replace("Dig -> Dead", "Dig -> Buried")
+  recorded = [Save { reader: "Ann", path: ["Jump"] }]
+  report_text = """
+    Passages: 4 in the old draft, 4 in the new, 2 paired
+      "Cave" is paired with "Cave" by hand
+      "Dead" in the old draft is unpaired: its text recurs, and its links don't single it out
+      "Buried" in the old draft is unpaired: its text recurs, and its links don't single it out
+      "Dead" in the new draft is unpaired: its text recurs, and its links don't single it out
+      "Buried" in the new draft is unpaired: its text recurs, and its links don't single it out
+
+    Paths: 0 whole, 1 broken
+      "Ann" stops at "Cliff", after 0 of 1 choice (was at "Dead")
+        the choice "Jump" led to "Dead", which is unpaired
+    """
+
+  with_tool(() => {
+    expect short_run(earlier, later, recorded, "--pair Cave=Cave") == reported(1, report_text)
+
+    // Nor is one that's only made by hand.
+    blank = " / :: Blank"
+    expect short_run(earlier + blank, later + blank, recorded, "--pair Blank=Blank").exit_code == 1
+  })
+}
