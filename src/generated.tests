@@ -661,6 +661,37 @@ test "named pairs are all used and reported in any order, or refused for a true 
   }
 }
 
+test "naming pairs that are made anyway changes nothing but their lines in the report" (seed: u64) {
+  var rng = random.new(seed)
+  for _ in 0..20 {
+    story = random_story(edit rng)
+    drafts = Both { old: story, new: revised(edit rng, story) }
+    unaided = Revision(drafts)
+    var by_hand = Pairs()
+    for from, to in unaided.matching.pairs.forward {
+      if rng.below(3) == 0 { by_hand.add(Both { old: from, new: to }) }
+    }
+
+    aided = Revision(drafts, by_hand)
+    recorded = [random_walk(edit rng, story).save(story)]
+    may_bridge = rng.below(2) == 0
+    expect readers.update_all(aided, recorded, may_bridge)
+      == readers.update_all(unaided, recorded, may_bridge)
+    expect other_lines(aided, by_hand) == other_lines(unaided, by_hand)
+  }
+}
+
+// The report's lines, without those that say what became of the named passages.
+fn other_lines(revision: Revision, by_hand: Pairs) -> List<Text> {
+  text = report.text(revision, [])
+  text.lines()
+    .filter(
+      line => line.contains("unpaired")
+        or not by_hand.forward.any((from, _) => line.starts_with("  \"p{from}\" "))
+    )
+    .map(line => Text(line))
+}
+
 test "all that the report says of unpaired passages is true" (seed: u64) {
   var rng = random.new(seed)
   story = random_story(edit rng)
