@@ -30,6 +30,7 @@
 12. Every pair that the author names is used, or the run is refused. None is silently dropped.
 13. Without `--pair`, every answer is what it was before there was such an option.
 14. My updated save has exactly the name that was recorded for me.
+15. Naming only pairs that would be made anyway changes no save. Such a run is always accepted.
 
 ## Other rules that a user would notice
 - Two texts are identical if they're the same with all spacing and line breaks taken out, however
@@ -99,5 +100,5 @@ With `--pair`, whose main rules are in README.md:
   made, named or not. Passages with no text count as having the same text.
 - The drafts count as only renamed or reordered if they have the same texts, and the same labels
   lead from their openings through the same passages, with the same choices. A pair that would break
-  any such path is refused, whether or not a saved reader took it.
+  any such path is refused, whether or not a saved reader took it, unless it breaks there anyway.
 - If several pairs can't be made, the message is about one of them.

@@ -57,6 +57,38 @@ pub fn pair_passages(drafts: Both<Story>, named: Pairs = Pairs()) -> Matching {
 
   claim if named.forward.is_empty() { succeeds }
 
+  // Naming only pairs that would be made anyway changes no pair.
+  claim if keeps_pairs(named, pair_unaided(drafts).pairs) {
+    succeeds and identical(result.pairs, pair_unaided(drafts).pairs)
+  }
+
+  unaided = pair_unaided(drafts)
+  if named.forward.all((from, to) => unaided.pairs.forward.get(from) == to) {
+    return Matching { ..unaided, named }
+  }
+
+  matching = pair_from(drafts, named)
+  pair = renaming.misleading_pair(drafts, named, unaided.pairs, matching.pairs) else return matching
+  fail BadPair { pair, conflict: :only_renamed }
+}
+
+// The pairs that are made when the author names none.
+fn pair_unaided(drafts: Both<Story>) -> Matching {
+  claim succeeds and pairs_unchanged(drafts.old, drafts.new, result.pairs)
+  claim succeeds and are_twins_told_apart(drafts.old, drafts.new, result.pairs)
+
+  pair_from(drafts, Pairs())
+}
+
+fn pair_from(drafts: Both<Story>, named: Pairs) -> Matching {
+  claim if succeeds { pairs_unchanged(drafts.old, drafts.new, result.pairs) }
+  claim if succeeds { are_twins_told_apart(drafts.old, drafts.new, result.pairs) }
+  claim if succeeds {
+    identical(result.named, named) and keeps_pairs(named, result.pairs)
+  }
+
+  claim if named.forward.is_empty() { succeeds }
+
   twins = Both { old: Twins(drafts.old), new: Twins(drafts.new) }
   links = Both { old: Links(drafts.old), new: Links(drafts.new) }
   settled = with_named(pair_unchanged(twins), named)
@@ -77,10 +109,7 @@ pub fn pair_passages(drafts: Both<Story>, named: Pairs = Pairs()) -> Matching {
     var matching = Matching { pairs: settled, named, likenesses: Map() }
     search.pair_by_each_standard(edit matching)
     doubtful = doubtful_twins(matching.pairs, twins, links)
-    if doubtful.is_empty() {
-      pair = renaming.misleading_pair(drafts, named, matching.pairs) else return matching
-      fail BadPair { pair, conflict: :only_renamed }
-    }
+    if doubtful.is_empty() { return matching }
 
     // A named pair can't be withdrawn. It's judged after the others, since the links that count
     // against it may go when they do.

@@ -2,11 +2,20 @@
 import ./pairs { Both, Pairs }
 import ./story { Choice, Place, Story, start }
 
-// The named pair to blame, if passages were only renamed or reordered and `pairs` breaks a path.
-pub fn misleading_pair(drafts: Both<Story>, named: Pairs, pairs: Pairs) -> Both<Place>? {
-  if named.forward.is_empty() { return none }
+// The named pair to blame, if passages were only renamed or reordered, and `pairs` parts a passage
+// on some path from the partner that it has in `unaided`.
+pub fn misleading_pair(
+  drafts: Both<Story>,
+  named: Pairs,
+  unaided: Pairs,
+  pairs: Pairs,
+) -> Both<Place>? {
   renames = try find_renames(drafts)
-  if renames.forward.all((from, to) => pairs.forward.get(from) == to) { return none }
+  is_harmless = renames.forward.all(
+    (from, to) => pairs.forward.get(from) == to or unaided.forward.get(from) != to
+  )
+
+  if is_harmless { return none }
 
   // Even a pair that no path leads to can mislead the search about its neighbors.
   suspects = named.forward
