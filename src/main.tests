@@ -1044,3 +1044,31 @@ test "a named pair isn't blamed for a path that breaks without it" with scenario
     expect short_run(earlier + blank, later + blank, recorded, "--pair Blank=Blank").exit_code == 1
   })
 }
+
+test "named twins can't rest on pairs that follow from them, or on each other" with scenarios {
+  earlier = """
+    :: Gate / Two doors. / [[Left -> A]] / [[Right -> B]]
+    :: A / A dark hall. / [[On -> A2]]
+    :: B / A dark hall. / [[On -> B2]]
+    :: A2 / You die.
+    :: B2 / You die.
+    """
+
+  reworded = earlier.replace("Two", "Two old")
+  relabeled = reworded.replace("Left", "West").replace("Right", "East")
+  (later, pair, more) = each(
+    (reworded, "A=B", ""),
+    (reworded, "A=B", "--pair A2=B2"),
+    (relabeled, "A=A", ""),
+    (relabeled, "A=B", ""),
+    (relabeled, "A=B", "--pair A2=B2"),
+    (relabeled, "A=A", "--pair A2=A2 --pair B=B --pair B2=B2"),
+  )
+
+  recorded = [Save { reader: "Ann", path: ["Left", "On"] }]
+  with_tool(() => {
+    expect short_run(earlier, later, recorded, "--pair {pair} {more}") == refused(
+      "--pair \"{pair}\": the text of one of the two recurs, and its links don't single it out"
+    )
+  })
+}
