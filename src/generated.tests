@@ -426,7 +426,7 @@ fn model_rarity(drafts: Both<Story>, word: Text) -> Int {
   old_uses = drafts.old.passages.count(passage => words_of(passage).has(word))
   new_uses = drafts.new.passages.count(passage => words_of(passage).has(word))
   size = max(drafts.old.passages.size, drafts.new.passages.size)
-  [1, 2, 4, 8].count(factor => factor * max(old_uses, new_uses) <= size)
+  [1, 2, 4, 8, 16].count(factor => factor * max(old_uses, new_uses) <= size)
 }
 
 fn model_likeness(drafts: Both<Story>, from: Int, to: Int) -> Int {
@@ -512,6 +512,67 @@ test "every pair can be traced back to wording, the opening or a named pair" (se
     }
 
     expect traced.forward == pairs.forward
+  }
+}
+
+// Whether the opening, or one of the known pairs, favors this pair over each that has a twin in it.
+fn model_is_singled_out(drafts: Both<Story>, known: Pairs, from: Int, to: Int) -> Bool {
+  rivals = twins_of(drafts.old, from).map(twin => (twin, to))
+    + twins_of(drafts.new, to).map(twin => (from, twin))
+  witnesses = known.forward.map((neighbor, partner) => pairs_of([(neighbor, partner)])) + [Pairs()]
+  rivals.all(
+    ((rival_from, rival_to)) => witnesses.any(
+      witness => model_weight(drafts, witness, from, to)
+        > model_weight(drafts, witness, rival_from, rival_to)
+    )
+  )
+}
+
+fn twins_of(story: Story, place: Int) -> List<Int> {
+  List
+    .filled_by(story.passages.size, other => other)
+    .filter(other => other != place and story.passages[other].text == story.passages[place].text)
+}
+
+fn pairs_of(places: [(Int, Int)]) -> Pairs {
+  var pairs = Pairs()
+  for (from, to) in places { pairs.add(Both { old: from, new: to }) }
+  pairs
+}
+
+// An opening that leads into two copies of the story, so that every other passage has a twin.
+fn doubled(story: Story) -> Story {
+  var passages: List<Passage> = [passage_of("p0", "Two doors.")]
+  for label in ["Left", "Right"] {
+    first = passages.size
+    passages[0].choices.push(Choice { label, target: first })
+    for passage in story.passages {
+      choices = passage.choices.map(choice => Choice { ..choice, target: first + choice.target })
+      passages.push(Passage { ..passage, name: "p{passages.size}", choices })
+    }
+  }
+
+  Story { passages }
+}
+
+// Pairs are traced one by one, so none is evidence for itself, or for one that it follows from.
+test "whatever pairs are named, links single out each twin without its own help" (seed: u64) {
+  var rng = random.new(seed)
+  for _ in 0..10 {
+    story = doubled(random_story(edit rng))
+    drafts = Both { old: story, new: revised(edit rng, story) }
+    matching = revision_of(edit rng, drafts, is_by_hand: true).matching
+
+    var traced = Pairs(), left = matching.pairs.forward.map((from, to) => (from, to))
+    while left.find_where(
+      ((from, to)) => model_is_singled_out(drafts, traced, from, to)
+        and (matching.named.forward.has(from) or model_has_evidence(drafts, traced, from, to))
+    ) is some(index) {
+      (from, to) = left.remove(index)
+      traced.add(Both { old: from, new: to })
+    }
+
+    expect left == []
   }
 }
 
