@@ -13,8 +13,10 @@
 2. My updated save has exactly the flags that those choices set.
 3. If my path is broken, I stop at its last valid passage, no sooner and no later, and the author
    is told where. With `--bridge`, a bridged step is valid.
-4. Passages with identical text are told apart by their links, or left unpaired. A named pair that
-   would break this refuses the run.
+4. Passages with identical text are told apart by their links, or left unpaired, whatever pairs are
+   named. A named pair that would break this refuses the run. A pair that follows only from a named
+   pair is no evidence for it, and named pairs of identical passages can't vouch for each other in a
+   circle.
 5. No passage is paired with two others.
 6. Nobody's save is lost, and the drafts and the recorded paths are never overwritten.
 7. If the author only renames or reorders passages, and keeps the labels, I keep my whole path. A
@@ -96,8 +98,11 @@ With `--bridge`, whose main rules are in README.md:
   several. Until they take it again, it and its flags aren't in their save.
 
 With `--pair`, whose main rules are in README.md:
-- Whether links single out a named passage whose text recurs is judged once all other pairs are
-  made, named or not. Passages with no text count as having the same text.
+- Links have to single out a named passage that has a twin both before its pair is made, given all
+  the pairs that can be made without it, and once all pairs are made. Another named pair of twins
+  counts only if it has passed that test first. Passages with no text count as having the same text.
+- A named pair of twins that passes is made first, like any other. If that would lose the pairs that
+  speak for it, or turn links against it, it's made after the others instead.
 - The drafts count as only renamed or reordered if they have the same texts, and the same labels
   lead from their openings through the same passages, with the same choices. A pair that would break
   any such path is refused, whether or not a saved reader took it, unless it breaks there anyway.

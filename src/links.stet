@@ -281,6 +281,21 @@ pub fn shared_weights(links: Both<Links>, pairs: Pairs, side: Side, place: Place
   weights
 }
 
+// The other draft's passages that share a link with this side of the pair, where its partner
+// doesn't.
+pub fn favored_instead(
+  links: Both<Links>,
+  pairs: Pairs,
+  side: Side,
+  pair: Both<Place>,
+) -> List<Place> {
+  others = links.on(side.other())
+  links.on(side).marks[pair.on(side)]
+    .filter_map(mark => mark.translated(pairs, side))
+    .filter(mark => not others.marks[pair.on(side.other())].has(mark))
+    .flat_map(mark => others.holders.get(mark) else [])
+}
+
 fn Mark.is_way_in(self) -> Bool { self is :opening | :choice(:incoming, _, _) }
 
 // Whether a choice in a paired passage leads to this old one, or it opens the story.

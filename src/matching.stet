@@ -1,15 +1,19 @@
 // Pairs the passages of two drafts. Their names and their order are never used as evidence.
 //
-// Unchanged passages are paired first, with those that the author named. Then two passages are
-// paired when each is clearly the other's best match by wording and links. Each new pair is
-// evidence about its neighbors, so the pairing spreads along the links.
+// Unchanged passages are paired first. Then two passages are paired when each is clearly the
+// other's best match by wording and links. Each new pair is evidence about its neighbors, so the
+// pairing spreads along the links. If the author named a pair that this doesn't make, it's done
+// again with the named pairs.
+part by_hand
+
 import random
 import ./links { Links, has_paired_way_in, has_same_way_in, shared_weights, whole_link }
 import ./pairs { Both, Pairs, Side }
 import ./renaming
 import ./story { Place, Story }
 import ./twins {
-  Recurrence, Twins, are_of_same_drafts, are_twins_told_apart, is_told_apart, is_unchanged,
+  Recurrence, Twins, are_of_same_drafts, are_twins_told_apart, is_contested, is_told_apart,
+  is_unchanged,
 }
 import ./wording { Percent, Wording }
 
@@ -63,87 +67,20 @@ pub fn pair_passages(drafts: Both<Story>, named: Pairs = Pairs()) -> Matching {
   }
 
   unaided = pair_unaided(drafts)
-  if named.forward.all((from, to) => unaided.pairs.forward.get(from) == to) {
-    return Matching { ..unaided, named }
-  }
+  if unaided.pairs.has_all(named) { return Matching { ..unaided, named } }
 
-  matching = pair_from(drafts, named)
+  matching = pair_by_hand(drafts, named)
   pair = renaming.misleading_pair(drafts, named, unaided.pairs, matching.pairs) else return matching
   fail BadPair { pair, conflict: :only_renamed }
 }
 
 // The pairs that are made when the author names none.
 fn pair_unaided(drafts: Both<Story>) -> Matching {
-  claim succeeds and pairs_unchanged(drafts.old, drafts.new, result.pairs)
-  claim succeeds and are_twins_told_apart(drafts.old, drafts.new, result.pairs)
+  claim pairs_unchanged(drafts.old, drafts.new, result.pairs)
+  claim are_twins_told_apart(drafts.old, drafts.new, result.pairs)
 
-  pair_from(drafts, Pairs())
-}
-
-fn pair_from(drafts: Both<Story>, named: Pairs) -> Matching {
-  claim if succeeds { pairs_unchanged(drafts.old, drafts.new, result.pairs) }
-  claim if succeeds { are_twins_told_apart(drafts.old, drafts.new, result.pairs) }
-  claim if succeeds {
-    identical(result.named, named) and keeps_pairs(named, result.pairs)
-  }
-
-  claim if named.forward.is_empty() { succeeds }
-
-  twins = Both { old: Twins(drafts.old), new: Twins(drafts.new) }
-  links = Both { old: Links(drafts.old), new: Links(drafts.new) }
-  settled = with_named(pair_unchanged(twins), named)
-  var search = Search {
-    old_draft: drafts.old,
-    twins,
-    recurrences: Both {
-      old: twins.old.recurrences(twins.new),
-      new: twins.new.recurrences(twins.old),
-    },
-    links,
-    wording: Wording(drafts, settled),
-  }
-
-  // A twin that stood out when it was paired may no longer, once more of its neighbors are known.
-  // Other pairs may rest on it, and then on each other, so the search starts over without it.
-  loop {
-    var matching = Matching { pairs: settled, named, likenesses: Map() }
-    search.pair_by_each_standard(edit matching)
-    doubtful = doubtful_twins(matching.pairs, twins, links)
-    if doubtful.is_empty() { return matching }
-
-    // A named pair can't be withdrawn. It's judged after the others, since the links that count
-    // against it may go when they do.
-    withdrawn = doubtful.filter((from, _) => not named.forward.has(from))
-    if withdrawn.is_empty() {
-      first = doubtful.entry_list()[0]
-      fail BadPair { pair: Both { old: first.key, new: first.value }, conflict: :not_told_apart }
-    }
-
-    for from, to in withdrawn { search.withdrawn.add((from, to)) }
-  }
-}
-
-fn with_named(unchanged: Pairs, named: Pairs) -> Pairs {
-  claim if succeeds {
-    keeps_pairs(unchanged, result) and keeps_pairs(named, result)
-  }
-
-  claim if named.forward.is_empty() { succeeds and identical(result, unchanged) }
-
-  var pairs = copy unchanged
-  for from, to in named.forward {
-    invariant every done: Place {
-      if named.forward.has(done) and not _rest.has(done) {
-        pairs.forward.get(done) == named.forward.get(done)
-      }
-    }
-
-    pair = Both { old: from, new: to }
-    if unchanged.rival(pair) is some(rival) { fail BadPair { pair, conflict: :unchanged(rival) } }
-    if not pairs.has(pair) { pairs.add(pair) }
-  }
-
-  pairs
+  var search = Search(drafts, Pairs())
+  search.run(pair_unchanged(search.twins))
 }
 
 fn doubtful_twins(pairs: Pairs, twins: Both<Twins>, links: Both<Links>) -> Map<Place, Place> {
@@ -183,6 +120,7 @@ type Standard =
   | some_wording
   | links_alone
   | despite_copies  // The same choice leads to both, and copies that share no link are passed over.
+  | by_hand         // The author named the pair, and links single it out.
 
 data Evidence { likeness: Percent, link_weight: Int, has_same_way_in: Bool, has_same_text: Bool }
 
@@ -196,13 +134,70 @@ fn Evidence.meets(self, standard: Standard) -> Bool {
   (@has_same_text and @link_weight > 0) or @has_same_way_in or @link_weight >= 3 * whole_link
 }
 
+// The pairs that a search may make.
+type Scope = all | without(Both<Place>) | within(Pairs)
+
+fn Scope.has(self, pair: Both<Place>) -> Bool {
+  match self {
+    :all => true
+    :without(other) => pair != other
+    :within(pairs) => pairs.has(pair)
+  }
+}
+
 type Search {
-  old_draft: read Story,
-  twins: read Both<Twins>,
+  twins: Both<Twins>,
   recurrences: Both<List<Recurrence>>,
-  links: read Both<Links>,
+  links: Both<Links>,
   wording: Wording,
+  named: Pairs,  // Their passages get no other partners.
+  scope: Scope = :all,
   withdrawn: Set<(Place, Place)> = Set(),  // pairs that later links contradicted
+}
+
+fn Search.new(drafts: Both<Story>, named: Pairs) -> Search {
+  twins = Both { old: Twins(drafts.old), new: Twins(drafts.new) }
+  Search {
+    recurrences: Both {
+      old: twins.old.recurrences(twins.new),
+      new: twins.new.recurrences(twins.old),
+    },
+    links: Both { old: Links(drafts.old), new: Links(drafts.new) },
+    wording: Wording(drafts, pair_unchanged(twins)),
+    twins,
+    named,
+  }
+}
+
+// Adds all the pairs that it can to `settled`. A named pair that isn't settled waits until the
+// others are made, and links single it out.
+fn Search.run(edit self, settled: Pairs, take scope: Scope = :all) -> Matching {
+  proved require are_of_same_drafts(@twins, @links)
+  claim identical(result.named, @named) and keeps_pairs(settled, result.pairs)
+  claim if @named.forward.is_empty() {
+    are_twins_told_apart(@twins.old.story, @twins.new.story, result.pairs)
+  }
+
+  @scope = scope
+  @withdrawn = Set()
+
+  // A twin that stood out when it was paired may no longer, once more of its neighbors are known.
+  // Other pairs may rest on it, and then on each other, so the search starts over without it.
+  loop {
+    var matching = Matching { pairs: settled, named: @named, likenesses: Map() }
+    @pair_by_each_standard(edit matching)
+    var doubtful = doubtful_twins(matching.pairs, @twins, @links)
+    if doubtful.is_empty() and not matching.pairs.has_all(@named) {
+      var waiting = Map<Place, Blockers>()
+      @pair_all(edit matching, edit waiting, [:by_hand, :links_alone, :despite_copies])
+      doubtful = doubtful_twins(matching.pairs, @twins, @links)
+    }
+
+    // A named pair can't be withdrawn, and the links that count against it may go with the others.
+    withdrawn = doubtful.filter((from, _) => not @named.forward.has(from))
+    if withdrawn.is_empty() { return matching }
+    for from, to in withdrawn { @withdrawn.add((from, to)) }
+  }
 }
 
 data Match { place: Place, likeness: Percent, link_weight: Int }
@@ -240,7 +235,7 @@ fn Search.pair_all(
 ) {
   claim keeps_pairs(old matching.pairs, matching.pairs)
 
-  everything = List.filled_by(@old_draft.passages.size, place => Place(place))
+  everything = List.filled_by(@twins.old.story.passages.size, place => Place(place))
   loop {
     ready = everything.filter(place => waiting.get(place)?.still_block(matching.pairs) != true)
     var added = @pair_round(edit matching, edit waiting, ready, standards)
@@ -297,6 +292,9 @@ fn Search.judge_by_any(self, pairs: Pairs, place: Place, standards: [Standard]) 
 
 // Whether this unpaired old passage and its best match are clearly each other's.
 fn Search.judge(self, pairs: Pairs, place: Place, standard: Standard) -> Verdict {
+  if standard is :by_hand { return @judge_named(pairs, place) }
+  if @named.forward.has(place) { return :blocked(Blockers {}) }
+
   // Any two in a tie will do as blockers, so this has no say in the pairing. Always taking the
   // first would have thousands wait for the same ones, and all be tried again each time.
   var rng = random.stream(place, pairs.forward.size)
@@ -310,18 +308,24 @@ fn Search.judge(self, pairs: Pairs, place: Place, standard: Standard) -> Verdict
     likeness: best.likeness,
     link_weight: best.link_weight,
     has_same_way_in: has_same_way_in(@links, pairs, pair),
-    has_same_text: @old_draft.passages[pair.old].text == @twins.new.story.passages[pair.new].text,
+    has_same_text: @twins.old.story.passages[pair.old].text
+      == @twins.new.story.passages[pair.new].text,
   }
 
-  if not evidence.meets(standard)
-      or @withdrawn.has((pair.old, pair.new))
-      or not is_told_apart(@twins, @links, pairs, pair) {
+  if not evidence.meets(standard) or not @may_pair(pairs, pair) {
     return :blocked(Blockers { new: [pair.new] })
   }
 
   rivals = @best_matches(pairs, :new, pair.new, standard).filter(rival => rival.place != place)
   rival = rng.choice(rivals) else return :matched(best)
   :blocked(Blockers { old: [rival.place], new: [pair.new] })
+}
+
+fn Search.may_pair(self, pairs: Pairs, pair: Both<Place>) -> Bool {
+  @scope.has(pair)
+    and @named.rival(pair) is none
+    and not @withdrawn.has((pair.old, pair.new))
+    and is_told_apart(@twins, @links, pairs, pair)
 }
 
 // The unpaired passage of the other draft that's the most like this one, with any that come close.

@@ -345,6 +345,81 @@ test "a named twin isn't refused for a pair that's then withdrawn" {
   expect paired(old_draft, new_draft, [(1, 1)]) == "A=A D=D B=C E=E F=F"
 }
 
+test "a named twin may be singled out by another named pair that stands by itself" {
+  old_draft = """
+    :: A / Gate. / [[In -> B]]
+    :: B / Fog. / [[On -> C]]
+    :: C / Fog. / [[Out -> D]]
+    :: D / Fog.
+    """
+  new_draft = """
+    :: A / Gate. / [[Enter -> B]]
+    :: B / Mist. / [[Walk -> C]]
+    :: C / Mist. / [[Leave -> D]]
+    :: D / Mist.
+    """
+
+  expect paired(old_draft, new_draft, [(3, 3), (2, 2), (1, 1)]) == "A=A B=B C=C D=D"
+  expect paired(old_draft, new_draft, [(3, 3), (2, 2)]) fails BadPair {
+    conflict: :not_told_apart,
+    ..,
+  }
+}
+
+test "what follows from a named twin doesn't outweigh the links against it" {
+  // The gate's half link is for B=C. Once D is paired, its whole link is for B=B.
+  rooms = """
+    :: B / Hall. / [[On -> F]]
+    :: C / Hall. / [[On -> G]]
+    :: D / Fog. / [[Left -> B]]
+    :: E / Fog.
+    :: F / You die.
+    :: G / You die.
+    """
+
+  old_draft = ":: A / Gate. / [[Up -> B]] / [[In -> D]] / {rooms}"
+  new_draft = ":: A / Gate. / [[Climb -> C]] / [[Enter -> D]] / {rooms}"
+    .replace("Hall", "Cave")
+    .replace("Fog", "Mist")
+  expect paired(old_draft, new_draft, [(1, 2)]) == "A=A B=C F=G"
+  expect paired(old_draft, new_draft, [(1, 2), (3, 3)]) fails BadPair {
+    pair: Both { old: 1, new: 2 },
+    conflict: :not_told_apart,
+  }
+}
+
+test "a named twin counts for its neighbors before wording pairs them" {
+  old_draft = """
+    :: A / The gate. / [[In -> B]]
+    :: B / Fog. / [[On -> D]]
+    :: C / Fog.
+    :: D / A walrus is pouring the tea.
+    """
+  new_draft = """
+    :: A / The old gate. / [[Enter -> B]]
+    :: B / Mist. / [[On -> X]]
+    :: X / A walrus is spilling the tea.
+    :: Y / A walrus is pouring the tea again.
+    """
+
+  expect paired(old_draft, new_draft) == "A=A D=Y"
+  expect paired(old_draft, new_draft, [(1, 1)]) == "A=A B=B D=X"
+}
+
+test "a named twin waits its turn if making it first would turn links against it" {
+  old_draft = """
+    :: Gate / A door. / [[In -> A]]
+    :: A / Hall. / [[Left -> B]] / [[Right -> C]]
+    :: B / Hall. / [[On -> D]]
+    :: C / Hall.
+    :: D / Hall.
+    :: E / Rain.
+    """
+
+  new_draft = old_draft.replace("C]]", "C]] / [[On -> D]]").replace("Rain", "Snow")
+  expect paired(old_draft, new_draft, [(4, 4), (5, 5)]) == "Gate=Gate A=A B=B C=C D=D E=E"
+}
+
 const two_endings = """
   :: A / Gate. / [[Jump -> B]] / [[Wait -> C]] / [[On -> D]] sets brave
   :: B / You die.

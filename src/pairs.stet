@@ -29,6 +29,10 @@ pub fn Pairs.partner(self, side: Side, place: Place) -> Place? {
 
 pub fn Pairs.has(self, pair: Both<Place>) -> Bool { @forward.get(pair.old) == pair.new }
 
+pub fn Pairs.has_all(self, others: Pairs) -> Bool {
+  others.forward.all((from, to) => @forward.get(from) == to)
+}
+
 // One of these pairs that gives a passage of `pair` another partner.
 pub fn Pairs.rival(self, pair: Both<Place>) -> Both<Place>? {
   if @has(pair) { return none }

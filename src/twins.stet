@@ -1,5 +1,5 @@
 // Twins are passages of one draft that have identical text.
-import ./links { Links, has_telling_link, shared_weights, shares_more }
+import ./links { Links, favored_instead, has_telling_link, shared_weights, shares_more }
 import ./pairs { Both, Pairs, Side }
 import ./story { Place, Story }
 
@@ -118,6 +118,20 @@ pub fn is_told_apart(
 
   twins.old.stands_out(links, pairs, :old, pair.old, pair.new)
     and twins.new.stands_out(links, pairs, :new, pair.new, pair.old)
+}
+
+// Whether one of the two has a link that its partner doesn't share, and a twin of its partner does.
+pub fn is_contested(
+  twins: Both<Twins>,
+  links: Both<Links>,
+  pairs: Pairs,
+  pair: Both<Place>,
+) -> Bool {
+  Side.all.any(side => {
+    passages = twins.on(side.other()).story.passages
+    text = passages[pair.on(side.other())].text
+    favored_instead(links, pairs, side, pair).any(other => passages[other].text == text)
+  })
 }
 
 fn Twins.stands_out(

@@ -1,0 +1,108 @@
+// Makes the pairs that the author names, unless they go against the drafts.
+part of matching
+
+fn pair_by_hand(drafts: Both<Story>, named: Pairs) -> Matching {
+  claim if succeeds { pairs_unchanged(drafts.old, drafts.new, result.pairs) }
+  claim if succeeds { are_twins_told_apart(drafts.old, drafts.new, result.pairs) }
+  claim if succeeds {
+    identical(result.named, named) and keeps_pairs(named, result.pairs)
+  }
+
+  var search = Search(drafts, named)
+  unchanged = pair_unchanged(search.twins)
+  named_first = search.run(with_named(unchanged, named))
+
+  var plain = Pairs()
+  for from, to in named.forward {
+    pair = Both { old: from, new: to }
+    if not search.has_twin(pair) { plain.add(pair) }
+  }
+
+  if plain.has_all(named) { return search.checked(named_first) }
+
+  // Named twins have to be singled out before they're paired, so that nothing that follows from
+  // them can speak for them.
+  settled = with_named(unchanged, plain)
+  twins_last = search.run(settled)
+  for from, to in named.forward {
+    invariant every done, partner in named.forward {
+      _rest.has(done) or twins_last.pairs.forward.get(done) == partner
+    }
+
+    pair = Both { old: from, new: to }
+    if not search.stands_unaided(pair, settled, twins_last.pairs) {
+      fail BadPair { pair, conflict: :not_told_apart }
+    }
+  }
+
+  // They're still made first, to count for their neighbors, unless that loses their evidence.
+  keeps_evidence = doubtful_twins(named_first.pairs, search.twins, search.links).is_empty()
+    and (named_first.pairs.has_all(twins_last.pairs)
+      or search.run(settled, :within(named_first.pairs)).pairs.has_all(named))
+  search.checked(if keeps_evidence { named_first } else { twins_last })
+}
+
+fn with_named(unchanged: Pairs, named: Pairs) -> Pairs {
+  claim if succeeds {
+    keeps_pairs(unchanged, result) and keeps_pairs(named, result)
+  }
+
+  claim if named.forward.is_empty() { succeeds and identical(result, unchanged) }
+
+  var pairs = copy unchanged
+  for from, to in named.forward {
+    invariant every done: Place {
+      if named.forward.has(done) and not _rest.has(done) {
+        pairs.forward.get(done) == named.forward.get(done)
+      }
+    }
+
+    pair = Both { old: from, new: to }
+    if unchanged.rival(pair) is some(rival) { fail BadPair { pair, conflict: :unchanged(rival) } }
+    if not pairs.has(pair) { pairs.add(pair) }
+  }
+
+  pairs
+}
+
+fn Search.has_twin(self, pair: Both<Place>) -> Bool {
+  Side.all.any(side => @recurrences.on(side)[pair.on(side)] is :has_twin)
+}
+
+// Whether links single out a named pair without its own help. It's in `found` if they did so at
+// some point. But another named pair may then have brought links against it, which only its own
+// followers outweigh, and it takes a search without it to tell.
+fn Search.stands_unaided(edit self, pair: Both<Place>, settled: Pairs, found: Pairs) -> Bool {
+  proved require are_of_same_drafts(@twins, @links)
+  claim if result { found.has(pair) }
+
+  if not found.has(pair) { return false }
+  if not is_contested(@twins, @links, found, pair) { return true }
+  others = @run(settled, :without(pair))
+  is_told_apart(@twins, @links, others.pairs, pair)
+}
+
+// Refuses a named pair that links don't single out, now that all the pairs are made.
+fn Search.checked(self, take matching: Matching) -> Matching {
+  proved require are_of_same_drafts(@twins, @links)
+  claim if succeeds {
+    identical(result, old matching)
+      and are_twins_told_apart(@twins.old.story, @twins.new.story, result.pairs)
+  }
+
+  doubtful = doubtful_twins(matching.pairs, @twins, @links)
+  entry = doubtful.entry_list().first() else return matching
+  fail BadPair { pair: Both { old: entry.key, new: entry.value }, conflict: :not_told_apart }
+}
+
+// Only a new pair among its neighbors can help a named pair, so it has no blockers to wait for.
+fn Search.judge_named(self, pairs: Pairs, place: Place) -> Verdict {
+  partner = @named.partner(:old, place) else return :blocked(Blockers {})
+  if not @may_pair(pairs, Both { old: place, new: partner }) { return :blocked(Blockers {}) }
+
+  :matched(Match {
+    place: partner,
+    likeness: @wording.likenesses(:old, place)[partner],
+    link_weight: shared_weights(@links, pairs, :old, place)[partner],
+  })
+}
