@@ -101,6 +101,7 @@ With `--pair`, whose main rules are in README.md:
 - Links have to single out a named passage that has a twin both before its pair is made, given all
   the pairs that can be made without it, and once all pairs are made. Another named pair of twins
   counts only if it has passed that test first. Passages with no text count as having the same text.
+  A pair that's made without `--pair` need only be singled out at some point before it's made.
 - A named pair of twins that passes is made first, like any other. If that would lose the pairs that
   speak for it, or turn links against it, it's made after the others instead.
 - The drafts count as only renamed or reordered if they have the same texts, and the same labels

@@ -1,7 +1,7 @@
 // Makes the pairs that the author names, unless they go against the drafts.
 part of matching
 
-fn pair_by_hand(drafts: Both<Story>, named: Pairs) -> Matching {
+fn pair_by_hand(drafts: Both<Story>, named: Pairs, unaided: Pairs) -> Matching {
   claim if succeeds { pairs_unchanged(drafts.old, drafts.new, result.pairs) }
   claim if succeeds { are_twins_told_apart(drafts.old, drafts.new, result.pairs) }
   claim if succeeds {
@@ -30,9 +30,9 @@ fn pair_by_hand(drafts: Both<Story>, named: Pairs) -> Matching {
     }
 
     pair = Both { old: from, new: to }
-    if not search.stands_unaided(pair, settled, twins_last.pairs) {
-      fail BadPair { pair, conflict: :not_told_apart }
-    }
+    stands = twins_last.pairs.has(pair)
+      and (unaided.has(pair) or search.stands_by_itself(pair, settled, twins_last.pairs))
+    if not stands { fail BadPair { pair, conflict: :not_told_apart } }
   }
 
   // They're still made first, to count for their neighbors, unless that loses their evidence.
@@ -69,14 +69,12 @@ fn Search.has_twin(self, pair: Both<Place>) -> Bool {
   Side.all.any(side => @recurrences.on(side)[pair.on(side)] is :has_twin)
 }
 
-// Whether links single out a named pair without its own help. It's in `found` if they did so at
-// some point. But another named pair may then have brought links against it, which only its own
-// followers outweigh, and it takes a search without it to tell.
-fn Search.stands_unaided(edit self, pair: Both<Place>, settled: Pairs, found: Pairs) -> Bool {
+// Whether links single out a named pair, of those that were `found`, without its own help. They did
+// when it was made. But another named pair may since have brought links against it, which only its
+// own followers outweigh, and it takes a search without it to tell.
+fn Search.stands_by_itself(edit self, pair: Both<Place>, settled: Pairs, found: Pairs) -> Bool {
   proved require are_of_same_drafts(@twins, @links)
-  claim if result { found.has(pair) }
 
-  if not found.has(pair) { return false }
   if not is_contested(@twins, @links, found, pair) { return true }
   others = @run(settled, :without(pair))
   is_told_apart(@twins, @links, others.pairs, pair)

@@ -69,7 +69,7 @@ pub fn pair_passages(drafts: Both<Story>, named: Pairs = Pairs()) -> Matching {
   unaided = pair_unaided(drafts)
   if unaided.pairs.has_all(named) { return Matching { ..unaided, named } }
 
-  matching = pair_by_hand(drafts, named)
+  matching = pair_by_hand(drafts, named, unaided.pairs)
   pair = renaming.misleading_pair(drafts, named, unaided.pairs, matching.pairs) else return matching
   fail BadPair { pair, conflict: :only_renamed }
 }
