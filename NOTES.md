@@ -98,12 +98,13 @@ With `--bridge`, whose main rules are in README.md:
   several. Until they take it again, it and its flags aren't in their save.
 
 With `--pair`, whose main rules are in README.md:
-- Links have to single out a named passage that has a twin both before its pair is made, given all
-  the pairs that can be made without it, and once all pairs are made. Another named pair of twins
-  counts only if it has passed that test first. Passages with no text count as having the same text.
-  A pair that's made without `--pair` need only be singled out at some point before it's made.
-- A named pair of twins that passes is made first, like any other. If that would lose the pairs that
-  speak for it, or turn links against it, it's made after the others instead.
+- Links have to single out a named passage that has a twin, both without its pair's help and once
+  all pairs are made. Another named pair of twins helps only if it's singled out first. Passages
+  with no text count as having the same text.
+- A named pair of twins is made first, like any other. If that would lose the pairs that speak for
+  it, or turn links against it, it's made after the others instead.
+- Such a pair is refused if it stands only by pushing out the pairs that speak against it. That is,
+  links don't single it out either in a run without `--pair`, or when it waits for the others.
 - The drafts count as only renamed or reordered if they have the same texts, and the same labels
   lead from their openings through the same passages, with the same choices. A pair that would break
   any such path is refused, whether or not a saved reader took it, unless it breaks there anyway.

@@ -20,26 +20,30 @@ fn pair_by_hand(drafts: Both<Story>, named: Pairs, unaided: Pairs) -> Matching {
 
   if plain.has_all(named) { return search.checked(named_first) }
 
-  // Named twins have to be singled out before they're paired, so that nothing that follows from
-  // them can speak for them.
+  // In a search that begins without them, named twins wait until links single them out, so nothing
+  // that follows from them can speak for them. Making them first is better for their neighbors, but
+  // only if such a search can still reach them through the pairs that this gives.
   settled = with_named(unchanged, plain)
   twins_last = search.run(settled)
+  keeps_evidence = doubtful_twins(named_first.pairs, search.twins, search.links).is_empty()
+    and (named_first.pairs.forward == twins_last.pairs.forward
+      or search.run(settled, :within(named_first.pairs)).pairs.has_all(named))
+  matching = if keeps_evidence { named_first } else { twins_last }
+
   for from, to in named.forward {
     invariant every done, partner in named.forward {
-      _rest.has(done) or twins_last.pairs.forward.get(done) == partner
+      _rest.has(done) or matching.pairs.forward.get(done) == partner
     }
 
+    // Made first, a pair may have pushed out the pairs that speak against it.
     pair = Both { old: from, new: to }
-    stands = twins_last.pairs.has(pair)
-      and (unaided.has(pair) or search.stands_by_itself(pair, settled, twins_last.pairs))
+    stands = matching.pairs.has(pair)
+      and (twins_last.pairs.has(pair) or is_told_apart(search.twins, search.links, unaided, pair))
+      and (unaided.has(pair) or search.stands_by_itself(pair, settled, matching.pairs))
     if not stands { fail BadPair { pair, conflict: :not_told_apart } }
   }
 
-  // They're still made first, to count for their neighbors, unless that loses their evidence.
-  keeps_evidence = doubtful_twins(named_first.pairs, search.twins, search.links).is_empty()
-    and (named_first.pairs.has_all(twins_last.pairs)
-      or search.run(settled, :within(named_first.pairs)).pairs.has_all(named))
-  search.checked(if keeps_evidence { named_first } else { twins_last })
+  search.checked(matching)
 }
 
 fn with_named(unchanged: Pairs, named: Pairs) -> Pairs {

@@ -420,6 +420,35 @@ test "a named twin waits its turn if making it first would turn links against it
   expect paired(old_draft, new_draft, [(4, 4), (5, 5)]) == "Gate=Gate A=A B=B C=C D=D E=E"
 }
 
+test "a named twin may settle a tie between the links on each side of a moved landmark" {
+  corridor = """
+    :: A / Gate. / [[On -> B]]
+    :: B / Hall. / [[On -> C]] / [[Back -> A]]
+    :: C / Hall. / [[On -> D]] / [[Back -> B]]
+    :: D / 1 / [[On -> E]] / [[Back -> C]]
+    :: E / 2 / [[Back -> D]]
+    """
+
+  old_draft = corridor.replace("1", "Treasure!").replace("2", "Hall.")
+  new_draft = corridor.replace("1", "Hall.").replace("2", "Treasure!")
+  expect paired(old_draft, new_draft) == "A=A D=E"
+  expect paired(old_draft, new_draft, [(1, 1)]) == "A=A B=B D=E"
+}
+
+test "a named twin can't push out the pair that speaks against it" {
+  // The gate's half link is for B=C. Wording pairs D with X, whose whole link is for B=B.
+  halls = ":: B / Hall. / :: C / Hall."
+  old_draft = ":: A / Gate. / [[Up -> B]] / {halls} / :: D / A walrus is pouring tea. / [[In -> B]]"
+  new_draft = """
+    :: A / Gate. / [[Climb -> C]] / {halls.replace("Hall", "Cave")}
+    :: X / A walrus is pouring tea again. / [[In -> B]]
+    :: Y / A walrus is spilling tea. / [[In -> C]]
+    """
+
+  expect paired(old_draft, new_draft).contains("D=X")
+  expect paired(old_draft, new_draft, [(1, 2)]) fails BadPair { conflict: :not_told_apart, .. }
+}
+
 const two_endings = """
   :: A / Gate. / [[Jump -> B]] / [[Wait -> C]] / [[On -> D]] sets brave
   :: B / You die.
