@@ -1,12 +1,9 @@
 # Notes
 
 ## Open questions about the spec
-- **May `--pair` name a passage whose text recurs, if its links don't single it out?** The ticket
-  doesn't list that among the pairs that can't be made, but rule 4 is in SPEC.md and the ticket
-  doesn't lift it. So today the run is refused, and the author has to make the texts or the links
-  differ. If the author's word should be enough, rule 4 needs that exception.
-- **May `--pair` break a path if passages were only renamed or reordered?** Pairing a "You die."
-  with a "The end." can, if both texts recur. The ticket doesn't lift rule 7, so that's refused.
+- **Should a link that every ending has count as shared?** The ticket passes over only a copy that
+  shares no link. If each "To be continued." also has `[[Start over]]`, the new one shares that with
+  the old, so readers there are still cut back until the author names the pair.
 
 ## Rules that must always hold
 1. My updated save is a place that I could reach by legal choices in the new draft.
@@ -30,7 +27,7 @@
 11. `--bridge` never costs me anything: my updated path begins with the one that I'd have without
     it, and is the same if that one is whole.
 12. Every pair that the author names is used, or the run is refused. None is silently dropped.
-13. Without `--pair`, every answer is what it was before there was such an option.
+13. Without `--pair`, every answer is what it would be if there were no such option.
 14. My updated save has exactly the name that was recorded for me.
 15. Naming only pairs that would be made anyway changes no save. Such a run is always accepted.
 
@@ -47,9 +44,9 @@
   both opening the story, three links in common (a link whose label changed counts for half), or
   the same text without words and a shared neighbor.
 - Last, a passage is paired with the one that the same choice leads to, or an opening with the
-  opening, if all that kept them apart was copies that share no link with them. A copy is a passage
-  whose text recurs in either draft, and it's passed over if it or that passage has a twin. So if a
-  passage is inserted before a twin that has no other link, it's taken for that twin, rewritten.
+  opening, if all that kept them apart was copies that share no link with them. A copy is any
+  passage whose text recurs in either draft. It's passed over if it, or the passage that it's like,
+  has a twin: another with the same text in its own draft.
 - When a passage is split, each half is weighed by its wording and links like any other passage. So
   a half that gets five of its choices can win over one that keeps nearly all of its text, and
   without `--bridge`, readers then stop before both.

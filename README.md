@@ -40,6 +40,9 @@ label that's unique in its passage and the passage that it leads to. `[[Jetty]]`
 `[[Jetty -> Jetty]]`. A choice is legal if all the flags that it `needs` are set, and none of those
 after `unless`. A flag is one word. Every other line is the passage's text.
 
+Two texts are identical if they're the same with all spacing and line breaks taken out, so
+rewrapping a passage is no change, in any script.
+
 Lines may end in LF, CR LF or CR, in any mix. A byte-order mark at the start of any line is ignored,
 so a draft can be joined from chapter files, as long as each ends its last line.
 
@@ -48,7 +51,8 @@ so a draft can be joined from chapter files, as long as each ends its last line.
 
 A path is the labels of the choices that the reader took. An updated save also has its `passage` and
 `flags`, and can be the input for the next revision. If a recorded save has those, they must agree
-with its path.
+with its path. Any other field is bad input, and so is half of an escaped pair, such as the
+`\ud83d` of a name that was cut in the middle of an emoji. The message says where it is.
 
 ## Revising without stopping readers
 A choice that keeps its label, or changes only its case and punctuation, may set other flags. A
@@ -69,6 +73,10 @@ If you renumber passages or swap their names, use the long form of links, and ke
 `[[Row ashore -> 2]]` can become `[[Row ashore -> 3]]`. A short link's name is its label, so
 renaming its target rewords the choice. That can stop readers, or move one to the wrong one of two
 identical passages.
+
+If several endings say "To be continued.", you can write the next chapter in one of them, and end it
+the same way. Keep the choice that leads there. Its readers are then at the new chapter, which is
+reported as rewritten. That also works if one such ending grows into two.
 
 ## Bridges
 With `--bridge`, passages are paired as usual, but wherever a path would break, a bridge is tried
@@ -149,7 +157,8 @@ The report then has these lines:
     "Yard 2" in the new draft is unpaired
 
 Named pairs are made first, and count for their neighbors like any others. Their choices are matched
-as usual, so a pair doesn't carry a reader past a choice that's gone or closed.
+as usual, so a pair doesn't carry a reader past a choice that's gone or closed. If every pair that
+you name would be made anyway, the run is accepted, and only the "by hand" lines differ.
 
 The first `=` divides the names, so an old name that contains `=` can't be given. Each is read as in
 a heading, where case matters and the spaces around it don't. Quote a pair that has spaces, as in
@@ -162,8 +171,50 @@ That happens if:
 - It gives another partner to a passage whose text appears exactly once in each draft, and isn't
   empty.
 - The text of one of its passages recurs in that draft, and links don't single that passage out.
-  Identical texts are only ever told apart by their links, so make the texts or the links differ.
+  Identical texts are only ever told apart by their links, so make the texts or the links differ. A
+  pair that follows only from a named pair is no evidence for it, and named pairs of identical
+  passages can't vouch for each other in a circle.
 - You only renamed or reordered passages, and it would break a path.
+
+## Limits
+[REVIEWS.md](REVIEWS.md) has inputs for most of these.
+
+A reader can be moved wrongly, though their path counts as whole, so read the report:
+- Renumbering short links can give a reader the other of two identical endings, with its flags.
+  `--pair` is refused there.
+- A minus sign counts as punctuation, so "Set it to -5" matches "Set it to 5", whatever it sets.
+- A replaced choice passes for a reworded one, if it leads to the same passage with the same flags.
+- A replaced passage passes for a rewritten one, "0% alike", if the same choice leads to it. So does
+  one that's inserted before a passage whose text recurs and that has no other link. `--pair` has no
+  way to say that a passage has no partner.
+
+Readers can be stopped by a small change around identical passages, and `--pair` is often refused:
+- Changing a link in a scene that nobody can reach, if it leads to one of them.
+- Moving a landmark, such as the one room of a maze that has its own text. The rooms around it are
+  paired as if they had moved too, which stops readers who never came near it.
+- Changing a label that tells two of them apart, even by a full stop.
+- Giving one of them a choice that only the other had.
+- Merging two identical endings into one, if one choice led to each.
+
+Readers are also stopped in these cases:
+- A placeholder follows its text. If the only "TODO" is written at last, and a new branch gets the
+  only "TODO", those two are paired, and `--pair` can't part them.
+- A continued ending stays unpaired if its new copy shares a link with it, such as "Start over". The
+  report then says that its links don't single it out, as it does of every unpaired passage whose
+  text recurs and is in both drafts. That can be wrong, so try `--pair`, which mends this.
+- A join stops the readers who were saved in its unpaired half, whichever half is named.
+
+If a chapter file doesn't end its last line, it hides the heading that's joined on after it. If
+nothing links to that heading, there's no error, and its text and choices go to the passage before.
+
+Time mostly grows with the square of the number of passages that changed. With every passage edited,
+3,000 take about a second and 10,000 about five. A maze of 10,000 identical or nearly identical ones
+takes about ten. But the search starts over whenever later links contradict the pairs of identical
+passages, so in a maze time can grow with the cube. Moving one room's text has taken 10 to 20
+seconds in a maze of 1,000, and seven minutes in one of 3,000.
+
+A named pair that wouldn't be made anyway takes a second search. Named pairs of identical passages
+take one or two more, and another for each such pair that a link speaks against.
 
 ## What's proved
 The proofs begin with the drafts and saves as they were read. They cover every run that finishes,
@@ -200,13 +251,15 @@ With `--bridge`:
 Pairs:
 - No passage is paired with two others.
 - Every pair that `--pair` names is used, or the run is refused. Without `--pair`, the pairing never
-  refuses a run. That a good pair is accepted is only tested. All the proofs cover named pairs.
+  refuses a run. All the proofs cover named pairs.
+- If every named pair is one that's made without `--pair`, the pairing accepts them, and makes just
+  the same pairs. That the same pairs give the same saves and report is only tested.
 - A text that appears exactly once in each draft is always paired, unless it's empty.
 - A passage whose text recurs is paired only if its links match its partner's better than those of
   any other passage with that text. Opening the story counts as a link. This is checked on every
   run: a pair that fails is withdrawn, or refuses the run if it was named. The check counts links to
-  every paired passage, even one that was paired because of this one. So `--pair` can get a wrong
-  pair of identical passages past it ([REVIEWS.md](REVIEWS.md), bug 1).
+  every paired passage, even one that was paired because of this one. That links single out a named
+  pair without such help is only tested.
 - Between paired passages, two old choices never share a new one, and a choice that keeps its label
   is matched with itself. Any other match has the same words, or leads to the same passage and sets
   the same flags.
@@ -225,8 +278,11 @@ Each draft has an opening, every choice leads to a passage, and no label is repe
   NOTES.md asks for, and no clear match between texts that don't recur is missed.
 - That a named pair is refused only for the reasons above, and that the order of the pairs has no
   say in the pairing. This is tried on random drafts, and so is the rule that no accepted pair
-  breaks a path of a story that was only renamed or reordered. One wrong refusal is known
-  ([REVIEWS.md](REVIEWS.md), bug 2).
+  breaks a path of a story that was only renamed or reordered.
+- That every pair of identical passages can be traced to links that don't follow from it, whatever
+  pairs are named. This is tried on random stories that have two copies of each branch.
+- That continuing an ending that recurs moves no passage, and that spacing has no say in which texts
+  are identical. Both are tried on random stories.
 - That a reworded choice is matched when it should be, and with the right one. This is compared with
   a plain model on random choices.
 - Which choice a bridge that cuts takes if several would do, and the report's `unread` and `cut`.
@@ -235,11 +291,7 @@ Each draft has an opening, every choice leads to a passage, and no label is repe
   empty texts. So does renaming the targets of `[[Jetty]]` links, but for two cases in NOTES.md.
 - That a draft reads the same, with errors on the same lines, whichever line ends it has and
   whichever lines begin with a byte-order mark. This is tried on random drafts.
+- That a reader's name is read from the saves exactly as it was recorded, or refused.
 - The rest of reading drafts and saves, the report, the messages and the exit codes.
 - That an input is recognized under another name, and that a crash leaves the output file old or
   new, never a part.
-
-Time grows with the square of the number of passages that changed. With every passage edited, 3,000
-take about a second and 10,000 about five. A maze of 10,000 identical or nearly identical ones
-takes about ten. The search starts over whenever later links contradict the pairs of identical
-passages, so a maze whose links were also changed can take several times as long.

@@ -1,4 +1,5 @@
 # Reviews
+Each describes the commit that it names. What still holds is under [Limits](README.md#limits).
 
 ## 2027-01-07, of 6f485e8
 Three bugs, none of which loses a save or writes an illegal one.
