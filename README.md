@@ -2,7 +2,8 @@
 
 Moves readers' saved places from one draft of a branching story to the next. It pairs the drafts'
 passages by their wording and their links, replays each reader's path in the new draft, writes the
-updated saves, and tells the author where each broken path leaves the story.
+updated saves, and tells the author where each broken path leaves the story. A passage's name is
+never evidence for a pair, and only `--pair` goes by names.
 
 ## Running it
 Build it with `stet build`, which writes tmp/main. Then give it the old draft, the new draft and the
@@ -36,12 +37,12 @@ passage unpaired, or gives it the wrong partner, add [`--pair`](#pairing-by-hand
     The ferry has gone.
 
 `::` begins a passage, and the story starts at the first. Each choice has a line to itself, with a
-label that's unique in its passage and the passage that it leads to. `[[Jetty]]` is short for
-`[[Jetty -> Jetty]]`. A choice is legal if all the flags that it `needs` are set, and none of those
-after `unless`. A flag is one word. Every other line is the passage's text.
+label that's unique in its passage and the passage that it leads to, which has to exist. `[[Jetty]]`
+is short for `[[Jetty -> Jetty]]`. A choice is legal if all the flags that it `needs` are set, and
+none of those after `unless`. A flag is one word. Every other line is the passage's text.
 
 Two texts are identical if they're the same with all spacing and line breaks taken out, so
-rewrapping a passage is no change, in any script.
+rewrapping a passage is no change, in any script. Nor is "now here" becoming "nowhere".
 
 Lines may end in LF, CR LF or CR, in any mix. A byte-order mark at the start of any line is ignored,
 so a draft can be joined from chapter files, as long as each ends its last line.
@@ -52,7 +53,9 @@ so a draft can be joined from chapter files, as long as each ends its last line.
 A path is the labels of the choices that the reader took. An updated save also has its `passage` and
 `flags`, and can be the input for the next revision. If a recorded save has those, they must agree
 with its path. Any other field is bad input, and so is half of an escaped pair, such as the
-`\ud83d` of a name that was cut in the middle of an emoji. The message says where it is.
+`\ud83d` of a name that was cut in the middle of an emoji. The message says where it is, and
+gives the field's name. A reader may have several saves. One save that doesn't fit the old draft
+refuses the whole run, and nothing is written.
 
 ## Revising without stopping readers
 A choice that keeps its label, or changes only its case and punctuation, may set other flags. A
@@ -71,8 +74,12 @@ changed, so read it. To stop those readers, have the new choice set a flag of it
 
 If you renumber passages or swap their names, use the long form of links, and keep the labels:
 `[[Row ashore -> 2]]` can become `[[Row ashore -> 3]]`. A short link's name is its label, so
-renaming its target rewords the choice. That can stop readers, or move one to the wrong one of two
-identical passages.
+renaming its target rewords the choice. That can cost readers in two ways:
+- A passage takes a name that another had. The label now leads to another text, so the reader stops
+  there. If the two texts are identical, the reader is moved to the other one, with its flags, and
+  the path counts as whole.
+- Identical passages lose the labels that alone told them apart. They're left unpaired, and the
+  reader stops there.
 
 If several endings say "To be continued.", you can write the next chapter in one of them, and end it
 the same way. Keep the choice that leads there. Its readers are then at the new chapter, which is
@@ -288,7 +295,7 @@ Each draft has an opening, every choice leads to a passage, and no label is repe
 - Which choice a bridge that cuts takes if several would do, and the report's `unread` and `cut`.
   These and the bridged paths are compared with a plain model on random drafts.
 - That renaming and reordering passages, with the labels kept, keeps a path through identical or
-  empty texts. So does renaming the targets of `[[Jetty]]` links, but for two cases in NOTES.md.
+  empty texts. So does renaming the targets of `[[Jetty]]` links, but for the two cases above.
 - That a draft reads the same, with errors on the same lines, whichever line ends it has and
   whichever lines begin with a byte-order mark. This is tried on random drafts.
 - That a reader's name is read from the saves exactly as it was recorded, or refused.

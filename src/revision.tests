@@ -75,7 +75,7 @@ test "a new opening sends the reader to the start" {
     == Update { save, kept: 0, broken: :other_opening }
 }
 
-// See the rule on short links in NOTES.md.
+// See what README.md says of renaming the targets of short links.
 test "a rename isn't guessed at if it swaps short links, or rewords all that tells twins apart" {
   (old_ends, new_ends, obstacle) = each(
     (
@@ -96,7 +96,7 @@ test "a rename isn't guessed at if it swaps short links, or rewords all that tel
   expect revision.replay("ann", [step]).broken == :at_step(step, obstacle)
 }
 
-// See the rule on short links in NOTES.md.
+// See what README.md says of renaming the targets of short links.
 test "renumbering passages under short links breaks paths, or can move a reader to a twin" {
   fork = ":: 1 / Gate. / [[2]] sets left / [[3]] sets right / :: 2 / Ice. / :: 3 / Sand."
   renumbered = fork.replace("3", "4").replace("2", "3")
