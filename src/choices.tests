@@ -1,12 +1,11 @@
 import random { Rng }
-import ./helpers { drafts_of }
+import ./helpers { drafts_of, pairs_of }
 
 // Pairs two lists of choices. B and C are in both drafts, and Other is a different passage in each.
 fn paired(old_choices: Str, new_choices: Str) -> Text {
   rest = ":: B / :: C / :: Other"
   drafts = drafts_of(":: A / {old_choices} / {rest}", ":: A / {new_choices} / {rest}")
-  var pairs = Pairs()
-  for place in 0..3 { pairs.add(Both { old: place, new: place }) }
+  pairs = pairs_of([(0, 0), (1, 1), (2, 2)])
   labels = pair_choices(Both { old: drafts.old.passages[0], new: drafts.new.passages[0] }, pairs)
   labels.map((from, to) => "{from}={to}").sorted().join(" ")
 }
@@ -123,9 +122,8 @@ fn model_labels(choices: Both<List<Choice>>) -> Map<Text, Text> {
 }
 
 test "random choices are matched as a plain model matches them" (seed: u64) {
-  var rng = random.new(seed), pairs = Pairs()
-  pairs.add(Both { old: 0, new: 1 })
-  pairs.add(Both { old: 1, new: 0 })
+  var rng = random.new(seed)
+  pairs = pairs_of([(0, 1), (1, 0)])
   choices = Both { old: random_choices(edit rng), new: random_choices(edit rng) }
   earlier = Passage { name: "A", text: "", prose: "", choices: choices.old }
   later = Passage { name: "A", text: "", prose: "", choices: choices.new }

@@ -1,3 +1,5 @@
+import ./helpers { with_line_breaks }
+
 const sample = """
   :: Gate
   The gate
@@ -37,7 +39,7 @@ test "an editor's line endings, byte-order mark and way of writing accents don't
 }
 
 test "a name, a label or a flag is the same however its accents are encoded" {
-  template = ":: 1 / [[2 -> 1]] needs 3; unless 4; sets 5 / [[1]] sets 4".replace(" / ", "\n")
+  template = with_line_breaks(":: 1 / [[2 -> 1]] needs 3; unless 4; sets 5 / [[1]] sets 4")
   digit = each("1", "2", "3", "4", "5")
   (before, some(after)) = template.cut_text(digit) else panic("the template has each digit")
   mixed = "{before}e\u{301}{after.replace(digit, "\u{e9}")}"

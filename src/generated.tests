@@ -1,6 +1,7 @@
 // Tests on random stories, in which few texts, labels and flags make twins and ties common.
 import random { Rng }
 import ./draft
+import ./helpers { pairs_of }
 import ./links { Links, has_same_way_in, shared_weights }
 import ./pairs { Both, Pairs, Side }
 import ./readers
@@ -141,8 +142,7 @@ test "in a renamed story, no named pair costs a choice, and no right one is refu
     steps = walk.save(story).route(story).steps
     drafts = Both { old: story, new: shuffle.story }
 
-    var right = Pairs()
-    right.add(Both { old: walk.place, new: shuffle.moved[walk.place] })
+    right = pairs_of([(walk.place, shuffle.moved[walk.place])])
     expect Revision(drafts, right).replay("ann", steps).broken is none
 
     revision = Revision(drafts, few_pairs(edit rng, drafts)) catch _ { continue }
@@ -534,12 +534,6 @@ fn twins_of(story: Story, place: Int) -> List<Int> {
     .filter(other => other != place and story.passages[other].text == story.passages[place].text)
 }
 
-fn pairs_of(places: [(Int, Int)]) -> Pairs {
-  var pairs = Pairs()
-  for (from, to) in places { pairs.add(Both { old: from, new: to }) }
-  pairs
-}
-
 // An opening that leads into two copies of the story, so that every other passage has a twin.
 fn doubled(story: Story) -> Story {
   var passages: List<Passage> = [passage_of("p0", "Two doors.")]
@@ -690,10 +684,7 @@ test "named pairs are all used and reported in any order, or refused for a true 
     story = random_story(edit rng)
     drafts = Both { old: story, new: revised(edit rng, story) }
     by_hand = few_pairs(edit rng, drafts)
-    var reversed = Pairs()
-    for entry in reverse by_hand.forward.entry_list() {
-      reversed.add(Both { old: entry.key, new: entry.value })
-    }
+    reversed = pairs_of(by_hand.forward.map((from, to) => (from, to)).reversed())
 
     revision = Revision(drafts, by_hand) catch bad {
       expect by_hand.has(bad.pair)

@@ -1,11 +1,20 @@
+// Short ways to write down drafts and pairs, for the tests of every module.
 import ./draft
-import ./pairs { Both }
-import ./story { Story }
+import ./pairs { Both, Pairs }
+import ./story { Place, Story }
 
-// Reads two drafts. So that a passage fits on one line of a test, " / " also breaks a line.
+// So that a passage fits on one line of a test, " / " also breaks a line.
+pub fn with_line_breaks(source: Str) -> Text { source.replace(" / ", "\n") }
+
 pub fn drafts_of(old_source: Str, new_source: Str) -> Both<Story> {
   Both {
-    old: draft.parse(old_source.replace(" / ", "\n")),
-    new: draft.parse(new_source.replace(" / ", "\n")),
+    old: draft.parse(with_line_breaks(old_source)),
+    new: draft.parse(with_line_breaks(new_source)),
   }
+}
+
+pub fn pairs_of(places: [(Place, Place)]) -> Pairs {
+  var pairs = Pairs()
+  for (from, to) in places { pairs.add(Both { old: from, new: to }) }
+  pairs
 }

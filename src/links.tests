@@ -1,4 +1,4 @@
-import ./helpers { drafts_of }
+import ./helpers { drafts_of, pairs_of }
 
 // The new draft lists Left and Right the other way round, and rewords the choice of Right.
 fn fork_drafts() -> Both<Story> {
@@ -20,11 +20,7 @@ const fork = fork_drafts()
 
 fn fork_links() -> Both<Links> { Both { old: Links(fork.old), new: Links(fork.new) } }
 
-fn paired_forks() -> Pairs {
-  var pairs = Pairs()
-  pairs.add(Both { old: 0, new: 0 })
-  pairs
-}
+fn paired_forks() -> Pairs { pairs_of([(0, 0)]) }
 
 test "until a neighbor is paired, only the openings share anything" {
   expect shared_weights(fork_links(), Pairs(), :old, 0) == [2, 0, 0]
@@ -38,8 +34,7 @@ test "a link counts for half if its label differs" {
 }
 
 test "a pair isn't evidence for itself" {
-  var pairs = paired_forks()
-  pairs.add(Both { old: 1, new: 2 })
+  pairs = pairs_of([(0, 0), (1, 2)])
   expect shared_weights(fork_links(), pairs, :old, 1) == [0, 1, 4]
   expect fork_links().old.neighbors(1) == [0, 0]
 }

@@ -3,6 +3,7 @@ import server/scenarios {
   CommandResult, check_all_or_nothing, check_concurrent, read_file, run_command, write_file,
 }
 import unicode
+import ./helpers { with_line_breaks }
 import ./saves { Save }
 
 const first_draft = ":: Gate\nThe gate.\n[[Enter -> Hall]] sets inside\n:: Hall\nThe hall.\n"
@@ -226,15 +227,15 @@ fn ann_climbed() -> Save {
   Save { reader: "Ann", path: ["Take the lamp", "Walk on", "Climb"] }
 }
 
-// Writes these inputs, and runs the command on them without --out.
-fn dry_run(
+// Writes these inputs to the files old, new and saves, and runs the command on them.
+fn run_on(
   old_source: Str,
   new_source: Str,
   recorded: List<Save>,
   options: Str = "",
 ) -> CommandResult {
-  write_file("old", old_source)
-  write_file("new", new_source)
+  write_file("old", with_line_breaks(old_source))
+  write_file("new", with_line_breaks(new_source))
   write_file("saves", saves.encode(SaveFile { saves: recorded }))
   run_command("old new saves {options}")
 }
@@ -259,7 +260,7 @@ test "a reader who spared the king isn't recorded as killing him" with scenarios
     """
 
   with_tool(() => {
-    expect dry_run(king_draft, revised, [ann_spared(), Save { reader: "Bo", path: [] }])
+    expect run_on(king_draft, revised, [ann_spared(), Save { reader: "Bo", path: [] }])
       == reported(1, report_text)
   })
 }
@@ -278,7 +279,7 @@ test "a choice that set no flags isn't replaced by one that does" with scenarios
     """
 
   with_tool(() => {
-    expect dry_run(farm_draft, revised, [ann_climbed(), bo]) == reported(1, report_text)
+    expect run_on(farm_draft, revised, [ann_climbed(), bo]) == reported(1, report_text)
   })
 }
 
@@ -302,7 +303,7 @@ test "a choice may change either its words or its flags" with scenarios {
     """
 
   with_tool(() => {
-    expect dry_run(farm_draft, revised, [ann_climbed()]) == reported(0, report_text)
+    expect run_on(farm_draft, revised, [ann_climbed()]) == reported(0, report_text)
   })
 }
 
@@ -327,7 +328,7 @@ const ann_at_dawn = "Paths: 1 whole, 0 broken\n  \"Ann\" is at \"Dawn\""
 test "a choice can lead to the first passage of a joined chapter" with scenarios {
   joined = king_draft.replace("\n", "\r\n").replace("::", "\u{feff}::")
   with_tool(() => {
-    expect dry_run(king_draft, joined, [ann_spared()])
+    expect run_on(king_draft, joined, [ann_spared()])
       == reported(0, "Passages: 2 in the old draft, 2 in the new, 2 paired\n\n{ann_at_dawn}")
   })
 }
@@ -340,13 +341,13 @@ test "a joined chapter isn't added to the passage before it" with scenarios {
     """
 
   with_tool(() => {
-    expect dry_run(king_draft, joined, [ann_spared()]) == reported(0, "{passages}\n\n{ann_at_dawn}")
+    expect run_on(king_draft, joined, [ann_spared()]) == reported(0, "{passages}\n\n{ann_at_dawn}")
   })
 }
 
 test "a draft whose lines end in CR alone keeps its readers" with scenarios {
   with_tool(() => {
-    expect dry_run(king_draft, king_draft.replace("\n", "\r"), [ann_spared()])
+    expect run_on(king_draft, king_draft.replace("\n", "\r"), [ann_spared()])
       == reported(0, "Passages: 2 in the old draft, 2 in the new, 2 paired\n\n{ann_at_dawn}")
   })
 }
@@ -355,23 +356,9 @@ test "each kind of line end counts as one in the line number of an error" with s
   mixed = ":: Hall\r\nThe king kneels\rbefore you.\n\r[[Spare the king -> Dusk]] sets merciful\r"
     + ":: Dawn\rThe sun comes up over the city.\r"
   with_tool(() => {
-    expect dry_run(king_draft, mixed, [ann_spared()])
+    expect run_on(king_draft, mixed, [ann_spared()])
       == refused("new:5: this choice leads to a passage that doesn't exist")
   })
-}
-
-// So that a passage fits on one line of these drafts, " / " also breaks a line.
-fn short_run(
-  old_source: Str,
-  new_source: Str,
-  recorded: List<Save>,
-  options: Str = "",
-) -> CommandResult {
-  dry_run(old_source.replace(" / ", "\n"), new_source.replace(" / ", "\n"), recorded, options)
-}
-
-fn bridged_run(old_source: Str, new_source: Str, recorded: List<Save>) -> CommandResult {
-  short_run(old_source, new_source, recorded, "--bridge")
 }
 
 test "a bridge crosses a split passage each time, and the report names it once" with scenarios {
@@ -406,7 +393,7 @@ test "a bridge crosses a split passage each time, and the report names it once" 
     """
 
   with_tool(() => {
-    expect bridged_run(earlier, later, recorded) == reported(0, report_text)
+    expect run_on(earlier, later, recorded, "--bridge") == reported(0, report_text)
   })
 }
 
@@ -454,7 +441,7 @@ test "no bridge goes through a fork, a closed choice or a circle" with scenarios
     """
 
   with_tool(() => {
-    expect bridged_run(earlier, later, recorded) == reported(1, report_text)
+    expect run_on(earlier, later, recorded, "--bridge") == reported(1, report_text)
   })
 }
 
@@ -512,7 +499,7 @@ test "readers are carried past a prologue and a storm, but only with --bridge" w
     """
 
   with_tool(() => {
-    expect bridged_run(earlier, later, recorded) == reported(0, report_text)
+    expect run_on(earlier, later, recorded, "--bridge") == reported(0, report_text)
     expect run_command("old new saves") == reported(1, unbridged_text)
   })
 }
@@ -559,7 +546,7 @@ test "readers are carried past cut and joined passages, unless they were saved i
     """
 
   with_tool(() => {
-    expect bridged_run(earlier, later, recorded) == reported(1, report_text)
+    expect run_on(earlier, later, recorded, "--bridge") == reported(1, report_text)
   })
 }
 
@@ -598,7 +585,7 @@ test "no bridge kills the king, or drops a decision" with scenarios {
     """
 
   with_tool(() => {
-    expect bridged_run(earlier, later, recorded) == reported(1, report_text)
+    expect run_on(earlier, later, recorded, "--bridge") == reported(1, report_text)
   })
 }
 
@@ -643,7 +630,7 @@ test "the flags that bridges add and drop can close later choices" with scenario
     """
 
   with_tool(() => {
-    expect bridged_run(earlier, later, recorded) == reported(1, report_text)
+    expect run_on(earlier, later, recorded, "--bridge") == reported(1, report_text)
   })
 }
 
@@ -682,7 +669,7 @@ test "a reader at \"To be continued\" gets to read the new chapter" with scenari
     """
 
   with_tool(() => {
-    expect bridged_run(earlier, later, recorded) == reported(0, report_text)
+    expect run_on(earlier, later, recorded, "--bridge") == reported(0, report_text)
   })
 }
 
@@ -724,11 +711,15 @@ fn split_yard() -> Text {
 
 test "the README's split and join are bridged" with scenarios {
   with_tool(() => {
-    split = bridged_run(whole_yard, split_yard(), [Save { reader: "Ann", path: ["Climb"] }])
+    split = run_on(whole_yard, split_yard(), [Save { reader: "Ann", path: ["Climb"] }], "--bridge")
     expect split.stdout.contains("\"Ann\" is at \"Stair\"\n    unread: \"Yard 2\"\n\n")
 
-    joined =
-      bridged_run(split_yard(), whole_yard, [Save { reader: "Ann", path: ["Continue", "Climb"] }])
+    joined = run_on(
+      split_yard(),
+      whole_yard,
+      [Save { reader: "Ann", path: ["Continue", "Climb"] }],
+      "--bridge",
+    )
     expect joined.stdout.contains("\"Ann\" is at \"Stair\"\n    cut: \"Yard 2\"\n\n")
   })
 }
@@ -741,7 +732,7 @@ test "a split isn't bridged if its halves match the whole equally well, until on
   )
 
   with_tool(() => {
-    ran = bridged_run(earlier, later, [Save { reader: "Ann", path: ["Climb"] }])
+    ran = run_on(earlier, later, [Save { reader: "Ann", path: ["Climb"] }], "--bridge")
     expect ran.exit_code == 1 and ran.stdout.count("is unpaired") == 3
 
     // This is the README's example.
@@ -759,16 +750,13 @@ const loud_yard = """
   :: Roof / You can see every valley from here.
   """
 
-// Runs the command on a split whose halves match the whole equally well.
-fn even_split_run(options: Str) -> CommandResult {
-  later = loud_yard.replace(" One", " / [[Continue -> Yard 2]] / :: Yard 2 / One")
-  recorded = [
-    Save { reader: "Ann", path: ["Go in", "Climb", "Go on"] },
-    Save { reader: "Bo", path: ["Go in"] },
-  ]
+// The halves of this split match the whole equally well.
+const even_split: Text = loud_yard.replace(" One", " / [[Continue -> Yard 2]] / :: Yard 2 / One")
 
-  dry_run(loud_yard.replace(" / ", "\n"), later.replace(" / ", "\n"), recorded, options)
-}
+const split_readers: List<Save> = [
+  Save { reader: "Ann", path: ["Go in", "Climb", "Go on"] },
+  Save { reader: "Bo", path: ["Go in"] },
+]
 
 test "--pair mends a split that left both halves unpaired" with scenarios {
   unmended_text = """
@@ -796,10 +784,16 @@ test "--pair mends a split that left both halves unpaired" with scenarios {
     """
 
   with_tool(() => {
-    expect even_split_run("--bridge") == reported(1, unmended_text)
-    expect even_split_run("--bridge --pair Yard=Yard") == reported(0, report_text)
+    expect run_on(loud_yard, even_split, split_readers, "--bridge") == reported(1, unmended_text)
+    expect run_on(loud_yard, even_split, split_readers, "--bridge --pair Yard=Yard")
+      == reported(0, report_text)
 
-    expect even_split_run("--pair Yard=Yard --out out --bridge").exit_code == 0
+    expect run_on(
+      loud_yard,
+      even_split,
+      split_readers,
+      "--pair Yard=Yard --out out --bridge",
+    ).exit_code == 0
     expect saves.decode(read_file("out") else "").saves.map(save => save.path)
       == [["Go in", "Continue", "Climb", "Go on"], ["Go in"]]
   })
@@ -817,10 +811,7 @@ const court_draft = """
   :: Tower / A ladder leans against bare stone.
   """
 
-fn yard_run(later: Str, options: Str) -> CommandResult {
-  recorded = [Save { reader: "Ann", path: ["Go in", "Climb"] }]
-  dry_run(yard_draft.replace(" / ", "\n"), later.replace(" / ", "\n"), recorded, options)
-}
+const yard_readers: List<Save> = [Save { reader: "Ann", path: ["Go in", "Climb"] }]
 
 test "a named pair always has its line, once, and counts for its neighbors" with scenarios {
   report_text = """
@@ -835,8 +826,12 @@ test "a named pair always has its line, once, and counts for its neighbors" with
     """
 
   with_tool(() => {
-    expect yard_run(court_draft, "--pair 'Yard = Court' --pair Gate=Gate --pair Yard=Court")
-      == reported(0, report_text)
+    expect run_on(
+      yard_draft,
+      court_draft,
+      yard_readers,
+      "--pair 'Yard = Court' --pair Gate=Gate --pair Yard=Court",
+    ) == reported(0, report_text)
   })
 }
 
@@ -854,7 +849,8 @@ test "a named pair doesn't open a closed choice" with scenarios {
     """
 
   with_tool(() => {
-    expect yard_run(later, "--pair Stair=Tower --pair Yard=Court") == reported(1, report_text)
+    expect run_on(yard_draft, later, yard_readers, "--pair Stair=Tower --pair Yard=Court")
+      == reported(1, report_text)
   })
 }
 
@@ -878,13 +874,13 @@ test "a named pair outranks wording" with scenarios {
     """
 
   with_tool(() => {
-    expect dry_run(earlier, later, recorded, "--pair Cave=Cave") == reported(0, report_text)
+    expect run_on(earlier, later, recorded, "--pair Cave=Cave") == reported(0, report_text)
   })
 }
 
 test "a named passage may begin with a dash" with scenarios {
   with_tool(() => {
-    expect dry_run(":: -a-\nOne.", ":: -b-\nTwo.", [], "--pair -a-=-b-").stdout
+    expect run_on(":: -a-\nOne.", ":: -b-\nTwo.", [], "--pair -a-=-b-").stdout
       .lines()
       .has(`  "-a-" is paired with "-b-" by hand`)
   })
@@ -892,26 +888,31 @@ test "a named passage may begin with a dash" with scenarios {
 
 test "a pair that can't be made is explained, and nothing is written" with scenarios {
   with_tool(() => {
-    expect yard_run(court_draft, "--pair Yard --out out")
+    expect run_on(yard_draft, court_draft, yard_readers, "--pair Yard --out out")
       == refused(`--pair "Yard": expected two names with = between them, as in OLD=NEW`)
-    expect yard_run(court_draft, "--pair Yard=Garden --out out")
+    expect run_on(yard_draft, court_draft, yard_readers, "--pair Yard=Garden --out out")
       == refused(`--pair "Yard=Garden": the new draft has no passage named "Garden"`)
-    expect yard_run(court_draft, "--pair Court=Yard --out out")
+    expect run_on(yard_draft, court_draft, yard_readers, "--pair Court=Yard --out out")
       == refused(`--pair "Court=Yard": the old draft has no passage named "Court"`)
-    expect even_split_run("--bridge --pair Yard=Yard --pair 'Yard=Yard 2' --out out")
-      == refused(`--pair "Yard=Yard 2": it shares a passage with --pair "Yard=Yard"`)
-    expect even_split_run("--pair 'Stair=Yard 2' --out out") == refused(
-      `--pair "Stair=Yard 2": the old "Stair" is always paired with the new "Stair", since their `
-        + "text appears exactly once in each draft"
-    )
+    expect run_on(
+      loud_yard,
+      even_split,
+      split_readers,
+      "--bridge --pair Yard=Yard --pair 'Yard=Yard 2' --out out",
+    ) == refused(`--pair "Yard=Yard 2": it shares a passage with --pair "Yard=Yard"`)
+    expect run_on(loud_yard, even_split, split_readers, "--pair 'Stair=Yard 2' --out out")
+      == refused(
+        `--pair "Stair=Yard 2": the old "Stair" is always paired with the new "Stair", since their `
+          + "text appears exactly once in each draft"
+      )
 
     twinned = court_draft + " / :: Turret / A ladder leans against bare stone."
-    expect yard_run(twinned, "--pair Stair=Turret --out out") == refused(
+    expect run_on(yard_draft, twinned, yard_readers, "--pair Stair=Turret --out out") == refused(
       `--pair "Stair=Turret": the text of one of the two recurs, and its links don't single it out`
     )
 
     endings = ":: A\nGate.\n[[B]]\n[[C]]\n:: B\nDead.\n:: C\nFin.\n:: D\nDead.\n:: E\nFin."
-    expect dry_run(endings, endings, [], "--pair B=C --out out") == refused(
+    expect run_on(endings, endings, [], "--pair B=C --out out") == refused(
       `--pair "B=C": passages were only renamed or reordered, and this pair would break a path`
     )
     expect read_file("out") is none
@@ -946,7 +947,7 @@ test "rewrapping is no change, even where a line breaks without a space" with sc
     """
 
   with_tool(() => {
-    expect short_run(earlier, later, recorded) == reported(0, report_text)
+    expect run_on(earlier, later, recorded) == reported(0, report_text)
   })
 }
 
@@ -985,7 +986,7 @@ test "readers keep their place at endings that recur, when those are continued" 
 
   options = each("", "--bridge")
   with_tool(() => {
-    expect short_run(earlier, later, recorded, options) == reported(0, report_text)
+    expect run_on(earlier, later, recorded, options) == reported(0, report_text)
   })
 }
 
@@ -1009,7 +1010,7 @@ test "a twin may be named with the partner that it gets anyway" with scenarios {
     """
 
   with_tool(() => {
-    expect short_run(earlier, later, recorded, "--pair D=D") == reported(0, report_text)
+    expect run_on(earlier, later, recorded, "--pair D=D") == reported(0, report_text)
   })
 }
 
@@ -1037,11 +1038,11 @@ test "a named pair isn't blamed for a path that breaks without it" with scenario
     """
 
   with_tool(() => {
-    expect short_run(earlier, later, recorded, "--pair Cave=Cave") == reported(1, report_text)
+    expect run_on(earlier, later, recorded, "--pair Cave=Cave") == reported(1, report_text)
 
     // Nor is one that's only made by hand.
     blank = " / :: Blank"
-    expect short_run(earlier + blank, later + blank, recorded, "--pair Blank=Blank").exit_code == 1
+    expect run_on(earlier + blank, later + blank, recorded, "--pair Blank=Blank").exit_code == 1
   })
 }
 
@@ -1067,7 +1068,7 @@ test "named twins can't rest on pairs that follow from them, or on each other" w
 
   recorded = [Save { reader: "Ann", path: ["Left", "On"] }]
   with_tool(() => {
-    expect short_run(earlier, later, recorded, "--pair {pair} {more}") == refused(
+    expect run_on(earlier, later, recorded, "--pair {pair} {more}") == refused(
       "--pair \"{pair}\": the text of one of the two recurs, and its links don't single it out"
     )
   })

@@ -1,11 +1,9 @@
-import ./helpers { drafts_of }
+import ./helpers { drafts_of, pairs_of }
 
 // Lists the pairs by name, in the old draft's order. `by_hand` has the places of the named ones.
 fn paired(old_source: Str, new_source: Str, by_hand: List<(Place, Place)> = []) -> Text {
   drafts = drafts_of(old_source, new_source)
-  var named = Pairs()
-  for (from, to) in by_hand { named.add(Both { old: from, new: to }) }
-  pairs = pair_passages(drafts, named).pairs
+  pairs = pair_passages(drafts, pairs_of(by_hand)).pairs
   var names = List<Text>()
   for place, passage in drafts.old.passages {
     partner = pairs.partner(:old, place) else continue
