@@ -10,7 +10,7 @@ const first_draft = ":: Gate\nThe gate.\n[[Enter -> Hall]] sets inside\n:: Hall\
 const renamed_draft = ":: Gate\nThe gate.\n[[Enter -> Foyer]] sets warm\n:: Foyer\nThe hall.\n"
 const recorded_saves = `{"saves": [{"reader": "ann", "path": ["Enter"]}]}`
 
-fn with_tool(scene: fn()) {
+pub fn with_tool(scene: fn()) {
   scenarios.run(
     main,
     autostart: false,
@@ -24,7 +24,7 @@ fn with_tool(scene: fn()) {
   )
 }
 
-fn refused(message: Str) -> CommandResult {
+pub fn refused(message: Str) -> CommandResult {
   CommandResult { exit_code: 2, stderr: "bookmarks: {message}\n" }
 }
 
@@ -87,6 +87,50 @@ test "updated saves go on to the next draft, but not through the same revision t
       `save 1 ("ann") doesn't fit the old draft: its path ends at "Hall", not at its passage`
     )
     expect read_file("again") is none
+  })
+}
+
+test "a save is carried through two revisions, and the recorded one is kept" with scenarios {
+  first = """
+    :: Gate / The gate stands open. / [[Enter -> Hall]] sets inside
+    :: Hall / Portraits line the walls.
+    """
+
+  second = first.replace("Enter", "Go in").replace("Hall", "Foyer")
+  third = second.replace("Foyer", "Lobby").replace("inside", "warm")
+  recorded = [Save { reader: "Ann", path: ["Enter"] }]
+  first_report = """
+    Passages: 2 in the old draft, 2 in the new, 2 paired
+      in "Gate", the choice "Enter" is now "Go in"
+      "Hall" is now "Foyer"
+
+    Paths: 1 whole, 0 broken
+      "Ann" is at "Foyer"
+
+    """
+
+  second_report = """
+    Passages: 2 in the old draft, 2 in the new, 2 paired
+      "Foyer" is now "Lobby"
+
+    Paths: 1 whole, 0 broken
+      "Ann" is at "Lobby"
+        flags lost: "inside"
+        flags gained: "warm"
+    """
+
+  with_tool(() => {
+    expect run_on(first, second, recorded, "--out updated")
+      == CommandResult { stdout: first_report }
+    expect saves.decode(read_file("updated") else "").saves
+      == [Save { reader: "Ann", path: ["Go in"], passage: "Foyer", flags: ["inside"] }]
+
+    write_file("third", with_line_breaks(third))
+    expect run_command("new third updated") == reported(0, second_report)
+
+    expect run_command("old new saves --out ./saves")
+      == refused("--out would overwrite the input saves")
+    expect saves.decode(read_file("saves") else "").saves == recorded
   })
 }
 
@@ -228,7 +272,7 @@ fn ann_climbed() -> Save {
 }
 
 // Writes these inputs to the files old, new and saves, and runs the command on them.
-fn run_on(
+pub fn run_on(
   old_source: Str,
   new_source: Str,
   recorded: List<Save>,
@@ -240,7 +284,7 @@ fn run_on(
   run_command("old new saves {options}")
 }
 
-fn reported(exit_code: u8, report_text: Str) -> CommandResult {
+pub fn reported(exit_code: u8, report_text: Str) -> CommandResult {
   CommandResult {
     exit_code,
     stdout: "{report_text}\n\nNo saves were written. To write them, add --out FILE.\n",

@@ -1,4 +1,6 @@
+import server/scenarios
 import ./helpers { drafts_of }
+import ./main { reported, run_on, with_tool }
 import ./readers
 
 // The report's lines, for one reader with this path.
@@ -43,6 +45,29 @@ test "a passage without text isn't said to recur if each draft has only one" {
   story = ":: A / Gate. / :: B"
   expect report_on(story, story, []).filter(line => line.contains("unpaired"))
     == [`  "B" in the old draft is unpaired`, `  "B" in the new draft is unpaired`]
+}
+
+test "a text is said to recur only if both drafts have it, and one has it twice" with scenarios {
+  opening = ":: Gate / The gate stands open."
+  earlier = "{opening} / :: Fog 1 / Fog. / :: Fog 2 / Fog. / :: Blank / :: Rain / Rain."
+  later = "{opening} / :: Blank / :: Rain 1 / Rain. / :: Rain 2 / Rain."
+  report_text = """
+    Passages: 5 in the old draft, 4 in the new, 1 paired
+      "Fog 1" in the old draft is unpaired
+      "Fog 2" in the old draft is unpaired
+      "Blank" in the old draft is unpaired
+      "Rain" in the old draft is unpaired: its text recurs, and its links don't single it out
+      "Blank" in the new draft is unpaired
+      "Rain 1" in the new draft is unpaired: its text recurs, and its links don't single it out
+      "Rain 2" in the new draft is unpaired: its text recurs, and its links don't single it out
+
+    Paths: 1 whole, 0 broken
+      "Ann" is at "Gate"
+    """
+
+  with_tool(() => {
+    expect run_on(earlier, later, [Save { reader: "Ann", path: [] }]) == reported(0, report_text)
+  })
 }
 
 test "each kind of break is explained" {

@@ -1,0 +1,33 @@
+// How passages with identical text are paired.
+import server/scenarios
+import ./main { reported, run_on, with_tool }
+import ./saves { Save }
+
+// README.md gives this as a limit.
+test "a passage inserted before a twin passes for its rewrite, and the pairs slip by one"
+    with scenarios {
+  earlier = """
+    :: Gate / Two doors. / [[Left -> A]] / [[Right -> B]]
+    :: A / A dark hall. / [[On -> A2]]
+    :: B / A dark hall. / [[On -> B2]]
+    :: A2 / You die.
+    :: B2 / You die.
+    """
+
+  later =
+    earlier.replace("Left -> A", "Left -> Storm") + " / :: Storm / Wind roars past. / [[On -> A]]"
+  recorded = [Save { reader: "Ann", path: ["Left", "On"] }]
+  report_text = """
+    Passages: 5 in the old draft, 6 in the new, 5 paired
+      "A" is now "Storm" and was rewritten (0% alike)
+      "A2" is now "A" and was rewritten (0% alike)
+      "A2" in the new draft is unpaired: its text recurs, and its links don't single it out
+
+    Paths: 1 whole, 0 broken
+      "Ann" is at "A"
+    """
+
+  with_tool(() => {
+    expect run_on(earlier, later, recorded) == reported(0, report_text)
+  })
+}
