@@ -62,37 +62,25 @@ pub fn pair_passages(drafts: Both<Story>, named: Pairs = Pairs()) -> Matching {
   claim if named.forward.is_empty() { succeeds }
 
   // Naming only pairs that would be made anyway changes no pair.
-  claim if keeps_pairs(named, pair_unaided(drafts).pairs) {
-    succeeds and identical(result.pairs, pair_unaided(drafts).pairs)
+  claim if keeps_pairs(named, pair_unaided(Search(drafts)).pairs) {
+    succeeds and identical(result.pairs, pair_unaided(Search(drafts)).pairs)
   }
 
-  unaided = pair_unaided(drafts)
+  search = Search(drafts)
+  unaided = pair_unaided(search)
   if unaided.pairs.has_all(named) { return Matching { ..unaided, named } }
 
-  matching = pair_by_hand(drafts, named, unaided.pairs)
+  matching = pair_by_hand(search, named, unaided.pairs)
   pair = renaming.misleading_pair(drafts, named, unaided.pairs, matching.pairs) else return matching
   fail BadPair { pair, conflict: :only_renamed }
 }
 
 // The pairs that are made when the author names none.
-fn pair_unaided(drafts: Both<Story>) -> Matching {
-  claim pairs_unchanged(drafts.old, drafts.new, result.pairs)
-  claim are_twins_told_apart(drafts.old, drafts.new, result.pairs)
+fn pair_unaided(search: Search) -> Matching {
+  claim pairs_unchanged(search.twins.old.story, search.twins.new.story, result.pairs)
+  claim are_twins_told_apart(search.twins.old.story, search.twins.new.story, result.pairs)
 
-  var search = Search(drafts, Pairs())
-  search.run(pair_unchanged(search.twins))
-}
-
-fn doubtful_twins(pairs: Pairs, twins: Both<Twins>, links: Both<Links>) -> Map<Place, Place> {
-  proved require are_of_same_drafts(twins, links)
-  claim if result.is_empty() {
-    are_twins_told_apart(twins.old.story, twins.new.story, pairs)
-  }
-
-  pairs.forward.filter((from, to) => not is_told_apart(twins, links, pairs, Both {
-    old: from,
-    new: to,
-  }))
+  search.run(search.unchanged, Pairs())
 }
 
 // Pairs each text that appears exactly once in each draft.
@@ -145,58 +133,80 @@ fn Scope.has(self, pair: Both<Place>) -> Bool {
   }
 }
 
+// What's known of two drafts before any passage is judged. It's worked out once, for every run.
 type Search {
   twins: Both<Twins>,
   recurrences: Both<List<Recurrence>>,
   links: Both<Links>,
   wording: Wording,
-  named: Pairs,  // Their passages get no other partners.
-  scope: Scope = :all,
-  withdrawn: Set<(Place, Place)> = Set(),  // pairs that later links contradicted
+  unchanged: Pairs,
 }
+  claim are_of_same_drafts(@twins, @links)
+  claim pairs_unchanged(@twins.old.story, @twins.new.story, @unchanged)
 
-fn Search.new(drafts: Both<Story>, named: Pairs) -> Search {
+fn Search.new(drafts: Both<Story>) -> Search {
+  claim identical(result.twins.old.story, drafts.old)
+    and identical(result.twins.new.story, drafts.new)
+
   twins = Both { old: Twins(drafts.old), new: Twins(drafts.new) }
+  unchanged = pair_unchanged(twins)
   Search {
     recurrences: Both {
       old: twins.old.recurrences(twins.new),
       new: twins.new.recurrences(twins.old),
     },
     links: Both { old: Links(drafts.old), new: Links(drafts.new) },
-    wording: Wording(drafts, pair_unchanged(twins)),
+    wording: Wording(drafts, unchanged),
     twins,
-    named,
+    unchanged,
   }
+}
+
+// Those of the pairs that links don't single out.
+fn Search.doubtful_twins(self, pairs: Pairs) -> Map<Place, Place> {
+  claim if result.is_empty() {
+    are_twins_told_apart(@twins.old.story, @twins.new.story, pairs)
+  }
+
+  pairs.forward.filter((from, to) => not is_told_apart(@twins, @links, pairs, Both {
+    old: from,
+    new: to,
+  }))
+}
+
+// One run of a search, and the pairs that it mustn't make.
+type Run {
+  search: read Search,
+  named: read Pairs,  // Their passages get no other partners.
+  scope: Scope,
+  withdrawn: Set<(Place, Place)> = Set(),  // pairs that later links contradicted
 }
 
 // Adds all the pairs that it can to `settled`. A named pair that isn't settled waits until the
 // others are made, and links single it out.
-fn Search.run(edit self, settled: Pairs, take scope: Scope = :all) -> Matching {
-  proved require are_of_same_drafts(@twins, @links)
-  claim identical(result.named, @named) and keeps_pairs(settled, result.pairs)
-  claim if @named.forward.is_empty() {
+fn Search.run(self, settled: Pairs, named: Pairs, take scope: Scope = :all) -> Matching {
+  claim identical(result.named, named) and keeps_pairs(settled, result.pairs)
+  claim if named.forward.is_empty() {
     are_twins_told_apart(@twins.old.story, @twins.new.story, result.pairs)
   }
 
-  @scope = scope
-  @withdrawn = Set()
-
   // A twin that stood out when it was paired may no longer, once more of its neighbors are known.
   // Other pairs may rest on it, and then on each other, so the search starts over without it.
+  var run = Run { search: self, named, scope }
   loop {
-    var matching = Matching { pairs: settled, named: @named, likenesses: Map() }
-    @pair_by_each_standard(edit matching)
-    var doubtful = doubtful_twins(matching.pairs, @twins, @links)
-    if doubtful.is_empty() and not matching.pairs.has_all(@named) {
+    var matching = Matching { pairs: settled, named, likenesses: Map() }
+    run.pair_by_each_standard(edit matching)
+    var doubtful = @doubtful_twins(matching.pairs)
+    if doubtful.is_empty() and not matching.pairs.has_all(named) {
       var waiting = Map<Place, Blockers>()
-      @pair_all(edit matching, edit waiting, [:by_hand, :links_alone, :despite_copies])
-      doubtful = doubtful_twins(matching.pairs, @twins, @links)
+      run.pair_all(edit matching, edit waiting, [:by_hand, :links_alone, :despite_copies])
+      doubtful = @doubtful_twins(matching.pairs)
     }
 
     // A named pair can't be withdrawn, and the links that count against it may go with the others.
-    withdrawn = doubtful.filter((from, _) => not @named.forward.has(from))
+    withdrawn = doubtful.filter((from, _) => not named.forward.has(from))
     if withdrawn.is_empty() { return matching }
-    for from, to in withdrawn { @withdrawn.add((from, to)) }
+    for from, to in withdrawn { run.withdrawn.add((from, to)) }
   }
 }
 
@@ -214,20 +224,20 @@ fn Blockers.still_block(self, pairs: Pairs) -> Bool {
 type Verdict = matched(Match) | blocked(Blockers)
 
 // Each standard takes weaker evidence, so it waits until those before it have paired all they can.
-fn Search.pair_by_each_standard(self, edit matching: Matching) {
+fn Run.pair_by_each_standard(self, edit matching: Matching) {
   claim keeps_pairs(old matching.pairs, matching.pairs)
 
   var waiting = Map<Place, Blockers>()
   @pair_all(edit matching, edit waiting, [:some_wording])
   waiting.clear()
   @pair_all(edit matching, edit waiting, [:links_alone])
-  waiting.retain((place, _) => not has_paired_way_in(@links, matching.pairs, place))
+  waiting.retain((place, _) => not has_paired_way_in(@search.links, matching.pairs, place))
   @pair_all(edit matching, edit waiting, [:links_alone, :despite_copies])
 }
 
 // A new pair mostly helps its neighbors, so they're tried next. It also takes a rival away from
 // other passages, so when the spreading stops, those that have lost a blocker are tried again.
-fn Search.pair_all(
+fn Run.pair_all(
   self,
   edit matching: Matching,
   edit waiting: Map<Place, Blockers>,
@@ -235,13 +245,13 @@ fn Search.pair_all(
 ) {
   claim keeps_pairs(old matching.pairs, matching.pairs)
 
-  everything = List.filled_by(@twins.old.story.passages.size, place => Place(place))
+  everything = List.filled_by(@search.twins.old.story.passages.size, place => Place(place))
   loop {
     ready = everything.filter(place => waiting.get(place)?.still_block(matching.pairs) != true)
     var added = @pair_round(edit matching, edit waiting, ready, standards)
     if added.is_empty() { return }
     while not added.is_empty() {
-      neighbors = Set.of(added.flat_map(place => @links.old.neighbors(place)))
+      neighbors = Set.of(added.flat_map(place => @search.links.old.neighbors(place)))
       added = @pair_round(edit matching, edit waiting, neighbors.keys(), standards)
     }
   }
@@ -249,7 +259,7 @@ fn Search.pair_all(
 
 // Tries these old passages, and returns those that it paired. They're all judged before any is
 // paired, so that their order can't matter.
-fn Search.pair_round(
+fn Run.pair_round(
   self,
   edit matching: Matching,
   edit waiting: Map<Place, Blockers>,
@@ -275,7 +285,7 @@ fn Search.pair_round(
   found.map(((place, _)) => place)
 }
 
-fn Search.judge_by_any(self, pairs: Pairs, place: Place, standards: [Standard]) -> Verdict {
+fn Run.judge_by_any(self, pairs: Pairs, place: Place, standards: [Standard]) -> Verdict {
   var all = Blockers {}
   for standard in standards {
     match @judge(pairs, place, standard) {
@@ -291,7 +301,7 @@ fn Search.judge_by_any(self, pairs: Pairs, place: Place, standards: [Standard]) 
 }
 
 // Whether this unpaired old passage and its best match are clearly each other's.
-fn Search.judge(self, pairs: Pairs, place: Place, standard: Standard) -> Verdict {
+fn Run.judge(self, pairs: Pairs, place: Place, standard: Standard) -> Verdict {
   if standard is :by_hand { return @judge_named(pairs, place) }
   if @named.forward.has(place) { return :blocked(Blockers {}) }
 
@@ -299,7 +309,7 @@ fn Search.judge(self, pairs: Pairs, place: Place, standard: Standard) -> Verdict
   // first would have thousands wait for the same ones, and all be tried again each time.
   var rng = random.stream(place, pairs.forward.size)
 
-  candidates = @best_matches(pairs, :old, place, standard)
+  candidates = @search.best_matches(pairs, :old, place, standard)
   [best] = candidates
     else return :blocked(Blockers { new: rng.sample(candidates, 2).map(tied => tied.place) })
 
@@ -307,25 +317,26 @@ fn Search.judge(self, pairs: Pairs, place: Place, standard: Standard) -> Verdict
   evidence = Evidence {
     likeness: best.likeness,
     link_weight: best.link_weight,
-    has_same_way_in: has_same_way_in(@links, pairs, pair),
-    has_same_text: @twins.old.story.passages[pair.old].text
-      == @twins.new.story.passages[pair.new].text,
+    has_same_way_in: has_same_way_in(@search.links, pairs, pair),
+    has_same_text: @search.twins.old.story.passages[pair.old].text
+      == @search.twins.new.story.passages[pair.new].text,
   }
 
   if not evidence.meets(standard) or not @may_pair(pairs, pair) {
     return :blocked(Blockers { new: [pair.new] })
   }
 
-  rivals = @best_matches(pairs, :new, pair.new, standard).filter(rival => rival.place != place)
+  rivals =
+    @search.best_matches(pairs, :new, pair.new, standard).filter(rival => rival.place != place)
   rival = rng.choice(rivals) else return :matched(best)
   :blocked(Blockers { old: [rival.place], new: [pair.new] })
 }
 
-fn Search.may_pair(self, pairs: Pairs, pair: Both<Place>) -> Bool {
+fn Run.may_pair(self, pairs: Pairs, pair: Both<Place>) -> Bool {
   @scope.has(pair)
     and @named.rival(pair) is none
     and not @withdrawn.has((pair.old, pair.new))
-    and is_told_apart(@twins, @links, pairs, pair)
+    and is_told_apart(@search.twins, @search.links, pairs, pair)
 }
 
 // The unpaired passage of the other draft that's the most like this one, with any that come close.
