@@ -31,14 +31,6 @@ pub data Matching {
   likenesses: Map<Place, Percent>,
 }
 
-// A pair that the author named, and why it can't be made.
-pub data BadPair { pair: Both<Place>, conflict: Conflict }
-
-pub type Conflict =
-  | unchanged(Both<Place>)  // One of its passages belongs to this pair, which has the same text.
-  | not_told_apart          // One of its passages has a twin, and links don't single it out.
-  | only_renamed            // Passages were only renamed or reordered, and it would break a path.
-
 // A text that appears exactly once in each draft is always paired, unless it's empty.
 pub spec fn pairs_unchanged(old_draft: Story, new_draft: Story, pairs: Pairs) -> Bool {
   every from: Place, to: Place {
@@ -70,15 +62,13 @@ pub fn pair_passages(drafts: Both<Story>, named: Pairs = Pairs()) -> Matching {
   unaided = pair_unaided(search)
   if unaided.pairs.has_all(named) { return Matching { ..unaided, named } }
 
-  matching = pair_by_hand(search, named, unaided.pairs)
-  pair = renaming.misleading_pair(drafts, named, unaided.pairs, matching.pairs) else return matching
-  fail BadPair { pair, conflict: :only_renamed }
+  pair_by_hand(search, named, unaided.pairs)
 }
 
 // The pairs that are made when the author names none.
 fn pair_unaided(search: Search) -> Matching {
-  claim pairs_unchanged(search.twins.old.story, search.twins.new.story, result.pairs)
-  claim are_twins_told_apart(search.twins.old.story, search.twins.new.story, result.pairs)
+  claim pairs_unchanged(search.drafts.old, search.drafts.new, result.pairs)
+  claim are_twins_told_apart(search.drafts.old, search.drafts.new, result.pairs)
 
   search.run(search.unchanged, Pairs())
 }
@@ -135,22 +125,24 @@ fn Scope.has(self, pair: Both<Place>) -> Bool {
 
 // What's known of two drafts before any passage is judged. It's worked out once, for every run.
 type Search {
+  drafts: read Both<Story>,
   twins: Both<Twins>,
   recurrences: Both<List<Recurrence>>,
   links: Both<Links>,
   wording: Wording,
   unchanged: Pairs,
 }
+  claim identical(@twins.old.story, @drafts.old) and identical(@twins.new.story, @drafts.new)
   claim are_of_same_drafts(@twins, @links)
-  claim pairs_unchanged(@twins.old.story, @twins.new.story, @unchanged)
+  claim pairs_unchanged(@drafts.old, @drafts.new, @unchanged)
 
 fn Search.new(drafts: Both<Story>) -> Search {
-  claim identical(result.twins.old.story, drafts.old)
-    and identical(result.twins.new.story, drafts.new)
+  claim identical(result.drafts, drafts)
 
   twins = Both { old: Twins(drafts.old), new: Twins(drafts.new) }
   unchanged = pair_unchanged(twins)
   Search {
+    drafts,
     recurrences: Both {
       old: twins.old.recurrences(twins.new),
       new: twins.new.recurrences(twins.old),
@@ -162,16 +154,20 @@ fn Search.new(drafts: Both<Story>) -> Search {
   }
 }
 
-// Those of the pairs that links don't single out.
-fn Search.doubtful_twins(self, pairs: Pairs) -> Map<Place, Place> {
-  claim if result.is_empty() {
-    are_twins_told_apart(@twins.old.story, @twins.new.story, pairs)
-  }
+fn Search.has_twin(self, pair: Both<Place>) -> Bool {
+  Side.all.any(side => @recurrences.on(side)[pair.on(side)] is :has_twin)
+}
 
-  pairs.forward.filter((from, to) => not is_told_apart(@twins, @links, pairs, Both {
-    old: from,
-    new: to,
-  }))
+// Whether the links to these pairs tell the passages of `pair` from any twins that they have.
+fn Search.singles_out(self, pairs: Pairs, pair: Both<Place>) -> Bool {
+  is_told_apart(@twins, @links, pairs, pair)
+}
+
+// Those of the pairs that links don't single out.
+fn Search.doubtful_twins(self, pairs: Pairs) -> List<Both<Place>> {
+  claim if result.is_empty() { are_twins_told_apart(@drafts.old, @drafts.new, pairs) }
+
+  pairs.list().filter(pair => not @singles_out(pairs, pair))
 }
 
 // One run of a search, and the pairs that it mustn't make.
@@ -179,16 +175,14 @@ type Run {
   search: read Search,
   named: read Pairs,  // Their passages get no other partners.
   scope: Scope,
-  withdrawn: Set<(Place, Place)> = Set(),  // pairs that later links contradicted
+  withdrawn: Set<Both<Place>> = Set(),  // pairs that later links contradicted
 }
 
 // Adds all the pairs that it can to `settled`. A named pair that isn't settled waits until the
 // others are made, and links single it out.
 fn Search.run(self, settled: Pairs, named: Pairs, take scope: Scope = :all) -> Matching {
   claim identical(result.named, named) and keeps_pairs(settled, result.pairs)
-  claim if named.forward.is_empty() {
-    are_twins_told_apart(@twins.old.story, @twins.new.story, result.pairs)
-  }
+  claim if named.forward.is_empty() { are_twins_told_apart(@drafts.old, @drafts.new, result.pairs) }
 
   // A twin that stood out when it was paired may no longer, once more of its neighbors are known.
   // Other pairs may rest on it, and then on each other, so the search starts over without it.
@@ -204,9 +198,9 @@ fn Search.run(self, settled: Pairs, named: Pairs, take scope: Scope = :all) -> M
     }
 
     // A named pair can't be withdrawn, and the links that count against it may go with the others.
-    withdrawn = doubtful.filter((from, _) => not named.forward.has(from))
+    withdrawn = doubtful.filter(pair => not named.forward.has(pair.old))
     if withdrawn.is_empty() { return matching }
-    for from, to in withdrawn { run.withdrawn.add((from, to)) }
+    run.withdrawn.extend(withdrawn)
   }
 }
 
@@ -245,7 +239,7 @@ fn Run.pair_all(
 ) {
   claim keeps_pairs(old matching.pairs, matching.pairs)
 
-  everything = List.filled_by(@search.twins.old.story.passages.size, place => Place(place))
+  everything = List.filled_by(@search.drafts.old.passages.size, place => Place(place))
   loop {
     ready = everything.filter(place => waiting.get(place)?.still_block(matching.pairs) != true)
     var added = @pair_round(edit matching, edit waiting, ready, standards)
@@ -318,8 +312,8 @@ fn Run.judge(self, pairs: Pairs, place: Place, standard: Standard) -> Verdict {
     likeness: best.likeness,
     link_weight: best.link_weight,
     has_same_way_in: has_same_way_in(@search.links, pairs, pair),
-    has_same_text: @search.twins.old.story.passages[pair.old].text
-      == @search.twins.new.story.passages[pair.new].text,
+    has_same_text: @search.drafts.old.passages[pair.old].text
+      == @search.drafts.new.passages[pair.new].text,
   }
 
   if not evidence.meets(standard) or not @may_pair(pairs, pair) {
@@ -335,8 +329,8 @@ fn Run.judge(self, pairs: Pairs, place: Place, standard: Standard) -> Verdict {
 fn Run.may_pair(self, pairs: Pairs, pair: Both<Place>) -> Bool {
   @scope.has(pair)
     and @named.rival(pair) is none
-    and not @withdrawn.has((pair.old, pair.new))
-    and is_told_apart(@search.twins, @search.links, pairs, pair)
+    and not @withdrawn.has(pair)
+    and @search.singles_out(pairs, pair)
 }
 
 // The unpaired passage of the other draft that's the most like this one, with any that come close.

@@ -33,6 +33,11 @@ pub fn Pairs.has_all(self, others: Pairs) -> Bool {
   others.forward.all((from, to) => @forward.get(from) == to)
 }
 
+// The pairs in the order that they were added.
+pub fn Pairs.list(self) -> List<Both<Place>> {
+  @forward.map((from, to) => Both { old: from, new: to })
+}
+
 // One of these pairs that gives a passage of `pair` another partner.
 pub fn Pairs.rival(self, pair: Both<Place>) -> Both<Place>? {
   if @has(pair) { return none }

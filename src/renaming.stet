@@ -18,9 +18,7 @@ pub fn misleading_pair(
   if is_harmless { return none }
 
   // Even a pair that no path leads to can mislead the search about its neighbors.
-  suspects = named.forward
-    .map((from, to) => Both { old: from, new: to })
-    .filter(pair => not renames.has(pair))
+  suspects = named.list().filter(pair => not renames.has(pair))
   suspects.first_where(pair => renames.rival(pair) is not none) else suspects.first()
 }
 
