@@ -122,15 +122,3 @@ fn with_pairs(pairs: Pairs, added: [Both<Place>]) -> Pairs {
 
   all
 }
-
-// Only a new pair among its neighbors can help a named pair, so it has no blockers to wait for.
-fn Run.judge_named(self, pairs: Pairs, place: Place) -> Verdict {
-  partner = @named.partner(:old, place) else return :blocked(Blockers {})
-  if not @may_pair(pairs, Both { old: place, new: partner }) { return :blocked(Blockers {}) }
-
-  :matched(Match {
-    place: partner,
-    likeness: @search.wording.likenesses(:old, place)[partner],
-    link_weight: shared_weights(@search.links, pairs, :old, place)[partner],
-  })
-}

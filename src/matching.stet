@@ -94,22 +94,37 @@ fn pair_unchanged(twins: Both<Twins>) -> Pairs {
   pairs
 }
 
-type Standard =
-  | some_wording
-  | links_alone
-  | despite_copies  // The same choice leads to both, and copies that share no link are passed over.
-  | by_hand         // The author named the pair, and links single it out.
-
 data Evidence { likeness: Percent, link_weight: Int, has_same_way_in: Bool, has_same_text: Bool }
 
-// A neighbor on each side isn't enough, or a new branch would be paired with the one it replaced.
-fn Evidence.meets(self, standard: Standard) -> Bool {
-  if standard is :despite_copies { return @has_same_way_in }
-  if @likeness >= 50 or (@likeness >= 25 and @link_weight > 0) { return true }
-  if standard is :some_wording { return false }
+fn by_wording(evidence: Evidence) -> Bool {
+  evidence.likeness >= 50 or (evidence.likeness >= 25 and evidence.link_weight > 0)
+}
 
-  // A text without words has no likeness, even to itself.
-  (@has_same_text and @link_weight > 0) or @has_same_way_in or @link_weight >= 3 * whole_link
+fn by_way_in(evidence: Evidence) -> Bool { evidence.has_same_way_in }
+
+// A neighbor on each side isn't enough, or a new branch would be paired with the one it replaced.
+// One will do for the same text, which has no likeness even to itself if it has no words.
+fn by_wording_or_links(evidence: Evidence) -> Bool {
+  by_wording(evidence)
+    or by_way_in(evidence)
+    or evidence.link_weight >= 3 * whole_link
+    or (evidence.has_same_text and evidence.link_weight > 0)
+}
+
+// What it takes to pair two passages that are each other's best match, and whether copies that
+// share no link with them are left out of that contest.
+table Standard   | is_met: fn(Evidence) -> Bool | passes_over_copies: Bool {
+  some_wording   | by_wording                   | false
+  links_alone    | by_wording_or_links          | false
+  despite_copies | by_way_in                    | true
+}
+
+// What a stage of a run may pair. `Run.pair_in_stages` has their order.
+table Stage   | standards: [Standard]           | makes_named_pairs: Bool {
+  wording     | [:some_wording]                 | false
+  links       | [:links_alone]                  | false
+  copies      | [:links_alone, :despite_copies] | false
+  named_twins | [:links_alone, :despite_copies] | true
 }
 
 // The pairs that a search may make.
@@ -189,13 +204,7 @@ fn Search.run(self, settled: Pairs, named: Pairs, take scope: Scope = :all) -> M
   var run = Run { search: self, named, scope }
   loop {
     var matching = Matching { pairs: settled, named, likenesses: Map() }
-    run.pair_by_each_standard(edit matching)
-    var doubtful = @doubtful_twins(matching.pairs)
-    if doubtful.is_empty() and not matching.pairs.has_all(named) {
-      var waiting = Map<Place, Blockers>()
-      run.pair_all(edit matching, edit waiting, [:by_hand, :links_alone, :despite_copies])
-      doubtful = @doubtful_twins(matching.pairs)
-    }
+    doubtful = run.pair_in_stages(edit matching)
 
     // A named pair can't be withdrawn, and the links that count against it may go with the others.
     withdrawn = doubtful.filter(pair => not named.forward.has(pair.old))
@@ -217,36 +226,52 @@ fn Blockers.still_block(self, pairs: Pairs) -> Bool {
 
 type Verdict = matched(Match) | blocked(Blockers)
 
-// Each standard takes weaker evidence, so it waits until those before it have paired all they can.
-fn Run.pair_by_each_standard(self, edit matching: Matching) {
-  claim keeps_pairs(old matching.pairs, matching.pairs)
+// The old passages that are skipped for as long as they're blocked.
+type Waiting = Map<Place, Blockers>
 
-  var waiting = Map<Place, Blockers>()
-  @pair_all(edit matching, edit waiting, [:some_wording])
+// Each stage takes weaker evidence, so it waits until those before it have paired all they can.
+// Blockers only hold for the stage that found them, so a stage first frees any passage that it
+// might judge differently. Returns the pairs that are doubtful in the end.
+fn Run.pair_in_stages(self, edit matching: Matching) -> List<Both<Place>> {
+  claim keeps_pairs(old matching.pairs, matching.pairs)
+  claim if result.is_empty() {
+    are_twins_told_apart(@search.drafts.old, @search.drafts.new, matching.pairs)
+  }
+
+  var waiting = Waiting()
+  @pair_all(edit matching, edit waiting, :wording)
+
+  // Any passage may have been blocked just because its wording was too little.
   waiting.clear()
-  @pair_all(edit matching, edit waiting, [:links_alone])
+  @pair_all(edit matching, edit waiting, :links)
+
+  // Passing over copies takes the same way in, so a passage with no paired way in is still blocked.
   waiting.retain((place, _) => not has_paired_way_in(@search.links, matching.pairs, place))
-  @pair_all(edit matching, edit waiting, [:links_alone, :despite_copies])
+  @pair_all(edit matching, edit waiting, :copies)
+
+  // A named twin mustn't rest on a pair that's about to be withdrawn.
+  doubtful = @search.doubtful_twins(matching.pairs)
+  if not doubtful.is_empty() or matching.pairs.has_all(@named) { return doubtful }
+
+  // The named passages have no blockers that could free them, so all are tried afresh.
+  waiting.clear()
+  @pair_all(edit matching, edit waiting, :named_twins)
+  @search.doubtful_twins(matching.pairs)
 }
 
 // A new pair mostly helps its neighbors, so they're tried next. It also takes a rival away from
 // other passages, so when the spreading stops, those that have lost a blocker are tried again.
-fn Run.pair_all(
-  self,
-  edit matching: Matching,
-  edit waiting: Map<Place, Blockers>,
-  standards: [Standard],
-) {
+fn Run.pair_all(self, edit matching: Matching, edit waiting: Waiting, stage: Stage) {
   claim keeps_pairs(old matching.pairs, matching.pairs)
 
   everything = List.filled_by(@search.drafts.old.passages.size, place => Place(place))
   loop {
     ready = everything.filter(place => waiting.get(place)?.still_block(matching.pairs) != true)
-    var added = @pair_round(edit matching, edit waiting, ready, standards)
+    var added = @pair_round(edit matching, edit waiting, ready, stage)
     if added.is_empty() { return }
     while not added.is_empty() {
       neighbors = Set.of(added.flat_map(place => @search.links.old.neighbors(place)))
-      added = @pair_round(edit matching, edit waiting, neighbors.keys(), standards)
+      added = @pair_round(edit matching, edit waiting, neighbors.keys(), stage)
     }
   }
 }
@@ -256,16 +281,16 @@ fn Run.pair_all(
 fn Run.pair_round(
   self,
   edit matching: Matching,
-  edit waiting: Map<Place, Blockers>,
+  edit waiting: Waiting,
   places: [Place],
-  standards: [Standard],
+  stage: Stage,
 ) -> List<Place> {
   claim keeps_pairs(old matching.pairs, matching.pairs)
 
   var found = List<(Place, Match)>()
   for place in places {
     if matching.pairs.partner(:old, place) is not none { continue }
-    match @judge_by_any(matching.pairs, place, standards) {
+    match @judge(matching.pairs, place, stage) {
       :matched(best) => found.push((place, best))
       :blocked(blockers) => waiting[place] = blockers
     }
@@ -279,10 +304,14 @@ fn Run.pair_round(
   found.map(((place, _)) => place)
 }
 
-fn Run.judge_by_any(self, pairs: Pairs, place: Place, standards: [Standard]) -> Verdict {
+fn Run.judge(self, pairs: Pairs, place: Place, stage: Stage) -> Verdict {
+  if @named.partner(:old, place) is some(partner) {
+    return @judge_named(pairs, Both { old: place, new: partner }, stage)
+  }
+
   var all = Blockers {}
-  for standard in standards {
-    match @judge(pairs, place, standard) {
+  for standard in stage.standards {
+    match @judge_by(pairs, place, standard) {
       :matched(best) => return :matched(best)
       :blocked(blockers) => all = Blockers {
         old: all.old + blockers.old,
@@ -294,11 +323,20 @@ fn Run.judge_by_any(self, pairs: Pairs, place: Place, standards: [Standard]) -> 
   :blocked(all)
 }
 
-// Whether this unpaired old passage and its best match are clearly each other's.
-fn Run.judge(self, pairs: Pairs, place: Place, standard: Standard) -> Verdict {
-  if standard is :by_hand { return @judge_named(pairs, place) }
-  if @named.forward.has(place) { return :blocked(Blockers {}) }
+// A named pair has no standard to meet. Only a new pair among its neighbors can help links to
+// single it out, so it has no blockers to wait for.
+fn Run.judge_named(self, pairs: Pairs, pair: Both<Place>, stage: Stage) -> Verdict {
+  if not stage.makes_named_pairs or not @may_pair(pairs, pair) { return :blocked(Blockers {}) }
 
+  :matched(Match {
+    place: pair.new,
+    likeness: @search.wording.likenesses(:old, pair.old)[pair.new],
+    link_weight: shared_weights(@search.links, pairs, :old, pair.old)[pair.new],
+  })
+}
+
+// Whether this unpaired old passage and its best match are clearly each other's.
+fn Run.judge_by(self, pairs: Pairs, place: Place, standard: Standard) -> Verdict {
   // Any two in a tie will do as blockers, so this has no say in the pairing. Always taking the
   // first would have thousands wait for the same ones, and all be tried again each time.
   var rng = random.stream(place, pairs.forward.size)
@@ -316,7 +354,7 @@ fn Run.judge(self, pairs: Pairs, place: Place, standard: Standard) -> Verdict {
       == @search.drafts.new.passages[pair.new].text,
   }
 
-  if not evidence.meets(standard) or not @may_pair(pairs, pair) {
+  if not standard.is_met(evidence) or not @may_pair(pairs, pair) {
     return :blocked(Blockers { new: [pair.new] })
   }
 
@@ -348,7 +386,7 @@ fn Search.best_matches(
     if score > 0 and pairs.partner(side.other(), other) is none { score } else { 0 }
   })
 
-  if standard is :despite_copies {
+  if standard.passes_over_copies {
     ours = @recurrences.on(side)[place]
     for other, theirs in @recurrences.on(side.other()) {
       if weights[other] == 0 and is_passed_over(ours, theirs) { scores[other] = 0 }

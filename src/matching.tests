@@ -44,7 +44,7 @@ expect leaders([0]).is_empty()
 // The first standard that this much evidence meets.
 fn first_met(likeness: Percent, link_weight: Int) -> Standard? {
   evidence = Evidence { likeness, link_weight, has_same_way_in: false, has_same_text: false }
-  Standard.all.first_where(standard => evidence.meets(standard))
+  Standard.all.first_where(standard => standard.is_met(evidence))
 }
 
 test first_met {
