@@ -7,7 +7,7 @@ fn bridged(old_source: Str, new_source: Str, path: List<Text>) -> Update {
   revision = Revision(drafts_of(old_source, new_source))
   for place, passage in revision.drafts.old.passages {
     expect revision.new_place(place)
-      == revision.drafts.new.passages.find_where(other => other.text == passage.text)
+      == revision.drafts.new.passages.find_where(other => other.prose.key == passage.prose.key)
   }
 
   steps = Save { reader: "ann", path }.route(revision.drafts.old).steps

@@ -1,5 +1,5 @@
 import random { Rng }
-import ./helpers { drafts_of, pairs_of }
+import ./helpers { drafts_of, pairs_of, passage_of }
 
 // Pairs two lists of choices. B and C are in both drafts, and Other is a different passage in each.
 fn paired(old_choices: Str, new_choices: Str) -> Text {
@@ -125,8 +125,8 @@ test "random choices are matched as a plain model matches them" (seed: u64) {
   var rng = random.new(seed)
   pairs = pairs_of([(0, 1), (1, 0)])
   choices = Both { old: random_choices(edit rng), new: random_choices(edit rng) }
-  earlier = Passage { name: "A", text: "", prose: "", choices: choices.old }
-  later = Passage { name: "A", text: "", prose: "", choices: choices.new }
+  earlier = passage_of("A", "", choices.old)
+  later = passage_of("A", "", choices.new)
   expect pair_choices(Both { old: earlier, new: later }, pairs) == model_labels(choices)
 }
 
@@ -154,11 +154,8 @@ test "a label is matched by its wording exactly when it says the same" (seed: u6
   }
 
   // No passages are paired, so only the labels can match.
-  passages = [said, now_said].map(label_parts => Passage {
-    name: "A",
-    text: "",
-    prose: "",
-    choices: [Choice { label: random_label(edit rng, label_parts), target: 0 }],
+  passages = [said, now_said].map(label_parts => {
+    passage_of("A", "", [Choice { label: random_label(edit rng, label_parts), target: 0 }])
   })
 
   labels = pair_choices(Both { old: passages[0], new: passages[1] }, Pairs())

@@ -4,7 +4,7 @@
 //     The gate stands open.
 //     [[Take the lamp -> Hall]] needs key; unless hurt; sets lamp, warm
 import unicode
-import ./story { Choice, Passage, Place, Story }
+import ./story { Choice, Passage, Place, Prose, Story }
 
 pub table Problem | message: Str {
   no_passages     | "there are no passages"
@@ -24,16 +24,24 @@ pub fn parse(source: Str) -> Story {
   with_lf_ends = composed.replace("\r\n", "\n").replace("\r", "\n")
   lines = with_lf_ends.lines().map(line => unicode.trim(without_byte_order_marks(line)))
   places = find_places(lines)
-  var passages = List<Passage>()
+  var sections = List<Section>()
   for index, line in lines {
-    add_line(edit passages, line, places) catch problem {
+    add_line(edit sections, line, places) catch problem {
       fail Error { line_number: index + 1, problem }
     }
   }
 
-  if passages.is_empty() { fail Error { line_number: 1, problem: :no_passages } }
-  for edit passage in passages { passage.set_prose(passage.prose) }
+  if sections.is_empty() { fail Error { line_number: 1, problem: :no_passages } }
+  var passages = List<Passage>()
+  for section in take sections { passages.push(section.into_passage()) }
   Story { passages }
+}
+
+// A heading, and what has been read below it so far.
+data Section { name: Text, written: Text = "", choices: List<Choice> = [] }
+
+fn Section.into_passage(take self) -> Passage {
+  Passage { name: @name, prose: Prose(@written), choices: @choices }
 }
 
 // A draft may be joined from files that each begin with a mark, and an empty one is only its mark.
@@ -57,22 +65,22 @@ fn find_places(lines: [Str]) -> Map<Text, Place> {
   places
 }
 
-fn add_line(edit passages: List<Passage>, line: Str, places: Map<Text, Place>) {
+fn add_line(edit sections: List<Section>, line: Str, places: Map<Text, Place>) {
   if line.is_empty() { return }
   if heading_name(line) is some(name) {
     if name.is_empty() { fail Problem.no_name }
-    if places.get(name) != passages.size { fail Problem.repeated_name }
-    passages.push(Passage { name, text: "", prose: "" })
+    if places.get(name) != sections.size { fail Problem.repeated_name }
+    sections.push(Section { name })
     return
   }
 
-  edit passage = passages.last() else fail Problem.outside_passage
+  edit section = sections.last() else fail Problem.outside_passage
   if line.contains("[[") {
     choice = parse_choice(line, places)
-    if passage.choice(choice.label) is not none { fail Problem.repeated_label }
-    passage.choices.push(choice)
+    if section.choices.any(other => other.label == choice.label) { fail Problem.repeated_label }
+    section.choices.push(choice)
   } else {
-    passage.prose.add("{line}\n")
+    section.written.add("{line}\n")
   }
 }
 

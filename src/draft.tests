@@ -21,21 +21,19 @@ test "a draft has passages, choices and flags" {
     sets: ["lamp", "warm"],
   }
 
-  expect parse(sample).passages == [
-    Passage {
-      name: "Gate",
-      text: "Thegatestandsopen.Nobodyishere.",
-      prose: "The gate stands open. Nobody is here.",
-      choices: [lamp, Choice { label: "Gate", target: 0 }],
-    },
-    Passage { name: "Great Hall", text: "", prose: "" },
-  ]
+  passages = parse(sample).passages
+  expect passages.map(passage => passage.name) == ["Gate", "Great Hall"]
+  expect passages.map(passage => passage.prose.key) == ["Thegatestandsopen.Nobodyishere.", ""]
+  expect passages.map(passage => passage.prose.spaced)
+    == ["The gate stands open. Nobody is here.", ""]
+  expect passages[0].choices == [lamp, Choice { label: "Gate", target: 0 }]
+  expect passages[1].choices.is_empty()
 }
 
 test "an editor's line endings, byte-order mark and way of writing accents don't matter" {
   expect parse("\u{feff}" + sample.replace("\n", "\r\n")) == parse(sample)
   expect parse(":: A\ncafe\u{301}") == parse(":: A\ncaf\u{e9}")
-  expect parse(":: A\ncafe\n\u{301}").passages[0].text == "caf\u{e9}"
+  expect parse(":: A\ncafe\n\u{301}").passages[0].prose.key == "caf\u{e9}"
 }
 
 test "a name, a label or a flag is the same however its accents are encoded" {

@@ -1,14 +1,14 @@
 // Tests on random stories, in which few texts, labels and flags make twins and ties common.
 import random { Rng }
 import ./draft
-import ./helpers { pairs_of }
+import ./helpers { pairs_of, passage_of }
 import ./links { Links, has_same_way_in, shared_weights }
 import ./pairs { Both, Pairs, Side }
 import ./readers
 import ./report
 import ./revision { Revision }
 import ./saves { Save, Step }
-import ./story { Choice, Passage, Story }
+import ./story { Choice, Passage, Prose, Story }
 import ./wording { Wording }
 
 const texts: List<Text> = [
@@ -30,12 +30,6 @@ fn random_flags(edit rng: Rng, one_in: Int) -> List<Text> {
   }
 
   flags
-}
-
-fn passage_of(name: Str, prose: Str, take choices: List<Choice> = []) -> Passage {
-  var passage = Passage { name, text: "", prose: "", choices }
-  passage.set_prose(prose)
-  passage
 }
 
 fn random_passage(edit rng: Rng, name: Str, story_size: Int) -> Passage {
@@ -310,10 +304,12 @@ test "links weigh what a plain model says, from either side" (seed: u64) {
   }
 }
 
-fn written(story: Story) -> Text {
+fn written(story: Story) -> Text { written_with(story, prose => prose.spaced) }
+
+fn written_with(story: Story, write_prose: fn(Prose) -> Text) -> Text {
   var source = ""
   for passage in story.passages {
-    source.add(":: {passage.name}\n{passage.prose}\n")
+    source.add(":: {passage.name}\n{write_prose(passage.prose)}\n")
     for choice in passage.choices {
       source.add("[[{choice.label} -> {story.passages[choice.target].name}]]")
       for (keyword, flags) in [
@@ -382,21 +378,19 @@ test "a draft reads the same however its lines were saved, and so do its errors"
 // The story as it's read once these texts have had their spacing taken out, and put in elsewhere.
 fn respaced(edit rng: Rng, story: Story, chosen: [Text]) -> Story {
   gaps = ["", "", "", "", " ", "\n", "\n\n", "\t", "\u{3000}"]
-  var passages = copy story.passages
-  for edit passage in passages {
-    if not chosen.has(passage.text) { continue }
-    letters = passage.text.char_list()
-    passage.prose = letters.map(letter => "{letter}{gaps[rng.below(gaps.size)]}").join("")
-  }
+  source = written_with(story, prose => {
+    if not chosen.has(prose.key) { return prose.spaced }
+    prose.key.char_list().map(letter => "{letter}{gaps[rng.below(gaps.size)]}").join("")
+  })
 
-  draft.parse(written(Story { passages }))
+  draft.parse(source)
 }
 
 test "respacing the texts that a revision kept changes nothing in its report" (seed: u64) {
   var rng = random.new(seed)
   story = random_story(edit rng)
   new_story = revised(edit rng, story)
-  kept = story.passages.map(passage => passage.text)
+  kept = story.passages.map(passage => passage.prose.key)
   expect report.text(Revision(Both { old: story, new: respaced(edit rng, new_story, kept) }), [])
     == report.text(Revision(Both { old: story, new: new_story }), [])
 }
@@ -406,7 +400,7 @@ test "however each draft is spaced, renaming and reordering costs no reader a ch
   story = random_story(edit rng)
   shuffle = shuffled(edit rng, story)
   walk = random_walk(edit rng, story)
-  all_texts = story.passages.map(passage => passage.text)
+  all_texts = story.passages.map(passage => passage.prose.key)
   revision = Revision(Both {
     old: respaced(edit rng, story, all_texts),
     new: respaced(edit rng, shuffle.story, all_texts),
@@ -419,7 +413,7 @@ test "however each draft is spaced, renaming and reordering costs no reader a ch
 
 // A plain model of likeness, for the texts above.
 fn words_of(passage: Passage) -> List<Text> {
-  passage.prose.lower_ascii().trim_chars(ascii_set(".!")).words().map(word => Text(word))
+  passage.prose.spaced.lower_ascii().trim_chars(ascii_set(".!")).words().map(word => Text(word))
 }
 
 fn model_rarity(drafts: Both<Story>, word: Text) -> Int {
@@ -455,7 +449,7 @@ test "likeness is what a plain model says, from either side" (seed: u64) {
 fn model_has_evidence(drafts: Both<Story>, known: Pairs, from: Int, to: Int) -> Bool {
   likeness = model_likeness(drafts, from, to)
   weight = model_weight(drafts, known, from, to)
-  has_same_text = drafts.old.passages[from].text == drafts.new.passages[to].text
+  has_same_text = drafts.old.passages[from].prose.key == drafts.new.passages[to].prose.key
   likeness >= 50
     or (weight > 0 and (likeness >= 25 or has_same_text))
     or weight >= 6
@@ -469,9 +463,9 @@ fn with_decoy(edit rng: Rng, shape: Story) -> Both<Story> {
   decoy = rng.below(size)
   var earlier = copy shape.passages, later = copy shape.passages
   for place in 0..size {
-    earlier[place].set_prose("room{place} old")
-    later[place].set_prose(match rng.below(4) {
-      0 => earlier[place].prose
+    earlier[place].prose = Prose("room{place} old")
+    later[place].prose = Prose(match rng.below(4) {
+      0 => earlier[place].prose.spaced
       1 => "other{place}"
       else => "room{place} new"
     })
@@ -531,7 +525,9 @@ fn model_is_singled_out(drafts: Both<Story>, known: Pairs, from: Int, to: Int) -
 fn twins_of(story: Story, place: Int) -> List<Int> {
   List
     .filled_by(story.passages.size, other => other)
-    .filter(other => other != place and story.passages[other].text == story.passages[place].text)
+    .filter(
+      other => other != place and story.passages[other].prose.key == story.passages[place].prose.key
+    )
 }
 
 // An opening that leads into two copies of the story, so that every other passage has a twin.
@@ -638,10 +634,10 @@ fn add_ending(edit passages: List<Passage>, from: Int, prose: Str) {
 fn continued(edit rng: Rng, story: Story) -> Story {
   var passages = copy story.passages
   for place, passage in story.passages {
-    if not endings.has(passage.prose) or rng.below(3) == 0 { continue }
-    passages[place].set_prose("chapter{place}")
-    fewest = if holder_count(story, passage.text) > 1 { 1 } else { 2 }
-    for _ in 0..fewest + rng.below(2) { add_ending(edit passages, place, passage.prose) }
+    if not endings.has(passage.prose.spaced) or rng.below(3) == 0 { continue }
+    passages[place].prose = Prose("chapter{place}")
+    fewest = if holder_count(story, passage.prose.key) > 1 { 1 } else { 2 }
+    for _ in 0..fewest + rng.below(2) { add_ending(edit passages, place, passage.prose.spaced) }
   }
 
   Story { passages }
@@ -662,12 +658,12 @@ test "continuing endings that recur, or taking that back, moves no passage" (see
 }
 
 fn holder_count(story: Story, text: Str) -> Int {
-  story.passages.count(passage => passage.text == text)
+  story.passages.count(passage => passage.prose.key == text)
 }
 
 // Whether the ticket forbids the pair, since it takes an unchanged passage from its partner.
 fn parts_unchanged(drafts: Both<Story>, from: Int, to: Int) -> Bool {
-  both = [drafts.old.passages[from].text, drafts.new.passages[to].text]
+  both = [drafts.old.passages[from].prose.key, drafts.new.passages[to].prose.key]
   both[0] != both[1]
     and both.any(
       text => text != ""
@@ -692,10 +688,10 @@ test "named pairs are all used and reported in any order, or refused for a true 
       (from, to) = (bad.pair.old, bad.pair.new)
       expect match bad.conflict {
         :unchanged(_) => parts_unchanged(drafts, from, to)
-        :not_told_apart => holder_count(drafts.old, drafts.old.passages[from].text) > 1
-          or holder_count(drafts.new, drafts.new.passages[to].text) > 1
-        :only_renamed => drafts.old.passages.map(passage => passage.text).sorted()
-          == drafts.new.passages.map(passage => passage.text).sorted()
+        :not_told_apart => holder_count(drafts.old, drafts.old.passages[from].prose.key) > 1
+          or holder_count(drafts.new, drafts.new.passages[to].prose.key) > 1
+        :only_renamed => drafts.old.passages.map(passage => passage.prose.key).sorted()
+          == drafts.new.passages.map(passage => passage.prose.key).sorted()
       }
 
       continue
@@ -756,7 +752,8 @@ test "all that the report says of unpaired passages is true" (seed: u64) {
       expect text.contains(line) == (revision.matching.pairs.partner(side, place) is none)
       if text.contains("{line}: its text recurs") {
         expect Side.all.any(
-          holder => drafts.on(holder).passages.count(other => other.text == passage.text) > 1
+          holder => drafts.on(holder).passages.count(other => other.prose.key == passage.prose.key)
+            > 1
         )
       }
     }
@@ -779,7 +776,7 @@ fn with_additions(edit rng: Rng, story: Story, sign: Str) -> Story {
   for _ in 0..rng.below(7) {
     (at, end) = (rng.below(passages.size), passages.size)
     var added = random_passage(edit rng, "{sign}{end}", end + 1)
-    added.set_prose(added.name)
+    added.prose = Prose(added.name)
     match rng.below(6) {
       0 => {
         // The old opening moves to the end.
@@ -816,7 +813,7 @@ fn with_additions(edit rng: Rng, story: Story, sign: Str) -> Story {
 fn drafts_to_bridge(edit rng: Rng) -> Both<Story> {
   var passages = random_story(edit rng).passages
   for edit passage in passages {
-    passage.set_prose(passage.name)
+    passage.prose = Prose(passage.name)
     if rng.below(2) == 0 { passage.choices.truncate(1) }
   }
 

@@ -1,7 +1,7 @@
-// Short ways to write down drafts and pairs, for the tests of every module.
+// Short ways to write down drafts, passages and pairs, for the tests of every module.
 import ./draft
 import ./pairs { Both, Pairs }
-import ./story { Place, Story }
+import ./story { Choice, Passage, Place, Prose, Story }
 
 // So that a passage fits on one line of a test, " / " also breaks a line.
 pub fn with_line_breaks(source: Str) -> Text { source.replace(" / ", "\n") }
@@ -11,6 +11,10 @@ pub fn drafts_of(old_source: Str, new_source: Str) -> Both<Story> {
     old: draft.parse(with_line_breaks(old_source)),
     new: draft.parse(with_line_breaks(new_source)),
   }
+}
+
+pub fn passage_of(name: Str, written: Str, take choices: List<Choice> = []) -> Passage {
+  Passage { name, prose: Prose(written), choices }
 }
 
 pub fn pairs_of(places: [(Place, Place)]) -> Pairs {

@@ -85,9 +85,9 @@ fn pair_unchanged(twins: Both<Twins>) -> Pairs {
       }
     }
 
-    if passage.text.is_empty() { continue }  // Having no words is no evidence.
-    from = twins.old.only_holder(passage.text) else continue
-    to = twins.new.only_holder(passage.text) else continue
+    if passage.prose.key.is_empty() { continue }  // Having no words is no evidence.
+    from = twins.old.only_holder(passage.prose.key) else continue
+    to = twins.new.only_holder(passage.prose.key) else continue
     pairs.add(Both { old: from, new: to })
   }
 
@@ -350,8 +350,8 @@ fn Run.judge_by(self, pairs: Pairs, place: Place, standard: Standard) -> Verdict
     likeness: best.likeness,
     link_weight: best.link_weight,
     has_same_way_in: has_same_way_in(@search.links, pairs, pair),
-    has_same_text: @search.drafts.old.passages[pair.old].text
-      == @search.drafts.new.passages[pair.new].text,
+    has_same_text: @search.drafts.old.passages[pair.old].prose.key
+      == @search.drafts.new.passages[pair.new].prose.key,
   }
 
   if not standard.is_met(evidence) or not @may_pair(pairs, pair) {

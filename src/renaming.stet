@@ -35,7 +35,10 @@ fn find_renames(drafts: Both<Story>) -> Pairs? {
 
     earlier = drafts.old.passages[pair.old]
     later = drafts.new.passages[pair.new]
-    if earlier.text != later.text or earlier.choices.size != later.choices.size { return none }
+    if earlier.prose.key != later.prose.key or earlier.choices.size != later.choices.size {
+      return none
+    }
+
     for choice in earlier.choices {
       counterpart = try later.choice(choice.label)
       if not has_same_flags(choice, counterpart) { return none }
@@ -53,5 +56,5 @@ fn has_same_flags(first: Choice, second: Choice) -> Bool {
 }
 
 fn sorted_texts(story: Story) -> List<Str> {
-  story.passages.map(passage => passage.text[..]).sorted()
+  story.passages.map(passage => passage.prose.key[..]).sorted()
 }

@@ -46,7 +46,7 @@ fn pair_lines(revision: Revision, place: Place, partner: Place) -> List<Text> {
     changes.push("is paired with {quoted(later.name)} by hand")
   } else {
     if earlier.name != later.name { changes.push("is now {quoted(later.name)}") }
-    if earlier.text != later.text {
+    if earlier.prose.key != later.prose.key {
       likeness = revision.matching.likenesses.get(place) else panic("a rewrite takes a search")
       changes.push("was rewritten ({likeness}% alike)")
     }
@@ -74,7 +74,7 @@ fn unpaired_lines(revision: Revision, side: Side) -> List<Text> {
   for place, passage in story.passages {
     if revision.matching.pairs.partner(side, place) is not none { continue }
     var line = "  {quoted(passage.name)} in the {side.name} draft is unpaired"
-    (here, there) = (ours.holder_count(passage.text), others.holder_count(passage.text))
+    (here, there) = (ours.holder_count(passage.prose.key), others.holder_count(passage.prose.key))
     if there > 0 and max(here, there) > 1 {
       line += ": its text recurs, and its links don't single it out"
     }

@@ -15,18 +15,20 @@ pub data Choice {
   sets: List<Text> = [],
 }
 
-pub data Passage {
-  name: Text,
-  text: Text,   // without its spacing, so that identical texts are equal however they're wrapped
-  prose: Text,  // the same with a space between its words, which only likeness needs
-  choices: List<Choice> = [],
+// A passage's text, in the two forms that it's compared in. Only `new` makes one, so they agree.
+pub type Prose {
+  pub readonly spaced: Text,  // its words with one space between them, from which likeness is found
+  // with no spacing at all: two texts are identical if their keys are equal
+  pub readonly key: Text,
 }
 
-pub fn Passage.set_prose(edit self, written: Str) {
+pub fn Prose.new(written: Str) -> Prose {
   words = unicode.words(written)
-  @text = unicode.nfc(words.join(""))  // A line may have broken before an accent.
-  @prose = words.join(" ")
+  key = unicode.nfc(words.join(""))  // A line may have broken before an accent.
+  Prose { spaced: words.join(" "), key }
 }
+
+pub data Passage { name: Text, prose: Prose, choices: List<Choice> = [] }
 
 pub data Story { passages: List<Passage> } where is_well_formed(passages)
 

@@ -1,69 +1,70 @@
-// Twins are passages of one draft that have identical text.
+// Twins are passages of one draft that have identical text. A text is known here by its
+// `Prose.key`.
 import ./links { Links, favored_instead, has_telling_link, shared_weights, shares_more }
 import ./pairs { Both, Pairs, Side }
 import ./story { Place, Story }
 
-pub type Twins { pub readonly story: read Story, by_text: Map<Text, List<Place>> }
+pub type Twins { pub readonly story: read Story, by_key: Map<Text, List<Place>> }
   claim every place, passage in @story.passages {
-    @by_text.get(passage.text) is some(holders) and holders.has(place)
+    @by_key.get(passage.prose.key) is some(holders) and holders.has(place)
   }
-  claim every text, holders in @by_text { lists_each_once(@story, text, holders) }
+  claim every key, holders in @by_key { lists_each_once(@story, key, holders) }
 
-spec fn lists_each_once(story: Story, text: Str, holders: [Place]) -> Bool {
+spec fn lists_each_once(story: Story, key: Str, holders: [Place]) -> Bool {
   every index, place in holders {
-    story.passages.get(place)?.text == text and (index == 0 or holders[index - 1] < place)
+    story.passages.get(place)?.prose.key == key and (index == 0 or holders[index - 1] < place)
   }
 }
 
 pub fn Twins.new(story: Story) -> Twins {
   claim identical(result.story, story)
 
-  var by_text = Map<Text, List<Place>>()
+  var by_key = Map<Text, List<Place>>()
   for place, passage in story.passages {
     invariant every done in 0..place {
-      by_text.get(story.passages[done].text) is some(holders) and holders.has(done)
+      by_key.get(story.passages[done].prose.key) is some(holders) and holders.has(done)
     }
 
-    invariant every text, holders in by_text {
-      lists_each_once(story, text, holders) and every holder in holders { holder < place }
+    invariant every key, holders in by_key {
+      lists_each_once(story, key, holders) and every holder in holders { holder < place }
     }
 
-    by_text.get_or_insert(passage.text, []).push(place)
+    by_key.get_or_insert(passage.prose.key, []).push(place)
   }
 
-  Twins { story, by_text }
+  Twins { story, by_key }
 }
 
-pub fn Twins.holder_count(self, text: Str) -> Int { @by_text.get(text)?.size else 0 }
+pub fn Twins.holder_count(self, key: Str) -> Int { @by_key.get(key)?.size else 0 }
 
 // Whether a passage's text recurs in its own draft, or else in the other.
 pub type Recurrence = has_twin | in_other_draft | nowhere
 
 pub fn Twins.recurrences(self, others: Twins) -> List<Recurrence> {
   @story.passages.map(passage => {
-    if @holder_count(passage.text) > 1 { return Recurrence.has_twin }
-    if others.holder_count(passage.text) > 1 { :in_other_draft } else { :nowhere }
+    if @holder_count(passage.prose.key) > 1 { return Recurrence.has_twin }
+    if others.holder_count(passage.prose.key) > 1 { :in_other_draft } else { :nowhere }
   })
 }
 
 // Whether this passage has the text, and no other in its draft does.
-pub spec fn is_only_holder(story: Story, text: Str, place: Place) -> Bool {
+pub spec fn is_only_holder(story: Story, key: Str, place: Place) -> Bool {
   place < story.passages.size
-    and every other, passage in story.passages { (passage.text == text) == (other == place) }
+    and every other, passage in story.passages { (passage.prose.key == key) == (other == place) }
 }
 
 // Whether the two passages have the same text, which isn't empty and is nowhere else in either
 // draft.
 pub spec fn is_unchanged(old_draft: Story, new_draft: Story, from: Place, to: Place) -> Bool {
-  text = old_draft.passages.get(from)?.text else return false
-  text.size > 0 and is_only_holder(old_draft, text, from) and is_only_holder(new_draft, text, to)
+  key = old_draft.passages.get(from)?.prose.key else return false
+  key.size > 0 and is_only_holder(old_draft, key, from) and is_only_holder(new_draft, key, to)
 }
 
 // The passage with this text, if there's exactly one.
-pub fn Twins.only_holder(self, text: Str) -> Place? {
-  claim every place: Place { (result == place) == is_only_holder(@story, text, place) }
+pub fn Twins.only_holder(self, key: Str) -> Place? {
+  claim every place: Place { (result == place) == is_only_holder(@story, key, place) }
 
-  [place] = try @by_text.get(text) else return none
+  [place] = try @by_key.get(key) else return none
   place
 }
 
@@ -88,9 +89,9 @@ spec fn outlinks_its_twins(
   place: Place,
   partner: Place,
 ) -> Bool {
-  text = story.passages.get(place)?.text else return false
+  key = story.passages.get(place)?.prose.key else return false
   every twin, passage in story.passages {
-    if twin != place and passage.text == text {
+    if twin != place and passage.prose.key == key {
       shares_more(other_draft, story, pairs, side.other(), partner, place, twin)
         and has_telling_link(other_draft, story, pairs, side.other(), partner, place, twin)
     }
@@ -129,8 +130,8 @@ pub fn is_contested(
 ) -> Bool {
   Side.all.any(side => {
     passages = twins.on(side.other()).story.passages
-    text = passages[pair.on(side.other())].text
-    favored_instead(links, pairs, side, pair).any(other => passages[other].text == text)
+    key = passages[pair.on(side.other())].prose.key
+    favored_instead(links, pairs, side, pair).any(other => passages[other].prose.key == key)
   })
 }
 
@@ -147,11 +148,11 @@ fn Twins.stands_out(
   }
 
   claim if place < @story.passages.size
-      and is_only_holder(@story, @story.passages[place].text, place) {
+      and is_only_holder(@story, @story.passages[place].prose.key, place) {
     result
   }
 
-  holders = @by_text.get(@story.passages[place].text) else panic("every text is listed")
+  holders = @by_key.get(@story.passages[place].prose.key) else panic("every text is listed")
   if holders.size == 1 { return true }
   weights = shared_weights(links, pairs, side.other(), partner)
   holders.all(twin => twin == place or weights[twin] < weights[place])

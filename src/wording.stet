@@ -18,10 +18,10 @@ type Index {
 
 // Passages that are paired already are left out of the search, which spares most of the work.
 pub fn Wording.new(drafts: Both<Story>, settled: Pairs) -> Wording {
-  proses = prose_by_text(drafts)
+  spacings = spacings_by_key(drafts)
   var vocabulary = Map<Text, Word>()
-  old_words = number_words(drafts.old, proses, edit vocabulary)
-  new_words = number_words(drafts.new, proses, edit vocabulary)
+  old_words = number_words(drafts.old, spacings, edit vocabulary)
+  new_words = number_words(drafts.new, spacings, edit vocabulary)
 
   passage_count = max(old_words.size, new_words.size)
   old_uses = count_uses(old_words, vocabulary.size)
@@ -76,25 +76,25 @@ fn Index.new(take words: List<List<Word>>, weights: [Int], settled: Pairs, side:
 
 // Identical texts must have the same words, so one spacing stands for them all. It's from the old
 // draft if that has the text, so that rewrapping changes nothing, and order has no say in it.
-fn prose_by_text(drafts: Both<Story>) -> Map<Text, Text> {
-  var proses = Map<Text, Text>()
+fn spacings_by_key(drafts: Both<Story>) -> Map<Text, Text> {
+  var spacings = Map<Text, Text>()
   for side in [Side.new, Side.old] {
-    for passage in drafts.on(side).passages.sorted_by(passage => passage.prose[..]) {
-      proses[passage.text] = passage.prose
+    for passage in drafts.on(side).passages.sorted_by(passage => passage.prose.spaced[..]) {
+      spacings[passage.prose.key] = passage.prose.spaced
     }
   }
 
-  proses
+  spacings
 }
 
 fn number_words(
   story: Story,
-  proses: Map<Text, Text>,
+  spacings: Map<Text, Text>,
   edit vocabulary: Map<Text, Word>,
 ) -> List<List<Word>> {
   story.passages.map(passage => {
-    prose = proses.get(passage.text) else panic("every text is listed")
-    distinct_words(prose).map(word => {
+    spaced = spacings.get(passage.prose.key) else panic("every text is listed")
+    distinct_words(spaced).map(word => {
       next = vocabulary.size
       vocabulary.get_or_insert(word, next)
     })
