@@ -11,7 +11,7 @@ pub type Conflict =
 
 // Every refusal of a pair that goes against the drafts is here. Their order decides which pair the
 // author hears about. `unaided` is what's paired when none is named.
-fn pair_by_hand(search: Search, named: Pairs, unaided: Pairs) -> Matching {
+fn pair_by_hand(search: Search, named: Pairs, unaided: Pairs) -> Found {
   claim if succeeds {
     pairs_unchanged(search.drafts.old, search.drafts.new, result.pairs)
   }
@@ -20,9 +20,7 @@ fn pair_by_hand(search: Search, named: Pairs, unaided: Pairs) -> Matching {
     are_twins_told_apart(search.drafts.old, search.drafts.new, result.pairs)
   }
 
-  claim if succeeds {
-    identical(result.named, named) and keeps_pairs(named, result.pairs)
-  }
+  claim if succeeds { keeps_pairs(named, result.pairs) }
 
   // A text that appears exactly once in each draft is always paired.
   for pair in named.list() {
@@ -32,27 +30,27 @@ fn pair_by_hand(search: Search, named: Pairs, unaided: Pairs) -> Matching {
   }
 
   trial = Trial(search, named, unaided)
-  matching = trial.matching()
+  found = trial.preferred_run()
 
   // Links have to single out a named twin without its own help. If they never did, it wasn't made.
   for pair in named.list() {
-    is_refused = not matching.pairs.has(pair)
+    is_refused = not found.pairs.has(pair)
       or trial.pushes_out_pairs_against(pair)
-      or trial.needs_own_help(pair, matching.pairs)
+      or trial.needs_own_help(pair, found.pairs)
     if is_refused { fail BadPair { pair, conflict: :not_told_apart } }
   }
 
   // They still have to once all pairs are made.
-  if search.doubtful_twins(matching.pairs).first() is some(pair) {
+  if search.doubtful_twins(found.pairs).first() is some(pair) {
     fail BadPair { pair, conflict: :not_told_apart }
   }
 
   // Renaming and reordering passages never costs a reader their path.
-  if renaming.misleading_pair(search.drafts, named, unaided, matching.pairs) is some(pair) {
+  if renaming.misleading_pair(search.drafts, named, unaided, found.pairs) is some(pair) {
     fail BadPair { pair, conflict: :only_renamed }
   }
 
-  matching
+  found
 }
 
 // What the named pairs are judged by. A named twin is a named pair with a passage that has a twin.
@@ -64,7 +62,7 @@ type Trial {
 
   // The run in which named twins wait until links single them out, so that nothing that follows
   // from them can speak for them.
-  twins_last: Matching,
+  twins_last: Found,
 }
 
 fn Trial.new(search: Search, named: Pairs, unaided: Pairs) -> Trial {
@@ -73,7 +71,7 @@ fn Trial.new(search: Search, named: Pairs, unaided: Pairs) -> Trial {
 }
 
 // Making named twins first is better for their neighbors, so they only wait if they have to.
-fn Trial.matching(self) -> Matching {
+fn Trial.preferred_run(self) -> Found {
   if @settled.has_all(@named) { return @twins_last }  // None of them is a twin.
 
   twins_first = @search.run(with_pairs(@search.unchanged, @named.list()), @named)

@@ -24,12 +24,17 @@ const link_points = 15
 // link can settle a tie in wording.
 const clear_lead = 10
 
-// The pairs, and how alike the wording is in each pair that took a search, by its old passage.
+// How two drafts were paired, with what the report needs to explain it.
 pub data Matching {
   pairs: Pairs,
   named: Pairs,  // those of the pairs that the author made by hand
   likenesses: Map<Place, Percent>,
+  recurrences: Both<List<Recurrence>>,
 }
+
+// The pairs that a run made, and how alike the wording is in each that took a search, by its old
+// passage.
+data Found { pairs: Pairs, likenesses: Map<Place, Percent> = Map() }
 
 // A text that appears exactly once in each draft is always paired, unless it's empty.
 pub spec fn pairs_unchanged(old_draft: Story, new_draft: Story, pairs: Pairs) -> Bool {
@@ -60,13 +65,22 @@ pub fn pair_passages(drafts: Both<Story>, named: Pairs = Pairs()) -> Matching {
 
   search = Search(drafts)
   unaided = pair_unaided(search)
-  if unaided.pairs.has_all(named) { return Matching { ..unaided, named } }
+  found = if unaided.pairs.has_all(named) {
+    unaided
+  } else {
+    pair_by_hand(search, named, unaided.pairs)
+  }
 
-  pair_by_hand(search, named, unaided.pairs)
+  Matching {
+    pairs: found.pairs,
+    named,
+    likenesses: found.likenesses,
+    recurrences: search.recurrences,
+  }
 }
 
 // The pairs that are made when the author names none.
-fn pair_unaided(search: Search) -> Matching {
+fn pair_unaided(search: Search) -> Found {
   claim pairs_unchanged(search.drafts.old, search.drafts.new, result.pairs)
   claim are_twins_told_apart(search.drafts.old, search.drafts.new, result.pairs)
 
@@ -170,7 +184,7 @@ fn Search.new(drafts: Both<Story>) -> Search {
 }
 
 fn Search.has_twin(self, pair: Both<Place>) -> Bool {
-  Side.all.any(side => @recurrences.on(side)[pair.on(side)] is :has_twin)
+  Side.all.any(side => @recurrences.on(side)[pair.on(side)].has_twin())
 }
 
 // Whether the links to these pairs tell the passages of `pair` from any twins that they have.
@@ -195,20 +209,20 @@ type Run {
 
 // Adds all the pairs that it can to `settled`. A named pair that isn't settled waits until the
 // others are made, and links single it out.
-fn Search.run(self, settled: Pairs, named: Pairs, take scope: Scope = :all) -> Matching {
-  claim identical(result.named, named) and keeps_pairs(settled, result.pairs)
+fn Search.run(self, settled: Pairs, named: Pairs, take scope: Scope = :all) -> Found {
+  claim keeps_pairs(settled, result.pairs)
   claim if named.forward.is_empty() { are_twins_told_apart(@drafts.old, @drafts.new, result.pairs) }
 
   // A twin that stood out when it was paired may no longer, once more of its neighbors are known.
   // Other pairs may rest on it, and then on each other, so the search starts over without it.
   var run = Run { search: self, named, scope }
   loop {
-    var matching = Matching { pairs: settled, named, likenesses: Map() }
-    doubtful = run.pair_in_stages(edit matching)
+    var found = Found { pairs: settled }
+    doubtful = run.pair_in_stages(edit found)
 
     // A named pair can't be withdrawn, and the links that count against it may go with the others.
     withdrawn = doubtful.filter(pair => not named.forward.has(pair.old))
-    if withdrawn.is_empty() { return matching }
+    if withdrawn.is_empty() { return found }
     run.withdrawn.extend(withdrawn)
   }
 }
@@ -232,46 +246,46 @@ type Waiting = Map<Place, Blockers>
 // Each stage takes weaker evidence, so it waits until those before it have paired all they can.
 // Blockers only hold for the stage that found them, so a stage first frees any passage that it
 // might judge differently. Returns the pairs that are doubtful in the end.
-fn Run.pair_in_stages(self, edit matching: Matching) -> List<Both<Place>> {
-  claim keeps_pairs(old matching.pairs, matching.pairs)
+fn Run.pair_in_stages(self, edit found: Found) -> List<Both<Place>> {
+  claim keeps_pairs(old found.pairs, found.pairs)
   claim if result.is_empty() {
-    are_twins_told_apart(@search.drafts.old, @search.drafts.new, matching.pairs)
+    are_twins_told_apart(@search.drafts.old, @search.drafts.new, found.pairs)
   }
 
   var waiting = Waiting()
-  @pair_all(edit matching, edit waiting, :wording)
+  @pair_all(edit found, edit waiting, :wording)
 
   // Any passage may have been blocked just because its wording was too little.
   waiting.clear()
-  @pair_all(edit matching, edit waiting, :links)
+  @pair_all(edit found, edit waiting, :links)
 
   // Passing over copies takes the same way in, so a passage with no paired way in is still blocked.
-  waiting.retain((place, _) => not has_paired_way_in(@search.links, matching.pairs, place))
-  @pair_all(edit matching, edit waiting, :copies)
+  waiting.retain((place, _) => not has_paired_way_in(@search.links, found.pairs, place))
+  @pair_all(edit found, edit waiting, :copies)
 
   // A named twin mustn't rest on a pair that's about to be withdrawn.
-  doubtful = @search.doubtful_twins(matching.pairs)
-  if not doubtful.is_empty() or matching.pairs.has_all(@named) { return doubtful }
+  doubtful = @search.doubtful_twins(found.pairs)
+  if not doubtful.is_empty() or found.pairs.has_all(@named) { return doubtful }
 
   // The named passages have no blockers that could free them, so all are tried afresh.
   waiting.clear()
-  @pair_all(edit matching, edit waiting, :named_twins)
-  @search.doubtful_twins(matching.pairs)
+  @pair_all(edit found, edit waiting, :named_twins)
+  @search.doubtful_twins(found.pairs)
 }
 
 // A new pair mostly helps its neighbors, so they're tried next. It also takes a rival away from
 // other passages, so when the spreading stops, those that have lost a blocker are tried again.
-fn Run.pair_all(self, edit matching: Matching, edit waiting: Waiting, stage: Stage) {
-  claim keeps_pairs(old matching.pairs, matching.pairs)
+fn Run.pair_all(self, edit found: Found, edit waiting: Waiting, stage: Stage) {
+  claim keeps_pairs(old found.pairs, found.pairs)
 
   everything = List.filled_by(@search.drafts.old.passages.size, place => Place(place))
   loop {
-    ready = everything.filter(place => waiting.get(place)?.still_block(matching.pairs) != true)
-    var added = @pair_round(edit matching, edit waiting, ready, stage)
+    ready = everything.filter(place => waiting.get(place)?.still_block(found.pairs) != true)
+    var added = @pair_round(edit found, edit waiting, ready, stage)
     if added.is_empty() { return }
     while not added.is_empty() {
       neighbors = Set.of(added.flat_map(place => @search.links.old.neighbors(place)))
-      added = @pair_round(edit matching, edit waiting, neighbors.keys(), stage)
+      added = @pair_round(edit found, edit waiting, neighbors.keys(), stage)
     }
   }
 }
@@ -280,28 +294,28 @@ fn Run.pair_all(self, edit matching: Matching, edit waiting: Waiting, stage: Sta
 // paired, so that their order can't matter.
 fn Run.pair_round(
   self,
-  edit matching: Matching,
+  edit found: Found,
   edit waiting: Waiting,
   places: [Place],
   stage: Stage,
 ) -> List<Place> {
-  claim keeps_pairs(old matching.pairs, matching.pairs)
+  claim keeps_pairs(old found.pairs, found.pairs)
 
-  var found = List<(Place, Match)>()
+  var matches = List<(Place, Match)>()
   for place in places {
-    if matching.pairs.partner(:old, place) is not none { continue }
-    match @judge(matching.pairs, place, stage) {
-      :matched(best) => found.push((place, best))
+    if found.pairs.partner(:old, place) is not none { continue }
+    match @judge(found.pairs, place, stage) {
+      :matched(best) => matches.push((place, best))
       :blocked(blockers) => waiting[place] = blockers
     }
   }
 
-  for (place, best) in found {
-    matching.pairs.add(Both { old: place, new: best.place })
-    matching.likenesses[place] = best.likeness
+  for (place, best) in matches {
+    found.pairs.add(Both { old: place, new: best.place })
+    found.likenesses[place] = best.likeness
   }
 
-  found.map(((place, _)) => place)
+  matches.map(((place, _)) => place)
 }
 
 fn Run.judge(self, pairs: Pairs, place: Place, stage: Stage) -> Verdict {
@@ -399,10 +413,8 @@ fn Search.best_matches(
 
 // Whether a passage passes over a copy that shares no link with it. One of the two has to have a
 // twin. Then no standard can pair them, so two standards never give a passage different partners.
-table is_passed_over(passage: Recurrence, other: Recurrence) -> Bool {
-  _         | :has_twin       => true
-  :has_twin | :in_other_draft => true
-  _         | _               => false
+fn is_passed_over(passage: Recurrence, other: Recurrence) -> Bool {
+  other.recurs() and (passage.has_twin() or other.has_twin())
 }
 
 // The places that score something, and that the best doesn't have a clear lead over.

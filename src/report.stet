@@ -8,7 +8,7 @@ import ./readers { BadSave, Outcome }
 import ./revision { Break, Revision }
 import ./saves { Save, Step }
 import ./story { Place, Story, start }
-import ./twins { Twins }
+import ./twins { Recurrence }
 
 pub fn text(revision: Revision, outcomes: [Outcome]) -> Text {
   lines = passage_lines(revision) + [""] + reader_lines(revision, outcomes)
@@ -67,15 +67,11 @@ fn pair_lines(revision: Revision, place: Place, partner: Place) -> List<Text> {
 }
 
 fn unpaired_lines(revision: Revision, side: Side) -> List<Text> {
-  story = revision.drafts.on(side)
-  ours = Twins(story)
-  others = Twins(revision.drafts.on(side.other()))
   var lines = List<Text>()
-  for place, passage in story.passages {
+  for place, passage in revision.drafts.on(side).passages {
     if revision.matching.pairs.partner(side, place) is not none { continue }
     var line = "  {quoted(passage.name)} in the {side.name} draft is unpaired"
-    (here, there) = (ours.holder_count(passage.prose.key), others.holder_count(passage.prose.key))
-    if there > 0 and max(here, there) > 1 {
+    if links_are_to_blame(revision.matching.recurrences.on(side)[place]) {
       line += ": its text recurs, and its links don't single it out"
     }
 
@@ -83,6 +79,12 @@ fn unpaired_lines(revision: Revision, side: Side) -> List<Text> {
   }
 
   lines
+}
+
+// To the search, any text that recurs makes a copy. But if the other draft lacks the text, there
+// was no identical passage for links to single out, and it was simply cut or added.
+fn links_are_to_blame(recurrence: Recurrence) -> Bool {
+  recurrence.recurs() and recurrence.is_in_both_drafts()
 }
 
 fn reader_lines(revision: Revision, outcomes: [Outcome]) -> List<Text> {

@@ -35,15 +35,22 @@ pub fn Twins.new(story: Story) -> Twins {
   Twins { story, by_key }
 }
 
-pub fn Twins.holder_count(self, key: Str) -> Int { @by_key.get(key)?.size else 0 }
+fn Twins.holder_count(self, key: Str) -> Int { @by_key.get(key)?.size else 0 }
 
-// Whether a passage's text recurs in its own draft, or else in the other.
-pub type Recurrence = has_twin | in_other_draft | nowhere
+// How many passages have a passage's text in its own draft, itself included, and in the other.
+pub data Recurrence { here: Int, there: Int }
+
+pub fn Recurrence.has_twin(self) -> Bool { @here > 1 }
+
+// Whether either draft has the text more than once, even if the other doesn't have it at all.
+pub fn Recurrence.recurs(self) -> Bool { @here > 1 or @there > 1 }
+
+pub fn Recurrence.is_in_both_drafts(self) -> Bool { @there > 0 }
 
 pub fn Twins.recurrences(self, others: Twins) -> List<Recurrence> {
-  @story.passages.map(passage => {
-    if @holder_count(passage.prose.key) > 1 { return Recurrence.has_twin }
-    if others.holder_count(passage.prose.key) > 1 { :in_other_draft } else { :nowhere }
+  @story.passages.map(passage => Recurrence {
+    here: @holder_count(passage.prose.key),
+    there: others.holder_count(passage.prose.key),
   })
 }
 
