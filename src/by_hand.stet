@@ -1,5 +1,9 @@
 // Makes the pairs that the author names, unless they go against the drafts.
-part of matching
+import ./pairs { Both, Pairs, keeps_pairs }
+import ./renaming
+import ./search { Found, Search }
+import ./story { Place }
+import ./twins { are_twins_told_apart, pairs_unchanged }
 
 // A pair that the author named, and why it can't be made.
 pub data BadPair { pair: Both<Place>, conflict: Conflict }
@@ -11,7 +15,7 @@ pub type Conflict =
 
 // Every refusal of a pair that goes against the drafts is here. Their order decides which pair the
 // author hears about. `unaided` is what's paired when none is named.
-fn pair_by_hand(search: Search, named: Pairs, unaided: Pairs) -> Found {
+pub fn pair_by_hand(search: Search, named: Pairs, unaided: Pairs) -> Found {
   claim if succeeds {
     pairs_unchanged(search.drafts.old, search.drafts.new, result.pairs)
   }
@@ -102,7 +106,7 @@ fn Trial.pushes_out_pairs_against(self, pair: Both<Place>) -> Bool {
 // which only its own followers outweigh, and it takes a run without it to tell.
 fn Trial.needs_own_help(self, pair: Both<Place>, found: Pairs) -> Bool {
   if not @search.has_twin(pair) or @unaided.has(pair) { return false }
-  if not is_contested(@search.twins, @search.links, found, pair) { return false }
+  if not @search.has_link_against(found, pair) { return false }
 
   others = @search.run(@settled, @named, :without(pair))
   not @search.singles_out(others.pairs, pair)

@@ -52,6 +52,12 @@ pub fn Pairs.add(edit self, pair: Both<Place>) {
   @backward[pair.new] = pair.old
 }
 
+pub spec fn keeps_pairs(before: Pairs, after: Pairs) -> Bool {
+  every from: Place {
+    if before.forward.has(from) { after.forward.get(from) == before.forward.get(from) }
+  }
+}
+
 pub proof fn no_passage_has_two_partners(pairs: Pairs, side: Side, first: Place, second: Place) {
   require first != second and pairs.partner(side, first) is not none
   claim pairs.partner(side, first) != pairs.partner(side, second)

@@ -1,6 +1,6 @@
 // What the author is told.
 import printf
-import ./matching { BadPair }
+import ./by_hand { BadPair }
 import ./named
 import ./pairs { Both, Side }
 import ./play { Refusal }

@@ -6,12 +6,12 @@ import ./bridges {
   is_legal_way, is_only_choice, is_opening_bridge, labels_of, stops_early_at,
 }
 import ./choices { are_choices_paired, has_same_words, sets_same_flags }
-import ./matching { Matching, keeps_pairs, pairs_unchanged }
-import ./pairs { Both, Pairs }
+import ./matching { Matching }
+import ./pairs { Both, Pairs, keeps_pairs }
 import ./play { Reading, Refusal, end_of, is_true_refusal }
 import ./saves { Save, Step, is_connected, is_reachable, is_route_of }
 import ./story { Choice, Passage, Place, Story, start }
-import ./twins { are_twins_told_apart, is_unchanged }
+import ./twins { are_twins_told_apart, is_unchanged, pairs_unchanged }
 
 // Two drafts, and what corresponds to what.
 pub type Revision {

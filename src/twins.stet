@@ -75,6 +75,34 @@ pub fn Twins.only_holder(self, key: Str) -> Place? {
   place
 }
 
+// A text that appears exactly once in each draft is always paired, unless it's empty.
+pub spec fn pairs_unchanged(old_draft: Story, new_draft: Story, pairs: Pairs) -> Bool {
+  every from: Place, to: Place {
+    if is_unchanged(old_draft, new_draft, from, to) { pairs.forward.get(from) == to }
+  }
+}
+
+// Pairs each text that appears exactly once in each draft.
+pub fn pair_unchanged(twins: Both<Twins>) -> Pairs {
+  claim pairs_unchanged(twins.old.story, twins.new.story, result)
+
+  var pairs = Pairs()
+  for done, passage in twins.old.story.passages {
+    invariant every from: Place, to: Place {
+      if from < done and is_unchanged(twins.old.story, twins.new.story, from, to) {
+        pairs.forward.get(from) == to
+      }
+    }
+
+    if passage.prose.key.is_empty() { continue }  // Having no words is no evidence.
+    from = twins.old.only_holder(passage.prose.key) else continue
+    to = twins.new.only_holder(passage.prose.key) else continue
+    pairs.add(Both { old: from, new: to })
+  }
+
+  pairs
+}
+
 // The spec's rule: passages with identical text are told apart by their links or left unpaired.
 pub spec fn are_twins_told_apart(old_draft: Story, new_draft: Story, pairs: Pairs) -> Bool {
   opaque
