@@ -1,7 +1,6 @@
 import server/scenarios
 import ./helpers { drafts_of }
 import ./main { reported, run_on, with_tool }
-import ./readers
 
 // The report's lines, for one reader with this path.
 fn report_on(old_source: Str, new_source: Str, path: List<Text>) -> List<Text> {
