@@ -1,5 +1,10 @@
 import random { Rng }
-import ./helpers { drafts_of, pairs_of, passage_of }
+import server/scenarios { read_file, run_command, write_file }
+import ./helpers {
+  ann_climbed, ann_spared, drafts_of, farm_draft, king_draft, pairs_of, passage_of,
+}
+import ./main { reported, run_on, with_tool }
+import ./saves { Save, SaveFile }
 
 // Pairs two lists of choices. B and C are in both drafts, and Other is a different passage in each.
 fn paired(old_choices: Str, new_choices: Str) -> Text {
@@ -63,6 +68,82 @@ test "two labels aren't the same if they differ in a symbol, or in a word that's
 
   expect paired("[[{label} -> B]] sets kind", "[[{other} -> B]] / [[Help -> B]] sets kind")
     == "{label}=Help"
+}
+
+test "a reader who spared the king isn't recorded as killing him" with scenarios {
+  revised = king_draft.replace("Spare", "Kill").replace("merciful", "regicide")
+  report_text = """
+    Passages: 2 in the old draft, 2 in the new, 2 paired
+
+    Paths: 1 whole, 1 broken
+      "Ann" stops at "Hall", after 0 of 1 choice (was at "Dawn")
+        the choice "Spare the king", which led to "Dawn", has no match in the new draft
+        flags lost: "merciful"
+      "Bo" is at "Hall"
+    """
+
+  with_tool(() => {
+    expect run_on(king_draft, revised, [ann_spared(), Save { reader: "Bo", path: [] }])
+      == reported(1, report_text)
+  })
+}
+
+test "a choice that set no flags isn't replaced by one that does" with scenarios {
+  revised = farm_draft.replace("[[Walk on -> Stair]]", "[[Steal a goose -> Stair]] sets thief")
+  bo = Save { reader: "Bo", path: ["Take the lamp"] }
+  report_text = """
+    Passages: 4 in the old draft, 4 in the new, 4 paired
+
+    Paths: 1 whole, 1 broken
+      "Ann" stops at "Yard", after 1 of 3 choices (was at "Roof")
+        the choice "Walk on", which led to "Stair", has no match in the new draft
+        flags lost: "tired"
+      "Bo" is at "Yard"
+    """
+
+  with_tool(() => {
+    expect run_on(farm_draft, revised, [ann_climbed(), bo]) == reported(1, report_text)
+  })
+}
+
+test "a choice may change either its words or its flags" with scenarios {
+  revised = farm_draft
+    .replace(
+      "Take the lamp -> Yard]] sets lamp, warm",
+      "Pick up the lantern -> Yard]] sets warm, lamp",
+    )
+    .replace("Walk on -> Stair]]", "Walk on -> Stair]] sets muddy")
+    .replace("Climb -> Roof]] sets tired", "CLIMB! -> Roof]] sets brave")
+  report_text = """
+    Passages: 4 in the old draft, 4 in the new, 4 paired
+      in "Gate", the choice "Take the lamp" is now "Pick up the lantern"
+      in "Stair", the choice "Climb" is now "CLIMB!"
+
+    Paths: 1 whole, 0 broken
+      "Ann" is at "Roof"
+        flags lost: "tired"
+        flags gained: "brave", "muddy"
+    """
+
+  with_tool(() => {
+    expect run_on(farm_draft, revised, [ann_climbed()]) == reported(0, report_text)
+  })
+}
+
+test "a label and its flags can both be changed in two revisions, in either order" with scenarios {
+  (label, flag) = each(("Pardon", "merciful"), ("Spare", "kind"))
+  with_tool(() => {
+    write_file("first", king_draft)
+    write_file("second", king_draft.replace("Spare", label).replace("merciful", flag))
+    write_file("third", king_draft.replace("Spare", "Pardon").replace("merciful", "kind"))
+    write_file("saves", saves.encode(SaveFile { saves: [ann_spared()] }))
+    expect run_command("first third saves").exit_code == 1
+
+    expect run_command("first second saves --out halfway").exit_code == 0
+    expect run_command("second third halfway --out out").exit_code == 0
+    expect saves.decode(read_file("out") else "").saves
+      == [Save { reader: "Ann", path: ["Pardon the king"], passage: "Dawn", flags: ["kind"] }]
+  })
 }
 
 // Each label that a random choice may have, and what it says without case and punctuation.

@@ -1,4 +1,6 @@
-import ./helpers { with_line_breaks }
+import server/scenarios
+import ./helpers { ann_spared, king_draft, with_line_breaks }
+import ./main { refused, reported, run_on, with_tool }
 
 const sample = """
   :: Gate
@@ -71,4 +73,42 @@ test "a damaged draft is read, or refused at one of its lines" (position: u16, i
     expect 1 <= e.line_number <= damaged.lines().size + lone_crs
     return
   }
+}
+
+const ann_at_dawn = "Paths: 1 whole, 0 broken\n  \"Ann\" is at \"Dawn\""
+
+test "a choice can lead to the first passage of a joined chapter" with scenarios {
+  joined = king_draft.replace("\n", "\r\n").replace("::", "\u{feff}::")
+  with_tool(() => {
+    expect run_on(king_draft, joined, [ann_spared()])
+      == reported(0, "Passages: 2 in the old draft, 2 in the new, 2 paired\n\n{ann_at_dawn}")
+  })
+}
+
+test "a joined chapter isn't added to the passage before it" with scenarios {
+  joined = "{king_draft}\u{feff}:: Appendix\nA list of kings.\n\u{feff}[[Back -> Hall]]\n"
+  passages = """
+    Passages: 2 in the old draft, 3 in the new, 2 paired
+      "Appendix" in the new draft is unpaired
+    """
+
+  with_tool(() => {
+    expect run_on(king_draft, joined, [ann_spared()]) == reported(0, "{passages}\n\n{ann_at_dawn}")
+  })
+}
+
+test "a draft whose lines end in CR alone keeps its readers" with scenarios {
+  with_tool(() => {
+    expect run_on(king_draft, king_draft.replace("\n", "\r"), [ann_spared()])
+      == reported(0, "Passages: 2 in the old draft, 2 in the new, 2 paired\n\n{ann_at_dawn}")
+  })
+}
+
+test "each kind of line end counts as one in the line number of an error" with scenarios {
+  mixed = ":: Hall\r\nThe king kneels\rbefore you.\n\r[[Spare the king -> Dusk]] sets merciful\r"
+    + ":: Dawn\rThe sun comes up over the city.\r"
+  with_tool(() => {
+    expect run_on(king_draft, mixed, [ann_spared()])
+      == refused("new:5: this choice leads to a passage that doesn't exist")
+  })
 }

@@ -1,14 +1,15 @@
-// These tests run the real main on a simulated machine.
+// The command's files and exit codes, tested by running the real main on a simulated machine. The
+// tests of each other subject are in that subject's file, and run the command by these helpers.
 import unicode
 import server/scenarios {
   CommandResult, check_all_or_nothing, check_concurrent, read_file, run_command, write_file,
 }
-import ./helpers { ann_climbed, ann_spared, farm_draft, king_draft, with_line_breaks }
+import ./helpers { with_line_breaks }
 import ./saves { Save }
 
 const first_draft = ":: Gate\nThe gate.\n[[Enter -> Hall]] sets inside\n:: Hall\nThe hall.\n"
 const renamed_draft = ":: Gate\nThe gate.\n[[Enter -> Foyer]] sets warm\n:: Foyer\nThe hall.\n"
-const recorded_saves = `{"saves": [{"reader": "ann", "path": ["Enter"]}]}`
+pub const recorded_saves = `{"saves": [{"reader": "ann", "path": ["Enter"]}]}`
 
 pub fn with_tool(scene: fn()) {
   scenarios.run(
@@ -22,6 +23,26 @@ pub fn with_tool(scene: fn()) {
     ],
     scene,
   )
+}
+
+// Writes these inputs to the files old, new and saves, and runs the command on them.
+pub fn run_on(
+  old_source: Str,
+  new_source: Str,
+  recorded: List<Save>,
+  options: Str = "",
+) -> CommandResult {
+  write_file("old", with_line_breaks(old_source))
+  write_file("new", with_line_breaks(new_source))
+  write_file("saves", saves.encode(SaveFile { saves: recorded }))
+  run_command("old new saves {options}")
+}
+
+pub fn reported(exit_code: u8, report_text: Str) -> CommandResult {
+  CommandResult {
+    exit_code,
+    stdout: "{report_text}\n\nNo saves were written. To write them, add --out FILE.\n",
+  }
 }
 
 pub fn refused(message: Str) -> CommandResult {
@@ -189,36 +210,6 @@ test "bad input is explained, and nothing is written" with scenarios {
   })
 }
 
-test "a name that was cut in the middle of an emoji is refused, and not changed" with scenarios {
-  cut = `{"saves": [{"reader": "Zo\ud83d", "path": []}, {"reader": "Zo\ud83e", "path": ["Enter"]}]}`
-  with_tool(() => {
-    write_file("saves", cut)
-    expect run_command("old new saves --out out")
-      == refused(`saves: "saves[0].reader": has half of a surrogate pair`)
-    expect read_file("out") is none
-
-    write_file("saves", cut.replace(`", "path`, `\ude00", "path`))
-    expect run_command("old new saves --out out").exit_code == 0
-    expect saves.decode(read_file("out") else "").saves.map(save => save.reader)
-      == ["Zo\u{1f600}", "Zo\u{1fa00}"]
-  })
-}
-
-test "a field that the saves don't define is named, with where it is" with scenarios {
-  (from, to, place) = each(
-    (`]}]`, `], "note": "x"}]`, "saves[0].note"),
-    (`}]`, `}, {"メモ": null, "reader": "bo", "path": []}]`, "saves[1].メモ"),
-    (`}]`, `}], "version": 2`, "version"),
-  )
-
-  with_tool(() => {
-    write_file("saves", recorded_saves.replace(from, to))
-    ran = run_command("old new saves --out out")
-    expect ran.exit_code == 2 and ran.stderr.starts_with("bookmarks: saves: \"{place}\": ")
-    expect ran.stderr.ends_with("isn't allowed here\n") and read_file("out") is none
-  })
-}
-
 test "saves that can't be written are an error" with scenarios {
   with_tool(() => {
     expect run_command("old new saves --out nowhere/out")
@@ -235,209 +226,4 @@ test "whatever fails, the output is the old one or the new one" with scenarios {
 
 test "two runs with one output act as if one ran after the other" with scenarios {
   with_tool(() => check_concurrent("old new saves --out out", "old old saves --out out"))
-}
-
-// Writes these inputs to the files old, new and saves, and runs the command on them.
-pub fn run_on(
-  old_source: Str,
-  new_source: Str,
-  recorded: List<Save>,
-  options: Str = "",
-) -> CommandResult {
-  write_file("old", with_line_breaks(old_source))
-  write_file("new", with_line_breaks(new_source))
-  write_file("saves", saves.encode(SaveFile { saves: recorded }))
-  run_command("old new saves {options}")
-}
-
-pub fn reported(exit_code: u8, report_text: Str) -> CommandResult {
-  CommandResult {
-    exit_code,
-    stdout: "{report_text}\n\nNo saves were written. To write them, add --out FILE.\n",
-  }
-}
-
-test "a reader who spared the king isn't recorded as killing him" with scenarios {
-  revised = king_draft.replace("Spare", "Kill").replace("merciful", "regicide")
-  report_text = """
-    Passages: 2 in the old draft, 2 in the new, 2 paired
-
-    Paths: 1 whole, 1 broken
-      "Ann" stops at "Hall", after 0 of 1 choice (was at "Dawn")
-        the choice "Spare the king", which led to "Dawn", has no match in the new draft
-        flags lost: "merciful"
-      "Bo" is at "Hall"
-    """
-
-  with_tool(() => {
-    expect run_on(king_draft, revised, [ann_spared(), Save { reader: "Bo", path: [] }])
-      == reported(1, report_text)
-  })
-}
-
-test "a choice that set no flags isn't replaced by one that does" with scenarios {
-  revised = farm_draft.replace("[[Walk on -> Stair]]", "[[Steal a goose -> Stair]] sets thief")
-  bo = Save { reader: "Bo", path: ["Take the lamp"] }
-  report_text = """
-    Passages: 4 in the old draft, 4 in the new, 4 paired
-
-    Paths: 1 whole, 1 broken
-      "Ann" stops at "Yard", after 1 of 3 choices (was at "Roof")
-        the choice "Walk on", which led to "Stair", has no match in the new draft
-        flags lost: "tired"
-      "Bo" is at "Yard"
-    """
-
-  with_tool(() => {
-    expect run_on(farm_draft, revised, [ann_climbed(), bo]) == reported(1, report_text)
-  })
-}
-
-test "a choice may change either its words or its flags" with scenarios {
-  revised = farm_draft
-    .replace(
-      "Take the lamp -> Yard]] sets lamp, warm",
-      "Pick up the lantern -> Yard]] sets warm, lamp",
-    )
-    .replace("Walk on -> Stair]]", "Walk on -> Stair]] sets muddy")
-    .replace("Climb -> Roof]] sets tired", "CLIMB! -> Roof]] sets brave")
-  report_text = """
-    Passages: 4 in the old draft, 4 in the new, 4 paired
-      in "Gate", the choice "Take the lamp" is now "Pick up the lantern"
-      in "Stair", the choice "Climb" is now "CLIMB!"
-
-    Paths: 1 whole, 0 broken
-      "Ann" is at "Roof"
-        flags lost: "tired"
-        flags gained: "brave", "muddy"
-    """
-
-  with_tool(() => {
-    expect run_on(farm_draft, revised, [ann_climbed()]) == reported(0, report_text)
-  })
-}
-
-test "a label and its flags can both be changed in two revisions, in either order" with scenarios {
-  (label, flag) = each(("Pardon", "merciful"), ("Spare", "kind"))
-  with_tool(() => {
-    write_file("first", king_draft)
-    write_file("second", king_draft.replace("Spare", label).replace("merciful", flag))
-    write_file("third", king_draft.replace("Spare", "Pardon").replace("merciful", "kind"))
-    write_file("saves", saves.encode(SaveFile { saves: [ann_spared()] }))
-    expect run_command("first third saves").exit_code == 1
-
-    expect run_command("first second saves --out halfway").exit_code == 0
-    expect run_command("second third halfway --out out").exit_code == 0
-    expect saves.decode(read_file("out") else "").saves
-      == [Save { reader: "Ann", path: ["Pardon the king"], passage: "Dawn", flags: ["kind"] }]
-  })
-}
-
-const ann_at_dawn = "Paths: 1 whole, 0 broken\n  \"Ann\" is at \"Dawn\""
-
-test "a choice can lead to the first passage of a joined chapter" with scenarios {
-  joined = king_draft.replace("\n", "\r\n").replace("::", "\u{feff}::")
-  with_tool(() => {
-    expect run_on(king_draft, joined, [ann_spared()])
-      == reported(0, "Passages: 2 in the old draft, 2 in the new, 2 paired\n\n{ann_at_dawn}")
-  })
-}
-
-test "a joined chapter isn't added to the passage before it" with scenarios {
-  joined = "{king_draft}\u{feff}:: Appendix\nA list of kings.\n\u{feff}[[Back -> Hall]]\n"
-  passages = """
-    Passages: 2 in the old draft, 3 in the new, 2 paired
-      "Appendix" in the new draft is unpaired
-    """
-
-  with_tool(() => {
-    expect run_on(king_draft, joined, [ann_spared()]) == reported(0, "{passages}\n\n{ann_at_dawn}")
-  })
-}
-
-test "a draft whose lines end in CR alone keeps its readers" with scenarios {
-  with_tool(() => {
-    expect run_on(king_draft, king_draft.replace("\n", "\r"), [ann_spared()])
-      == reported(0, "Passages: 2 in the old draft, 2 in the new, 2 paired\n\n{ann_at_dawn}")
-  })
-}
-
-test "each kind of line end counts as one in the line number of an error" with scenarios {
-  mixed = ":: Hall\r\nThe king kneels\rbefore you.\n\r[[Spare the king -> Dusk]] sets merciful\r"
-    + ":: Dawn\rThe sun comes up over the city.\r"
-  with_tool(() => {
-    expect run_on(king_draft, mixed, [ann_spared()])
-      == refused("new:5: this choice leads to a passage that doesn't exist")
-  })
-}
-
-test "rewrapping is no change, even where a line breaks without a space" with scenarios {
-  gate = ":: Gate / Four doors. / [[Left -> A]] / [[Right -> B]] / [[Up -> C]] / [[Down -> D]]"
-  earlier = """
-    {gate}
-    :: A / 暗い廊下だ。 / 何も見えない。
-    :: B / 暗い廊下だ。何も見えない。
-    :: C / You fall— / and die.
-    :: D / You fall—and die.
-    """
-
-  later = """
-    {gate}
-    :: A / 暗い廊下だ。何も見えない。
-    :: B / 暗い廊下だ。 / 何も見えない。
-    :: C / You fall—and die.
-    :: D / You fall— / and die.
-    """
-
-  recorded = [Save { reader: "Ann", path: ["Left"] }, Save { reader: "Bo", path: ["Down"] }]
-  report_text = """
-    Passages: 5 in the old draft, 5 in the new, 5 paired
-
-    Paths: 2 whole, 0 broken
-      "Ann" is at "A"
-      "Bo" is at "D"
-    """
-
-  with_tool(() => {
-    expect run_on(earlier, later, recorded) == reported(0, report_text)
-  })
-}
-
-test "readers keep their place at endings that recur, when those are continued" with scenarios {
-  gate = ":: Gate / Three doors. / [[Left -> A]] / [[Right -> B]] / [[Up -> C]]"
-  earlier = "{gate} / :: A / To be continued. / :: B / To be continued. / :: C / More soon."
-  later = """
-    {gate}
-    :: A / A forest. / [[On -> A2]]
-    :: A2 / To be continued.
-    :: B / To be continued.
-    :: C / A tower. / [[Climb -> C1]] / [[Knock -> C2]]
-    :: C1 / More soon.
-    :: C2 / More soon.
-    """
-
-  recorded = [
-    Save { reader: "Ann", path: ["Left"] },
-    Save { reader: "Bo", path: ["Right"] },
-    Save { reader: "Cy", path: ["Up"] },
-  ]
-
-  report_text = """
-    Passages: 4 in the old draft, 7 in the new, 4 paired
-      "A" was rewritten (0% alike)
-      "C" was rewritten (0% alike)
-      "A2" in the new draft is unpaired: its text recurs, and its links don't single it out
-      "C1" in the new draft is unpaired: its text recurs, and its links don't single it out
-      "C2" in the new draft is unpaired: its text recurs, and its links don't single it out
-
-    Paths: 3 whole, 0 broken
-      "Ann" is at "A"
-      "Bo" is at "B"
-      "Cy" is at "C"
-    """
-
-  options = each("", "--bridge")
-  with_tool(() => {
-    expect run_on(earlier, later, recorded, options) == reported(0, report_text)
-  })
 }

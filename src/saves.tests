@@ -1,4 +1,6 @@
+import server/scenarios { read_file, run_command, write_file }
 import ./draft
+import ./main { recorded_saves, refused, with_tool }
 
 const house = """
   :: Hall
@@ -65,3 +67,33 @@ test "a whole escaped pair is read, and so is what only looks like half of one" 
 }
 
 test "what's written reads back" (file: SaveFile) { expect decode(encode(file)) == file }
+
+test "a name that was cut in the middle of an emoji is refused, and not changed" with scenarios {
+  cut = `{"saves": [{"reader": "Zo\ud83d", "path": []}, {"reader": "Zo\ud83e", "path": ["Enter"]}]}`
+  with_tool(() => {
+    write_file("saves", cut)
+    expect run_command("old new saves --out out")
+      == refused(`saves: "saves[0].reader": has half of a surrogate pair`)
+    expect read_file("out") is none
+
+    write_file("saves", cut.replace(`", "path`, `\ude00", "path`))
+    expect run_command("old new saves --out out").exit_code == 0
+    expect decode(read_file("out") else "").saves.map(save => save.reader)
+      == ["Zo\u{1f600}", "Zo\u{1fa00}"]
+  })
+}
+
+test "a field that the saves don't define is named, with where it is" with scenarios {
+  (from, to, place) = each(
+    (`]}]`, `], "note": "x"}]`, "saves[0].note"),
+    (`}]`, `}, {"メモ": null, "reader": "bo", "path": []}]`, "saves[1].メモ"),
+    (`}]`, `}], "version": 2`, "version"),
+  )
+
+  with_tool(() => {
+    write_file("saves", recorded_saves.replace(from, to))
+    ran = run_command("old new saves --out out")
+    expect ran.exit_code == 2 and ran.stderr.starts_with("bookmarks: saves: \"{place}\": ")
+    expect ran.stderr.ends_with("isn't allowed here\n") and read_file("out") is none
+  })
+}
