@@ -3,117 +3,21 @@ import random { Rng }
 import ./draft
 import ./helpers { pairs_of, passage_of }
 import ./links { Links, has_same_way_in, shared_weights }
+import ./models {
+  Walk, holder_count, model_has_evidence, model_has_same_way_in, model_likeness, model_weight,
+  walk_along,
+}
 import ./pairs { Both, Pairs, Side }
+import ./random_stories {
+  any_label, few_pairs, random_flags, random_passage, random_story, random_walk, revised,
+  revision_of, shuffled, written, written_with,
+}
 import ./readers
 import ./report
 import ./revision { Revision }
-import ./saves { Save, Step }
+import ./saves { Step }
 import ./story { Choice, Passage, Prose, Story }
 import ./wording { Wording }
-
-const texts: List<Text> = [
-  "",
-  "You die.",
-  "You die!",
-  "The door is red.",
-  "The door is blue.",
-  "Rain drums on the roof.",
-  "Rain falls on the sea.",
-]
-
-const labels: List<Text> = ["Go", "go!", "Wait", "Run"]
-
-fn random_flags(edit rng: Rng, one_in: Int) -> List<Text> {
-  var flags = List<Text>()
-  for flag in ["key", "hurt"] {
-    if rng.below(one_in) == 0 { flags.push(flag) }
-  }
-
-  flags
-}
-
-fn random_passage(edit rng: Rng, name: Str, story_size: Int) -> Passage {
-  var passage = passage_of(name, texts[rng.below(texts.size)])
-  for label in labels {
-    if rng.below(2) == 0 { continue }
-    passage.choices.push(Choice {
-      label,
-      target: rng.below(story_size),
-      needs: random_flags(edit rng, 8),
-      unless: random_flags(edit rng, 8),
-      sets: random_flags(edit rng, 3),
-    })
-  }
-
-  passage
-}
-
-fn random_story(edit rng: Rng) -> Story {
-  size = 1 + rng.below(10)
-  Story { passages: List.filled_by(size, place => random_passage(edit rng, "p{place}", size)) }
-}
-
-// Changes some texts and the choices of some passages, and may add a passage or two.
-fn revised(edit rng: Rng, story: Story) -> Story {
-  size = story.passages.size + rng.below(3)
-  Story {
-    passages: List.filled_by(size, place => {
-      other = random_passage(edit rng, "p{place}", size)
-      passage = story.passages.get(place) else return other
-      match rng.below(6) {
-        0 => Passage { ..other, choices: passage.choices }
-        1 => Passage { ..passage, choices: other.choices }
-        else => passage
-      }
-    }),
-  }
-}
-
-// The same story with its choices in another order, and each passage but the first somewhere else.
-// The passages swap names, and `moved` says where each one went.
-data Shuffled { story: Story, moved: List<Int> }
-
-fn shuffled(edit rng: Rng, story: Story) -> Shuffled {
-  var moved = List.filled_by(story.passages.size, place => place), passages = copy story.passages
-  rng.shuffle(edit moved[1..])
-  for place, passage in story.passages {
-    var choices = passage.choices.map(choice => Choice { ..choice, target: moved[choice.target] })
-    rng.shuffle(edit choices)
-    passages[moved[place]] = Passage { ..passage, name: "p{moved[place]}", choices }
-  }
-
-  Shuffled { story: Story { passages }, moved }
-}
-
-// A plain model of play, which shares no code with the program.
-data Walk { path: List<Text> = [], place: Int = 0, flags: List<Text> = [] }
-
-fn Walk.open_choices(self, story: Story) -> List<Choice> {
-  story.passages[@place].choices.filter(
-    choice => choice.needs.all(flag => @flags.has(flag))
-      and not choice.unless.any(flag => @flags.has(flag))
-  )
-}
-
-fn Walk.advance(edit self, choice: Choice) {
-  @path.push(choice.label)
-  @place = choice.target
-  for flag in choice.sets { _ = @flags.push_unique(flag) }
-}
-
-fn Walk.save(self, story: Story) -> Save {
-  Save { reader: "ann", path: @path, passage: story.passages[@place].name, flags: @flags.sorted() }
-}
-
-fn random_walk(edit rng: Rng, story: Story) -> Walk {
-  var walk = Walk {}
-  for _ in 0..rng.below(12) {
-    open = walk.open_choices(story)
-    walk.advance(rng.choice(open) else break)
-  }
-
-  walk
-}
 
 test "renaming and reordering passages costs no reader a choice" (seed: u64) {
   var rng = random.new(seed)
@@ -144,30 +48,6 @@ test "in a renamed story, no named pair costs a choice, and no right one is refu
     expect update.broken is none
     expect update.save == Walk { ..walk, place: shuffle.moved[walk.place] }.save(shuffle.story)
   }
-}
-
-// Up to three pairs, as a careless author might name them.
-fn few_pairs(edit rng: Rng, drafts: Both<Story>) -> Pairs {
-  var pairs = Pairs()
-  for _ in 0..=rng.below(3) {
-    (from, to) = (rng.below(drafts.old.passages.size), rng.below(drafts.new.passages.size))
-    if not pairs.forward.has(from) and not pairs.backward.has(to) {
-      pairs.add(Both { old: from, new: to })
-    }
-  }
-
-  pairs
-}
-
-// Pairs the drafts, with some random pairs by hand if that's wanted and any of them can be made.
-fn revision_of(edit rng: Rng, drafts: Both<Story>, is_by_hand: Bool) -> Revision {
-  if is_by_hand {
-    for _ in 0..10 {
-      return Revision(drafts, few_pairs(edit rng, drafts)) catch _ { continue }
-    }
-  }
-
-  Revision(drafts)
 }
 
 // The story as it would be written with `[[Jetty]]` links, where a rename rewords the choices too.
@@ -249,44 +129,6 @@ fn random_pairs(edit rng: Rng, drafts: Both<Story>) -> Pairs {
   pairs
 }
 
-// A plain model of the links that two passages share, which goes through the pairs one by one.
-fn labels_between(story: Story, from: Int, to: Int) -> List<Text> {
-  story.passages[from].choices
-    .filter(choice => from != to and choice.target == to)
-    .map(choice => choice.label)
-}
-
-fn overlap(old_labels: [Text], new_labels: [Text]) -> Int {
-  if old_labels.is_empty() or new_labels.is_empty() { return 0 }
-  1 + old_labels.count(label => new_labels.has(label))
-}
-
-fn model_weight(drafts: Both<Story>, pairs: Pairs, from: Int, to: Int) -> Int {
-  var weight = if from == 0 and to == 0 { 2 } else { 0 }
-  for neighbor, partner in pairs.forward {
-    weight += overlap(
-      labels_between(drafts.old, from, neighbor),
-      labels_between(drafts.new, to, partner),
-    )
-    weight += overlap(
-      labels_between(drafts.old, neighbor, from),
-      labels_between(drafts.new, partner, to),
-    )
-  }
-
-  weight
-}
-
-fn model_has_same_way_in(drafts: Both<Story>, pairs: Pairs, from: Int, to: Int) -> Bool {
-  (from == 0 and to == 0)
-    or pairs.forward.any(
-      (neighbor, partner) => overlap(
-        labels_between(drafts.old, neighbor, from),
-        labels_between(drafts.new, partner, to),
-      ) > 1
-    )
-}
-
 test "links weigh what a plain model says, from either side" (seed: u64) {
   var rng = random.new(seed)
   story = random_story(edit rng)
@@ -302,29 +144,6 @@ test "links weigh what a plain model says, from either side" (seed: u64) {
         == model_has_same_way_in(drafts, pairs, from, to)
     }
   }
-}
-
-fn written(story: Story) -> Text { written_with(story, prose => prose.spaced) }
-
-fn written_with(story: Story, write_prose: fn(Prose) -> Text) -> Text {
-  var source = ""
-  for passage in story.passages {
-    source.add(":: {passage.name}\n{write_prose(passage.prose)}\n")
-    for choice in passage.choices {
-      source.add("[[{choice.label} -> {story.passages[choice.target].name}]]")
-      for (keyword, flags) in [
-        ("needs", choice.needs),
-        ("unless", choice.unless),
-        ("sets", choice.sets),
-      ] {
-        if not flags.is_empty() { source.add(" {keyword} {flags.join(", ")};") }
-      }
-
-      source.add("\n")
-    }
-  }
-
-  source
 }
 
 // Every proof starts from the story as it was read, so none would notice a choice or a flag that
@@ -411,27 +230,6 @@ test "however each draft is spaced, renaming and reordering costs no reader a ch
   expect update.save == Walk { ..walk, place: shuffle.moved[walk.place] }.save(shuffle.story)
 }
 
-// A plain model of likeness, for the texts above.
-fn words_of(passage: Passage) -> List<Text> {
-  passage.prose.spaced.lower_ascii().trim_chars(ascii_set(".!")).words().map(word => Text(word))
-}
-
-fn model_rarity(drafts: Both<Story>, word: Text) -> Int {
-  old_uses = drafts.old.passages.count(passage => words_of(passage).has(word))
-  new_uses = drafts.new.passages.count(passage => words_of(passage).has(word))
-  size = max(drafts.old.passages.size, drafts.new.passages.size)
-  [1, 2, 4, 8, 16].count(factor => factor * max(old_uses, new_uses) <= size)
-}
-
-fn model_likeness(drafts: Both<Story>, from: Int, to: Int) -> Int {
-  (ours, theirs) = (words_of(drafts.old.passages[from]), words_of(drafts.new.passages[to]))
-  both = ours + theirs
-  common = both.filter(word => ours.has(word) and theirs.has(word))
-  if common.is_empty() { return 0 }
-  100 * common.sum(word => model_rarity(drafts, word))
-    / both.sum(word => model_rarity(drafts, word))
-}
-
 test "likeness is what a plain model says, from either side" (seed: u64) {
   var rng = random.new(seed)
   drafts = Both { old: random_story(edit rng), new: random_story(edit rng) }
@@ -443,17 +241,6 @@ test "likeness is what a plain model says, from either side" (seed: u64) {
       expect measured.likenesses(:new, to)[from] == likeness
     }
   }
-}
-
-// A plain model of the evidence that NOTES.md asks of a pair, given the pairs that are known.
-fn model_has_evidence(drafts: Both<Story>, known: Pairs, from: Int, to: Int) -> Bool {
-  likeness = model_likeness(drafts, from, to)
-  weight = model_weight(drafts, known, from, to)
-  has_same_text = drafts.old.passages[from].prose.key == drafts.new.passages[to].prose.key
-  likeness >= 50
-    or (weight > 0 and (likeness >= 25 or has_same_text))
-    or weight >= 6
-    or model_has_same_way_in(drafts, known, from, to)
 }
 
 // Two drafts with a misleading twin. One passage keeps its text and its ways in, while all but one
@@ -657,10 +444,6 @@ test "continuing endings that recur, or taking that back, moves no passage" (see
   }
 }
 
-fn holder_count(story: Story, text: Str) -> Int {
-  story.passages.count(passage => passage.prose.key == text)
-}
-
 // Whether the ticket forbids the pair, since it takes an unchanged passage from its partner.
 fn parts_unchanged(drafts: Both<Story>, from: Int, to: Int) -> Bool {
   both = [drafts.old.passages[from].prose.key, drafts.new.passages[to].prose.key]
@@ -762,7 +545,7 @@ test "all that the report says of unpaired passages is true" (seed: u64) {
 
 fn random_forced_choice(edit rng: Rng, target: Int) -> Choice {
   Choice {
-    label: labels[rng.below(labels.size)],
+    label: any_label(edit rng),
     target,
     needs: random_flags(edit rng, 12),
     unless: random_flags(edit rng, 12),
@@ -881,16 +664,6 @@ fn model_way(revision: Revision, walk: Walk, stretch: [Step]) -> List<Step>? {
 }
 
 data Carried { taken: List<Step> = [], kept: Int = 0, is_whole: Bool = false }
-
-fn walk_along(story: Story, steps: [Step]) -> Walk {
-  var walk = Walk {}
-  for step in steps {
-    open = walk.open_choices(story)
-    walk.advance(open.first_where(choice => choice.label == step.label) else panic("it's illegal"))
-  }
-
-  walk
-}
 
 fn model_opening(revision: Revision, steps: [Step]) -> Carried? {
   if revision.new_place(0) == 0 { return Carried {} }
