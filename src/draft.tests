@@ -1,6 +1,8 @@
+import random { Rng }
 import server/scenarios
 import ./helpers { ann_spared, king_draft, with_line_breaks }
 import ./main { refused, reported, run_on, with_tool }
+import ./random_stories { random_story, shuffled, written }
 
 const sample = """
   :: Gate
@@ -111,4 +113,52 @@ test "each kind of line end counts as one in the line number of an error" with s
     expect run_on(king_draft, mixed, [ann_spared()])
       == refused("new:5: this choice leads to a passage that doesn't exist")
   })
+}
+
+// Every proof starts from the story as it was read, so none would notice a choice or a flag that
+// was lost.
+test "a story that's written out reads back the same" (seed: u64) {
+  var rng = random.new(seed)
+  story = random_story(edit rng)
+  mixed = shuffled(edit rng, story).story
+  expect parse(written(mixed)) == mixed
+}
+
+// These lines as editors might save them. A chapter that's empty leaves a second byte-order mark.
+fn as_saved(edit rng: Rng, lines: [Text]) -> Text {
+  var source = ""
+  for line in lines {
+    source.add("\u{feff}".repeat(rng.below(3)) + line)
+
+    // Straight after a CR, an LF would be part of that line's end.
+    ends = ["\r", "\r\n", "\n"]
+    source.add(ends[rng.below(if source.ends_with("\r") { 2 } else { 3 })])
+  }
+
+  source
+}
+
+// The story's lines, with some indented, and blank ones among them.
+fn random_lines(edit rng: Rng, story: Story) -> List<Text> {
+  var lines = List<Text>()
+  for line in written(story).lines() {
+    lines.grow_by(rng.below(3), "")
+    lines.push(" ".repeat(rng.below(2)) + line)
+  }
+
+  lines
+}
+
+test "a draft reads the same however its lines were saved, and so do its errors" (seed: u64) {
+  var rng = random.new(seed)
+  story = random_story(edit rng)
+  var lines = random_lines(edit rng, story)
+  expect parse(as_saved(edit rng, lines)) == story
+
+  at = rng.below(lines.size + 1)
+  lines.insert(at, "::")
+  expect parse(as_saved(edit rng, lines)) fails draft.Error {
+    line_number: at + 1,
+    problem: :no_name,
+  }
 }

@@ -1,6 +1,8 @@
+import random
 import server/scenarios
 import ./helpers { drafts_of }
 import ./main { reported, run_on, with_tool }
+import ./random_stories { random_story, revised }
 
 // The report's lines, for one reader with this path.
 fn report_on(old_source: Str, new_source: Str, path: List<Text>) -> List<Text> {
@@ -95,4 +97,24 @@ test "a choice isn't blamed for a flag that changed earlier on the path" {
 
 test "a name can't drive the terminal" {
   expect quoted("a\u{1b}[2J\n") == "\"a\u{fffd}[2J\u{fffd}\""
+}
+
+test "all that the report says of unpaired passages is true" (seed: u64) {
+  var rng = random.new(seed)
+  story = random_story(edit rng)
+  drafts = Both { old: story, new: revised(edit rng, story) }
+  revision = Revision(drafts)
+  text = text(revision, [])
+  for side in Side.all {
+    for place, passage in drafts.on(side).passages {
+      line = "\"{passage.name}\" in the {side.name} draft is unpaired"
+      expect text.contains(line) == (revision.matching.pairs.partner(side, place) is none)
+      if text.contains("{line}: its text recurs") {
+        expect Side.all.any(
+          holder => drafts.on(holder).passages.count(other => other.prose.key == passage.prose.key)
+            > 1
+        )
+      }
+    }
+  }
 }

@@ -1,4 +1,7 @@
+import random
 import ./helpers { drafts_of }
+import ./models { Walk }
+import ./random_stories { random_story, random_walk, revised }
 
 const original = """
   :: Gate / The gate stands open. / [[Enter -> Hall]] sets inside
@@ -109,4 +112,21 @@ test "renumbering passages under short links breaks paths, or can move a reader 
   twinned = Revision(drafts_of(fork.replace("Ice", "Sand"), renumbered.replace("Ice", "Sand")))
   save = Save { reader: "ann", path: ["3"], passage: "3", flags: ["left"] }
   expect twinned.replay("ann", [right]) == Update { save, kept: 1, broken: none }
+}
+
+test "an updated save is what a reader gets by playing its path" (seed: u64) {
+  var rng = random.new(seed)
+  story = random_story(edit rng)
+  new_story = revised(edit rng, story)
+  recorded = random_walk(edit rng, story).save(story)
+  update = Revision(Both { old: story, new: new_story }).replay("ann", recorded.route(story).steps)
+
+  var walk = Walk {}
+  for label in update.save.path {
+    open = walk.open_choices(new_story)
+    walk.advance(open.first_where(choice => choice.label == label) else panic("an illegal choice"))
+  }
+
+  expect update.save == walk.save(new_story)
+  if update.broken is none { expect update.save.path.size == recorded.path.size }
 }

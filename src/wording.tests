@@ -1,4 +1,7 @@
+import random
 import ./helpers { drafts_of }
+import ./models { model_likeness }
+import ./random_stories { random_story }
 
 fn likeness_of(old_text: Str, new_text: Str) -> Percent {
   Wording(drafts_of(":: A / {old_text}", ":: A / {new_text}"), Pairs()).likenesses(:old, 0)[0]
@@ -35,4 +38,17 @@ test "likeness is the same from either side" (first: List<u8>, second: List<u8>)
 
   wording = Wording(drafts, Pairs())
   expect wording.likenesses(:old, 0)[0] == wording.likenesses(:new, 0)[0]
+}
+
+test "likeness is what a plain model says, from either side" (seed: u64) {
+  var rng = random.new(seed)
+  drafts = Both { old: random_story(edit rng), new: random_story(edit rng) }
+  measured = Wording(drafts, Pairs())
+  for from in 0..drafts.old.passages.size {
+    for to in 0..drafts.new.passages.size {
+      likeness = model_likeness(drafts, from, to)
+      expect measured.likenesses(:old, from)[to] == likeness
+      expect measured.likenesses(:new, to)[from] == likeness
+    }
+  }
 }
