@@ -7,7 +7,7 @@ import ./main { reported, run_on, with_tool }
 import ./saves { Save, SaveFile }
 
 // Pairs two lists of choices. B and C are in both drafts, and Other is a different passage in each.
-fn paired(old_choices: Str, new_choices: Str) -> Text {
+fn matched(old_choices: Str, new_choices: Str) -> Text {
   rest = ":: B / :: C / :: Other"
   drafts = drafts_of(":: A / {old_choices} / {rest}", ":: A / {new_choices} / {rest}")
   pairs = pairs_of([(0, 0), (1, 1), (2, 2)])
@@ -16,57 +16,57 @@ fn paired(old_choices: Str, new_choices: Str) -> Text {
 }
 
 test "a choice keeps its label, wherever it now leads and whatever it sets" {
-  expect paired("[[Spare -> B]] / [[Kill -> C]]", "[[Kill -> B]] / [[Spare -> C]] sets mercy")
+  expect matched("[[Spare -> B]] / [[Kill -> C]]", "[[Kill -> B]] / [[Spare -> C]] sets mercy")
     == "Kill=Kill Spare=Spare"
 }
 
 test "a label's case and punctuation may change" {
-  expect paired("[[yes -> B]] / [[no -> B]]", "[[No! -> B]] / [[Yes. -> B]]") == "no=No! yes=Yes."
-  expect paired("[[spare -> B]]", "[[Kill -> B]] / [[Spare -> C]]") == "spare=Spare"
+  expect matched("[[yes -> B]] / [[no -> B]]", "[[No! -> B]] / [[Yes. -> B]]") == "no=No! yes=Yes."
+  expect matched("[[spare -> B]]", "[[Kill -> B]] / [[Spare -> C]]") == "spare=Spare"
 }
 
 test "even the only choice between two passages must keep its target and flags to be reworded" {
   lamp = "[[Lamp -> B]] sets lamp, warm"
-  expect paired(lamp, "[[Lantern -> B]] sets warm, lamp, warm") == "Lamp=Lantern"
-  expect paired(lamp, "[[Lantern -> B]] sets lantern") == ""
-  expect paired(lamp, "[[Lantern -> B]] sets lamp") == ""
-  expect paired(lamp, "[[Lantern -> B]] sets lamp, warm, lit") == ""
-  expect paired(lamp, "[[Lantern -> B]]") == ""
-  expect paired("[[Lamp -> B]]", "[[Lantern -> C]]") == ""
-  expect paired("[[Lamp -> Other]]", "[[Lantern -> Other]]") == ""
+  expect matched(lamp, "[[Lantern -> B]] sets warm, lamp, warm") == "Lamp=Lantern"
+  expect matched(lamp, "[[Lantern -> B]] sets lantern") == ""
+  expect matched(lamp, "[[Lantern -> B]] sets lamp") == ""
+  expect matched(lamp, "[[Lantern -> B]] sets lamp, warm, lit") == ""
+  expect matched(lamp, "[[Lantern -> B]]") == ""
+  expect matched("[[Lamp -> B]]", "[[Lantern -> C]]") == ""
+  expect matched("[[Lamp -> Other]]", "[[Lantern -> Other]]") == ""
 }
 
 test "labels with the same words are told apart by their targets, and may set other flags" {
-  expect paired(
+  expect matched(
     "[[Yes. -> B]] sets sure / [[Yes? -> C]]",
     "[[YES?? -> C]] sets unsure / [[YES! -> B]]",
   ) == "Yes.=YES! Yes?=YES??"
 }
 
 test "reworded choices to the same passage are told apart by the flags that they set" {
-  expect paired(
+  expect matched(
     "[[Sword -> B]] sets armed, bold / [[Shield -> B]] sets safe",
     "[[Buckler -> B]] sets safe / [[Blade -> B]] sets bold, armed",
   ) == "Shield=Buckler Sword=Blade"
 
-  expect paired("[[Nod -> B]] / [[Frown -> B]]", "[[Agree -> B]] / [[Object -> B]]") == ""
+  expect matched("[[Nod -> B]] / [[Frown -> B]]", "[[Agree -> B]] / [[Object -> B]]") == ""
 }
 
 test "a removed choice doesn't become another that leads to the same passage" {
   both = "[[Sword -> B]] sets sword / [[Shield -> B]] sets shield"
-  expect paired(both, "[[Shield -> B]] sets shield") == "Shield=Shield"
-  expect paired(both, "[[Shield -> B]] sets shield / [[Bow -> B]] sets bow") == "Shield=Shield"
+  expect matched(both, "[[Shield -> B]] sets shield") == "Shield=Shield"
+  expect matched(both, "[[Shield -> B]] sets shield / [[Bow -> B]] sets bow") == "Shield=Shield"
 }
 
 test "two labels aren't the same just because neither has words" {
-  expect paired("[[← -> B]]", "[[Left -> B]] / [[★ -> C]]") == "←=Left"
+  expect matched("[[← -> B]]", "[[Left -> B]] / [[★ -> C]]") == "←=Left"
 }
 
 test "two labels aren't the same if they differ in a symbol, or in a word that's repeated" {
   (label, other) =
     each(("Give 👍", "Give 👎"), ("Dial 1-1-2", "Dial 1-2-2"), ("⬅\u{fe0f}", "➡\u{fe0f}"))
 
-  expect paired("[[{label} -> B]] sets kind", "[[{other} -> B]] / [[Help -> B]] sets kind")
+  expect matched("[[{label} -> B]] sets kind", "[[{other} -> B]] / [[Help -> B]] sets kind")
     == "{label}=Help"
 }
 

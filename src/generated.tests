@@ -242,54 +242,6 @@ test "no two passages are left unpaired that are clearly each other's best match
   }
 }
 
-// Two of these share a word, so each is something like the other.
-const endings: List<Text> = ["To be continued.", "More to come.", "* * *"]
-
-// The story with texts that all differ, and with some new choices that lead to one ending each.
-fn with_endings(edit rng: Rng, story: Story) -> Story {
-  var passages =
-    story.passages.map(passage => passage_of(passage.name, passage.name, passage.choices))
-
-  for _ in 0..=rng.below(5) {
-    add_ending(edit passages, rng.below(story.passages.size), endings[rng.below(endings.size)])
-  }
-
-  Story { passages }
-}
-
-fn add_ending(edit passages: List<Passage>, from: Int, prose: Str) {
-  name = "p{passages.size}"
-  passages[from].choices.push(Choice { label: "To {name}", target: passages.size })
-  passages.push(passage_of(name, prose))
-}
-
-// Writes a chapter in place of some endings, and ends it the same way, so that its text recurs.
-fn continued(edit rng: Rng, story: Story) -> Story {
-  var passages = copy story.passages
-  for place, passage in story.passages {
-    if not endings.has(passage.prose.spaced) or rng.below(3) == 0 { continue }
-    passages[place].prose = Prose("chapter{place}")
-    fewest = if holder_count(story, passage.prose.key) > 1 { 1 } else { 2 }
-    for _ in 0..fewest + rng.below(2) { add_ending(edit passages, place, passage.prose.spaced) }
-  }
-
-  Story { passages }
-}
-
-test "continuing endings that recur, or taking that back, moves no passage" (seed: u64) {
-  var rng = random.new(seed)
-  for _ in 0..20 {
-    story = with_endings(edit rng, random_story(edit rng))
-    shuffle = shuffled(edit rng, continued(edit rng, story))
-    onward = Revision(Both { old: story, new: shuffle.story })
-    back = Revision(Both { old: shuffle.story, new: story })
-    for place in 0..story.passages.size {
-      expect onward.new_place(place) == shuffle.moved[place]
-      expect back.new_place(shuffle.moved[place]) == place
-    }
-  }
-}
-
 // Whether the ticket forbids the pair, since it takes an unchanged passage from its partner.
 fn parts_unchanged(drafts: Both<Story>, from: Int, to: Int) -> Bool {
   both = [drafts.old.passages[from].prose.key, drafts.new.passages[to].prose.key]

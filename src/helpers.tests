@@ -1,5 +1,7 @@
-// Short ways to write down drafts, passages and pairs, and two stories that several tests revise.
+// Short ways to write down drafts and pairs and to pair them, and two stories that several tests
+// revise.
 import ./draft
+import ./matching { pair_passages }
 import ./pairs { Both, Pairs }
 import ./saves { Save }
 import ./story { Choice, Passage, Place, Prose, Story }
@@ -22,6 +24,19 @@ pub fn pairs_of(places: [(Place, Place)]) -> Pairs {
   var pairs = Pairs()
   for (from, to) in places { pairs.add(Both { old: from, new: to }) }
   pairs
+}
+
+// Lists the pairs by name, in the old draft's order. `by_hand` has the places of the named ones.
+pub fn paired(old_source: Str, new_source: Str, by_hand: List<(Place, Place)> = []) -> Text {
+  drafts = drafts_of(old_source, new_source)
+  pairs = pair_passages(drafts, pairs_of(by_hand)).pairs
+  var names = List<Text>()
+  for place, passage in drafts.old.passages {
+    partner = pairs.partner(:old, place) else continue
+    names.push("{passage.name}={drafts.new.passages[partner].name}")
+  }
+
+  names.join(" ")
 }
 
 pub const king_draft = """

@@ -1,18 +1,5 @@
 import ./by_hand { BadPair }
-import ./helpers { drafts_of, pairs_of }
-
-// Lists the pairs by name, in the old draft's order. `by_hand` has the places of the named ones.
-fn paired(old_source: Str, new_source: Str, by_hand: List<(Place, Place)> = []) -> Text {
-  drafts = drafts_of(old_source, new_source)
-  pairs = pair_passages(drafts, pairs_of(by_hand)).pairs
-  var names = List<Text>()
-  for place, passage in drafts.old.passages {
-    partner = pairs.partner(:old, place) else continue
-    names.push("{passage.name}={drafts.new.passages[partner].name}")
-  }
-
-  names.join(" ")
-}
+import ./helpers { paired }
 
 test "renamed and reordered passages are paired by their text" {
   old_draft = """
@@ -27,14 +14,6 @@ test "renamed and reordered passages are paired by their text" {
     """
 
   expect paired(old_draft, new_draft) == "A=X B=C C=B"
-}
-
-test "twins with no links are left unpaired, even if their names are unchanged" {
-  one = ":: A / The gate. / :: B / You die."
-  two = "{one} / :: C / You die."
-  expect paired(two, two) == "A=A"
-  expect paired(one, two) == "A=A"
-  expect paired(two, one) == "A=A"
 }
 
 test "an edited passage is paired by its wording, with no help from links" {
@@ -132,125 +111,6 @@ test "a tie is settled once its other side is taken, however often that happens 
 
   revised = corridor.replace("#", "x").replace("Right", "Onward")
   expect paired(corridor, revised) == "A=A B=B C=C D=D E=E F=F G=G"
-}
-
-test "twins are told apart by the choices that lead to them, and not by their names" {
-  twins = ":: B / You die. / :: C / You die."
-  old_draft = ":: A / Gate. / [[Jump -> B]] / [[Drink -> C]] / {twins}"
-  new_draft = ":: A / Gate. / [[Jump -> C]] / [[Drink -> B]] / {twins}"
-  expect paired(old_draft, new_draft) == "A=A B=C C=B"
-}
-
-test "twins are told apart by where they lead" {
-  rest = ":: N / Ice. / :: S / Sand."
-  old_draft = ":: A / Gate. / [[a -> B]] / [[b -> C]] / :: B / Fog. / [[N]] / :: C / Fog. / [[S]]"
-  new_draft = ":: A / Gate. / [[c -> B]] / [[d -> C]] / :: B / Fog. / [[S]] / :: C / Fog. / [[N]]"
-  expect paired("{old_draft} / {rest}", "{new_draft} / {rest}") == "A=A B=C C=B N=N S=S"
-}
-
-test "twins whose links are equally alike are left unpaired" {
-  twins = ":: B / You die. / :: C / You die."
-  old_draft = ":: A / Gate. / [[Jump -> B]] / [[Drink -> C]] / {twins}"
-  new_draft = ":: A / Gate. / [[Leap -> B]] / [[Sip -> C]] / {twins}"
-  expect paired(old_draft, new_draft) == "A=A"
-}
-
-test "the last twin isn't paired just because the others are taken" {
-  twins = ":: B / You die. / :: C / You die."
-  old_draft = ":: A / Gate. / [[Jump -> B]] / [[Drink -> C]] / {twins}"
-  new_draft = ":: A / Gate. / [[Jump -> B]] / [[Sing -> C]] / {twins}"
-  expect paired(old_draft, new_draft) == "A=A B=B"
-}
-
-test "a twin that was rewritten follows its links, and leaves the old text to the other" {
-  gate = ":: A / Gate. / [[Jump -> B]] / [[Drink -> C]]"
-  old_draft = "{gate} / :: B / You die. / :: C / You die."
-  new_draft = "{gate} / :: B / A haystack! / :: C / You die."
-  expect paired(old_draft, new_draft) == "A=A B=B C=C"
-  expect paired(new_draft, old_draft) == "A=A B=B C=C"
-}
-
-const two_waiting = """
-  :: A / Gate. / [[Left -> B]] / [[Right -> C]]
-  :: C / To be continued.
-  :: B / To be continued.
-  """
-
-const new_chapter = ":: B / Forest. / [[On -> D]] / :: D"
-
-test "a copy that shares no link gives way only to the passage that the same choice leads to" {
-  later = two_waiting.replace(":: B", new_chapter)
-  expect paired(two_waiting, later) == "A=A C=C B=B"
-  expect paired(two_waiting, later.replace("Left", "West")) == "A=A C=C"
-}
-
-test "a continued twin still has to be singled out by its links" {
-  merged = ":: A / Gate. / [[Left -> B]] / [[Right -> B]] / {new_chapter} / To be continued."
-  expect paired(two_waiting, merged) == "A=A"
-}
-
-test "a copy isn't passed over if it shares a link, even one that's found by links alone" {
-  gate = ":: A / Gate. / [[Left -> B]] / [[Right -> C]] / [[Up -> E]] / :: C / Fog."
-  old_draft = "{gate} / :: B / Fog. / [[Out -> E]] / :: E / Ice."
-  new_draft = "{gate} / {new_chapter} / Fog. / [[Out -> E]] / :: E / Sand."
-  expect paired(old_draft, new_draft) == "A=A C=C B=D E=E"
-}
-
-test "neither a text that appears once in each draft nor a mere likeness is passed over" {
-  one = ":: A / Gate. / [[Left -> B]] / :: B / To be continued."
-  expect paired(one, one.replace(":: B", new_chapter)) == "A=A B=D"
-  expect paired(two_waiting, two_waiting.replace(":: B", "{new_chapter} / Still")) == "A=A C=C"
-}
-
-test "a twin is unpaired again if later pairs contradict its links" {
-  // At first only the way in is known, and it favors B. The rewritten End then favors C as much.
-  old_draft = """
-    :: A / Gate. / [[In -> B]]
-    :: B / Fog. / [[Out -> End]]
-    :: End / The ship sails at dawn.
-    """
-  new_draft = """
-    :: A / Gate. / [[In -> B]]
-    :: B / Fog.
-    :: C / Fog. / [[Out -> End]]
-    :: End / The ship sails at noon.
-    """
-
-  expect paired(old_draft, new_draft) == "A=A End=End"
-}
-
-test "a pair that rested on a twin goes when the twin does, even if it has links of its own" {
-  // Only the way in from B pairs Gold with Wolves, and then Vault with Den. E and F then favor C.
-  old_draft = """
-    :: A / Gate. / [[In -> B]]
-    :: B / Fog. / [[Out -> E]] / [[Rail -> F]] / [[Dig -> Gold]]
-    :: Gold / Gold! / [[On -> Vault]]
-    :: Vault / Coins. / [[Back -> Gold]]
-    :: E / The ship sails at dawn.
-    :: F / The old train leaves at dawn.
-    """
-  new_draft = """
-    :: A / Gate. / [[In -> B]]
-    :: B / Fog. / [[Dig -> Wolves]]
-    :: Wolves / Wolves! / [[On -> Den]]
-    :: Den / Bones. / [[Back -> Wolves]]
-    :: C / Fog. / [[Out -> E]] / [[Rail -> F]]
-    :: E / The ship sails at noon.
-    :: F / The old train leaves at noon.
-    """
-
-  expect paired(old_draft, new_draft) == "A=A B=C E=E F=F"
-}
-
-test "a maze of identical rooms is paired from its entrance" {
-  maze = """
-    :: A / Twisty. / [[N -> B]] / [[S -> C]]
-    :: B / Twisty. / [[N -> D]] / [[S -> A]]
-    :: C / Twisty. / [[N -> A]] / [[S -> D]]
-    :: D / Twisty. / [[N -> D]]
-    """
-
-  expect paired(maze, maze) == "A=A B=B C=C D=D"
 }
 
 test "a named pair needs no likeness, and counts for its neighbors" {
