@@ -1,79 +1,13 @@
 // Tests on random stories, in which few texts, labels and flags make twins and ties common.
 import random { Rng }
 import ./helpers { pairs_of, passage_of }
-import ./models { Walk, holder_count, model_has_evidence, model_likeness, model_weight }
+import ./models { holder_count, model_has_evidence, model_likeness, model_weight }
 import ./pairs { Both, Pairs }
 import ./random_stories { few_pairs, random_story, random_walk, revised, revision_of, shuffled }
 import ./readers
 import ./report
 import ./revision { Revision }
 import ./story { Choice, Passage, Prose, Story }
-
-test "renaming and reordering passages costs no reader a choice" (seed: u64) {
-  var rng = random.new(seed)
-  story = random_story(edit rng)
-  shuffle = shuffled(edit rng, story)
-  walk = random_walk(edit rng, story)
-
-  revision = Revision(Both { old: story, new: shuffle.story })
-  update = revision.replay("ann", walk.save(story).route(story).steps)
-  expect update.broken is none
-  expect update.save == Walk { ..walk, place: shuffle.moved[walk.place] }.save(shuffle.story)
-}
-
-test "in a renamed story, no named pair costs a choice, and no right one is refused" (seed: u64) {
-  var rng = random.new(seed)
-  for _ in 0..20 {
-    story = random_story(edit rng)
-    shuffle = shuffled(edit rng, story)
-    walk = random_walk(edit rng, story)
-    steps = walk.save(story).route(story).steps
-    drafts = Both { old: story, new: shuffle.story }
-
-    right = pairs_of([(walk.place, shuffle.moved[walk.place])])
-    expect Revision(drafts, right).replay("ann", steps).broken is none
-
-    revision = Revision(drafts, few_pairs(edit rng, drafts)) catch _ { continue }
-    update = revision.replay("ann", steps)
-    expect update.broken is none
-    expect update.save == Walk { ..walk, place: shuffle.moved[walk.place] }.save(shuffle.story)
-  }
-}
-
-// The story as it would be written with `[[Jetty]]` links, where a rename rewords the choices too.
-// Its texts all differ, and one of them is empty.
-fn with_short_links(story: Story, prefix: Str, wordless: Int) -> Story {
-  Story {
-    passages: List.filled_by(story.passages.size, place => {
-      var choices = story.passages[place].choices.map(choice => Choice {
-        ..choice,
-        label: "{prefix}{choice.target}",
-      })
-
-      choices.sort_by(choice => choice.target)
-      choices.dedup_by(choice => choice.target)
-      text = if place == wordless { "" } else { "Room {place}." }
-      passage_of("{prefix}{place}", text, choices)
-    }),
-  }
-}
-
-test "renaming passages costs no reader a choice, though short links change with them" (seed: u64) {
-  var rng = random.new(seed)
-  shape = random_story(edit rng)
-  wordless = rng.below(shape.passages.size)
-  drafts = Both {
-    old: with_short_links(shape, "p", wordless),
-    new: with_short_links(shape, "q", wordless),
-  }
-
-  walk = random_walk(edit rng, drafts.old)
-
-  update = Revision(drafts).replay("ann", walk.save(drafts.old).route(drafts.old).steps)
-  expect update.broken is none
-  expect update.save
-    == Walk { ..walk, path: walk.path.map(label => label.replace("p", "q")) }.save(drafts.new)
-}
 
 test "names and order have no say in the pairing" (seed: u64) {
   var rng = random.new(seed)

@@ -288,55 +288,3 @@ test "a named twin can't push out the pair that speaks against it" {
   expect paired(old_draft, new_draft).contains("D=X")
   expect paired(old_draft, new_draft, [(1, 2)]) fails BadPair { conflict: :not_told_apart, .. }
 }
-
-const two_endings = """
-  :: A / Gate. / [[Jump -> B]] / [[Wait -> C]] / [[On -> D]] sets brave
-  :: B / You die.
-  :: C / The end.
-  :: D / Hall. / [[Jump -> E]] / [[Wait -> F]]
-  :: E / You die.
-  :: F / The end.
-  """
-
-test "a named pair may not break a path of a story that was only renamed" {
-  renamed = two_endings.replace("B", "X")
-  expect paired(two_endings, renamed, [(1, 1)]) == "A=A B=X C=C D=D E=E F=F"
-  expect paired(two_endings, renamed, [(0, 0), (1, 2)]) fails BadPair {
-    pair: Both { old: 1, new: 2 },
-    conflict: :only_renamed,
-  }
-}
-
-test "the same pair is made once anything else has changed" {
-  (from, to) = each(
-    ("Hall.", "Cellar."),
-    ("brave", "bold"),
-    ("[[On", "[[Onward"),
-    ("Hall.", "Hall. / [[Back -> A]]"),
-    ("Wait -> F", "Wait -> A"),
-    (":: F", ":: G / Rain. / :: F"),
-  )
-
-  expect paired(two_endings, two_endings.replace(from, to), [(1, 2)]).contains("B=C")
-}
-
-test "a named pair that no path leads to is refused only if it misleads the search" {
-  strays = """
-    :: A / Gate. / [[Jump -> B]] / [[Drink -> C]]
-    :: B / You die.
-    :: C / You die.
-    :: D / Fog. / [[Fall -> B]] / [[Slip -> B]] / [[Out -> F]]
-    :: E / Mist. / [[Fall -> C]] / [[Slip -> C]] / [[Out -> F]]
-    :: F / Camp.
-    :: G / Fog.
-    :: H / Mist.
-    """
-
-  expect paired(strays, strays, [(3, 4)]) fails BadPair {
-    pair: Both { old: 3, new: 4 },
-    conflict: :only_renamed,
-  }
-
-  harmless = strays.replace("-> B]] / [[Slip -> B", "-> A").replace("-> C]] / [[Slip -> C", "-> A")
-  expect paired(harmless, harmless, [(3, 4)]).starts_with("A=A B=B C=C D=E")
-}

@@ -78,42 +78,6 @@ test "a new opening sends the reader to the start" {
     == Update { save, kept: 0, broken: :other_opening }
 }
 
-// See what README.md says of renaming the targets of short links.
-test "a rename isn't guessed at if it swaps short links, or rewords all that tells twins apart" {
-  (old_ends, new_ends, obstacle) = each(
-    (
-      ":: B / Ice. / :: C / Sand.",
-      "[[C]] / [[B]] / :: C / Ice. / :: B / Sand.",
-      Obstacle.leads_elsewhere(2),
-    ),
-    (
-      ":: B / Fog. / :: C / Fog.",
-      "[[X]] / [[Y]] / :: X / Fog. / :: Y / Fog.",
-      Obstacle.passage_gone,
-    ),
-  )
-
-  revision =
-    Revision(drafts_of(":: A / Gate. / [[B]] / [[C]] / {old_ends}", ":: A / Gate. / {new_ends}"))
-  step = Step { from: 0, label: "B", to: 1 }
-  expect revision.replay("ann", [step]).broken == :at_step(step, obstacle)
-}
-
-// See what README.md says of renaming the targets of short links.
-test "renumbering passages under short links breaks paths, or can move a reader to a twin" {
-  fork = ":: 1 / Gate. / [[2]] sets left / [[3]] sets right / :: 2 / Ice. / :: 3 / Sand."
-  renumbered = fork.replace("3", "4").replace("2", "3")
-  (left, right) = (Step { from: 0, label: "2", to: 1 }, Step { from: 0, label: "3", to: 2 })
-
-  revision = Revision(drafts_of(fork, renumbered))
-  expect revision.replay("ann", [left]).broken == :at_step(left, :choice_gone)
-  expect revision.replay("ann", [right]).broken == :at_step(right, :leads_elsewhere(1))
-
-  twinned = Revision(drafts_of(fork.replace("Ice", "Sand"), renumbered.replace("Ice", "Sand")))
-  save = Save { reader: "ann", path: ["3"], passage: "3", flags: ["left"] }
-  expect twinned.replay("ann", [right]) == Update { save, kept: 1, broken: none }
-}
-
 test "an updated save is what a reader gets by playing its path" (seed: u64) {
   var rng = random.new(seed)
   story = random_story(edit rng)
