@@ -1,5 +1,9 @@
-import ./by_hand { BadPair }
-import ./helpers { paired }
+import random { Rng }
+import ./helpers { paired, passage_of }
+import ./models { Walk, model_has_evidence, model_likeness, model_weight }
+import ./random_stories { random_story, revised, revision_of, shuffled }
+import ./revision { Revision }
+import ./story { Choice, Passage, Prose }
 
 test "renamed and reordered passages are paired by their text" {
   old_draft = """
@@ -113,178 +117,112 @@ test "a tie is settled once its other side is taken, however often that happens 
   expect paired(corridor, revised) == "A=A B=B C=C D=D E=E F=F G=G"
 }
 
-test "a named pair needs no likeness, and counts for its neighbors" {
-  old_draft = ":: A / Gate. / [[Swim -> B]] / :: B / Cold water. / [[On -> C]] / :: C / Camp."
-  new_draft = ":: A / Gate. / [[Climb -> X]] / :: X / Sheer rock. / [[On -> Y]] / :: Y / Hut."
-  expect paired(old_draft, new_draft) == "A=A"
-  expect paired(old_draft, new_draft, [(1, 1)]) == "A=A B=X C=Y"
-}
+test "names and order have no say in the pairing" (seed: u64) {
+  var rng = random.new(seed)
+  story = random_story(edit rng)
+  new_story = revised(edit rng, story)
+  (old_shuffle, new_shuffle) = (shuffled(edit rng, story), shuffled(edit rng, new_story))
 
-test "a named pair comes before a better match" {
-  old_draft = ":: A / Gate. / :: B / A walrus is pouring the tea."
-  new_draft = ":: A / Gate. / :: X / A walrus is spilling the tea. / :: Y / Rain."
-  expect paired(old_draft, new_draft) == "A=A B=X"
-  expect paired(old_draft, new_draft, [(1, 2)]) == "A=A B=Y"
-}
-
-test "an unchanged passage may be named with its partner, and with no other" {
-  old_draft = ":: A / Gate. / :: B / Hall."
-  new_draft = ":: X / Gate. / :: Y / Roof."
-  expect paired(old_draft, new_draft, [(0, 0)]) == "A=X"
-
-  (from, to) = each((0, 1), (1, 0))
-  expect paired(old_draft, new_draft, [(from, to)]) fails BadPair {
-    pair: Both { old: from, new: to },
-    conflict: :unchanged(Both { old: 0, new: 0 }),
+  plain = Revision(Both { old: story, new: new_story })
+  mixed = Revision(Both { old: old_shuffle.story, new: new_shuffle.story })
+  for place in 0..story.passages.size {
+    expect mixed.new_place(old_shuffle.moved[place])
+      == plain.new_place(place).map(partner => new_shuffle.moved[partner])
   }
 }
 
-test "the only passage without text may be given another partner" {
-  expect paired(":: A / Gate. / :: B", ":: A / Gate. / :: B / :: C / Hall.", [(1, 2)]) == "A=A B=C"
+// Two drafts with a misleading twin. One passage keeps its text and its ways in, while all but one
+// of its ways out go to a copy of it. Each other text is kept, edited or replaced.
+fn with_decoy(edit rng: Rng, shape: Story) -> Both<Story> {
+  size = shape.passages.size
+  decoy = rng.below(size)
+  var earlier = copy shape.passages, later = copy shape.passages
+  for place in 0..size {
+    earlier[place].prose = Prose("room{place} old")
+    later[place].prose = Prose(match rng.below(4) {
+      0 => earlier[place].prose.spaced
+      1 => "other{place}"
+      else => "room{place} new"
+    })
+  }
+
+  dig = Choice { label: "Dig", target: size }
+  later[decoy] = Passage { ..earlier[decoy], choices: [dig] }
+  later.push(passage_of("Pit", "Wolves."))
+  later.push(Passage { ..earlier[decoy], name: "Copy" })
+  earlier[decoy].choices.push(dig)
+  earlier.push(passage_of("Pit", "Gold."))
+  Both { old: Story { passages: earlier }, new: Story { passages: later } }
 }
 
-test "a named twin is refused unless its links single it out" {
-  text = each("You die.", "")
-  twins = ":: B / {text} / :: C / {text}"
-  old_draft = ":: A / Gate. / [[Jump -> B]] / [[Drink -> C]] / {twins}"
-  expect paired(old_draft, old_draft, [(1, 1)]) == "A=A B=B C=C"
-  expect paired(old_draft, old_draft, [(1, 2)]) fails BadPair { conflict: :not_told_apart, .. }
+// A reader is moved by a pair, so none may rest on itself or on one that was withdrawn. Few stories
+// have a pair withdrawn, so each run tries several.
+test "every pair can be traced back to wording, the opening or a named pair" (seed: u64) {
+  is_by_hand = each(false, true)
+  var rng = random.new(seed)
+  for _ in 0..20 {
+    story = random_story(edit rng)
+    drafts = if rng.below(4) > 0 {
+      with_decoy(edit rng, story)
+    } else {
+      Both { old: story, new: revised(edit rng, story) }
+    }
 
-  reworded = ":: A / Gate. / [[Leap -> B]] / [[Sip -> C]] / {twins}"
-  expect paired(old_draft, reworded, [(1, 1)]) fails BadPair {
-    pair: Both { old: 1, new: 1 },
-    conflict: :not_told_apart,
+    matching = revision_of(edit rng, drafts, is_by_hand).matching
+    pairs = matching.pairs
+
+    var traced = copy matching.named
+    for _ in 0..pairs.forward.size {
+      for from, to in pairs.forward {
+        if not traced.forward.has(from) and model_has_evidence(drafts, traced, from, to) {
+          traced.add(Both { old: from, new: to })
+        }
+      }
+    }
+
+    expect traced.forward == pairs.forward
   }
 }
 
-test "a named twin may be singled out by pairs that are found later" {
-  rest = ":: C / Fog. / :: End / The ship sails at"
-  old_draft = ":: A / Gate. / :: B / Fog. / [[Out -> End]] / {rest} dawn."
-  expect paired(old_draft, old_draft.replace("dawn", "noon"), [(1, 1)]) == "A=A B=B End=End"
+fn model_score(drafts: Both<Story>, pairs: Pairs, from: Int, to: Int) -> Int {
+  if pairs.forward.has(from) or pairs.backward.has(to) { return 0 }
+  model_likeness(drafts, from, to) + 15 * model_weight(drafts, pairs, from, to)
 }
 
-test "a named twin isn't refused for a pair that's then withdrawn" {
-  // The way in pairs B with B, whose ways out are against D=D. Then E and F pair B with C.
-  old_draft = """
-    :: A / Gate. / [[In -> B]] / [[Jump -> D]]
-    :: D / You die.
-    :: B / Fog. / [[Out -> E]] / [[Rail -> F]] / [[Dig -> D]]
-    :: E / The ship sails at dawn.
-    :: F / The old train leaves at dawn.
-    """
-  new_draft = """
-    :: A / Gate. / [[In -> B]] / [[Jump -> D]]
-    :: D / You die.
-    :: B / Fog. / [[Dig -> G]]
-    :: G / You die.
-    :: C / Fog. / [[Out -> E]] / [[Rail -> F]]
-    :: E / The ship sails at noon.
-    :: F / The old train leaves at noon.
-    """
-
-  expect paired(old_draft, new_draft, [(1, 1)]) == "A=A D=D B=C E=E F=F"
-}
-
-test "a named twin may be singled out by another named pair that stands by itself" {
-  old_draft = """
-    :: A / Gate. / [[In -> B]]
-    :: B / Fog. / [[On -> C]]
-    :: C / Fog. / [[Out -> D]]
-    :: D / Fog.
-    """
-  new_draft = """
-    :: A / Gate. / [[Enter -> B]]
-    :: B / Mist. / [[Walk -> C]]
-    :: C / Mist. / [[Leave -> D]]
-    :: D / Mist.
-    """
-
-  expect paired(old_draft, new_draft, [(3, 3), (2, 2), (1, 1)]) == "A=A B=B C=C D=D"
-  expect paired(old_draft, new_draft, [(3, 3), (2, 2)]) fails BadPair {
-    conflict: :not_told_apart,
-    ..,
+// The story with texts that all differ, but fall into two groups that each read alike.
+fn with_lookalikes(edit rng: Rng, story: Story, sign: Str) -> Story {
+  Story {
+    passages: story.passages.map(passage => {
+      room = if rng.below(3) == 0 { "hall" } else { "cave" }
+      passage_of(passage.name, "a long dark {room} marked {sign}{passage.name}", passage.choices)
+    }),
   }
 }
 
-test "what follows from a named twin doesn't outweigh the links against it" {
-  // The gate's half link is for B=C. Once D is paired, its whole link is for B=B.
-  rooms = """
-    :: B / Hall. / [[On -> F]]
-    :: C / Hall. / [[On -> G]]
-    :: D / Fog. / [[Left -> B]]
-    :: E / Fog.
-    :: F / You die.
-    :: G / You die.
-    """
+// The search skips a passage while it's blocked, and mustn't miss the moment that it no longer is.
+test "no two passages are left unpaired that are clearly each other's best match" (seed: u64) {
+  is_by_hand = each(false, true)
+  var rng = random.new(seed)
+  for _ in 0..20 {
+    story = random_story(edit rng)
+    new_story = revised(edit rng, revised(edit rng, story))
+    drafts = Both {
+      old: with_lookalikes(edit rng, story, "x"),
+      new: with_lookalikes(edit rng, new_story, "y"),
+    }
 
-  old_draft = ":: A / Gate. / [[Up -> B]] / [[In -> D]] / {rooms}"
-  new_draft = ":: A / Gate. / [[Climb -> C]] / [[Enter -> D]] / {rooms}"
-    .replace("Hall", "Cave")
-    .replace("Fog", "Mist")
-  expect paired(old_draft, new_draft, [(1, 2)]) == "A=A B=C F=G"
-  expect paired(old_draft, new_draft, [(1, 2), (3, 3)]) fails BadPair {
-    pair: Both { old: 1, new: 2 },
-    conflict: :not_told_apart,
+    pairs = revision_of(edit rng, drafts, is_by_hand).matching.pairs
+    scores = List.filled_by(drafts.old.passages.size, from => {
+      List.filled_by(drafts.new.passages.size, to => model_score(drafts, pairs, from, to))
+    })
+
+    for from, row in scores {
+      for to, score in row {
+        if score == 0 { continue }
+        is_clear = row.count(other => other > score - 10) == 1
+          and scores.count(other_row => other_row[to] > score - 10) == 1
+        expect not (is_clear and model_has_evidence(drafts, pairs, from, to))
+      }
+    }
   }
-}
-
-test "a named twin counts for its neighbors before wording pairs them" {
-  old_draft = """
-    :: A / The gate. / [[In -> B]]
-    :: B / Fog. / [[On -> D]]
-    :: C / Fog.
-    :: D / A walrus is pouring the tea.
-    """
-  new_draft = """
-    :: A / The old gate. / [[Enter -> B]]
-    :: B / Mist. / [[On -> X]]
-    :: X / A walrus is spilling the tea.
-    :: Y / A walrus is pouring the tea again.
-    """
-
-  expect paired(old_draft, new_draft) == "A=A D=Y"
-  expect paired(old_draft, new_draft, [(1, 1)]) == "A=A B=B D=X"
-}
-
-test "a named twin waits its turn if making it first would turn links against it" {
-  old_draft = """
-    :: Gate / A door. / [[In -> A]]
-    :: A / Hall. / [[Left -> B]] / [[Right -> C]]
-    :: B / Hall. / [[On -> D]]
-    :: C / Hall.
-    :: D / Hall.
-    :: E / Rain.
-    """
-
-  new_draft = old_draft.replace("C]]", "C]] / [[On -> D]]").replace("Rain", "Snow")
-  expect paired(old_draft, new_draft, [(4, 4), (5, 5)]) == "Gate=Gate A=A B=B C=C D=D E=E"
-}
-
-test "a named twin may settle a tie between the links on each side of a moved landmark" {
-  corridor = """
-    :: A / Gate. / [[On -> B]]
-    :: B / Hall. / [[On -> C]] / [[Back -> A]]
-    :: C / Hall. / [[On -> D]] / [[Back -> B]]
-    :: D / 1 / [[On -> E]] / [[Back -> C]]
-    :: E / 2 / [[Back -> D]]
-    """
-
-  old_draft = corridor.replace("1", "Treasure!").replace("2", "Hall.")
-  new_draft = corridor.replace("1", "Hall.").replace("2", "Treasure!")
-  expect paired(old_draft, new_draft) == "A=A D=E"
-  expect paired(old_draft, new_draft, [(1, 1)]) == "A=A B=B D=E"
-}
-
-test "a named twin can't push out the pair that speaks against it" {
-  // The gate's half link is for B=C. Wording pairs D with X, whose whole link is for B=B.
-  halls = ":: B / Hall. / :: C / Hall."
-  old_draft = ":: A / Gate. / [[Up -> B]] / {halls} / :: D / A walrus is pouring tea. / [[In -> B]]"
-  new_draft = """
-    :: A / Gate. / [[Climb -> C]] / {halls.replace("Hall", "Cave")}
-    :: X / A walrus is pouring tea again. / [[In -> B]]
-    :: Y / A walrus is spilling tea. / [[In -> C]]
-    """
-
-  expect paired(old_draft, new_draft).contains("D=X")
-  expect paired(old_draft, new_draft, [(1, 2)]) fails BadPair { conflict: :not_told_apart, .. }
 }
