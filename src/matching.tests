@@ -1,6 +1,6 @@
 import random { Rng }
 import ./helpers { paired, passage_of }
-import ./models { Walk, model_has_evidence, model_likeness, model_weight }
+import ./models { model_has_evidence, model_likeness, model_weight }
 import ./random_stories { random_story, revised, revision_of, shuffled }
 import ./revision { Revision }
 import ./story { Choice, Passage, Prose }

@@ -3,7 +3,7 @@ import ./pairs { Both, Pairs }
 import ./saves { Save, Step }
 import ./story { Choice, Passage, Story }
 
-// A plain model of play, which shares no code with the program.
+// A plain model of play.
 pub data Walk { path: List<Text> = [], place: Int = 0, flags: List<Text> = [] }
 
 pub fn Walk.open_choices(self, story: Story) -> List<Choice> {
@@ -103,6 +103,6 @@ pub fn model_has_evidence(drafts: Both<Story>, known: Pairs, from: Int, to: Int)
     or model_has_same_way_in(drafts, known, from, to)
 }
 
-pub fn holder_count(story: Story, text: Str) -> Int {
-  story.passages.count(passage => passage.prose.key == text)
+pub fn holder_count(story: Story, key: Str) -> Int {
+  story.passages.count(passage => passage.prose.key == key)
 }

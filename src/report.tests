@@ -2,6 +2,7 @@ import random
 import server/scenarios
 import ./helpers { drafts_of }
 import ./main { reported, run_on, with_tool }
+import ./models { holder_count }
 import ./random_stories { random_story, revised }
 
 // The report's lines, for one reader with this path.
@@ -110,10 +111,7 @@ test "all that the report says of unpaired passages is true" (seed: u64) {
       line = "\"{passage.name}\" in the {side.name} draft is unpaired"
       expect text.contains(line) == (revision.matching.pairs.partner(side, place) is none)
       if text.contains("{line}: its text recurs") {
-        expect Side.all.any(
-          holder => drafts.on(holder).passages.count(other => other.prose.key == passage.prose.key)
-            > 1
-        )
+        expect Side.all.any(holder => holder_count(drafts.on(holder), passage.prose.key) > 1)
       }
     }
   }
