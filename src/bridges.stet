@@ -1,4 +1,5 @@
-// Finds a way across passages that were added or cut, where a path would otherwise break.
+// What a single bridge is, and how one is found: a way across passages that were added or cut,
+// where a path would otherwise break.
 import ./pairs { Both, Pairs, Side }
 import ./play { Reading, end_of }
 import ./saves { Step }
@@ -44,7 +45,7 @@ pub spec fn is_legal_way(story: Story, path: [Text], way: [Step]) -> Bool {
     and end_of(story, path + labels_of(way)) is not none
 }
 
-// The ticket's rule for both kinds of bridge: the recorded stretch and the new way end at partners,
+// The rule for both kinds of bridge: the recorded stretch and the new way end at partners,
 // one of them is a single choice, and they share a label, apart from which they're both forced.
 pub spec fn is_bridge(drafts: Both<Story>, pairs: Pairs, stretch: [Step], way: [Step]) -> Bool {
   is_stretch(pairs, :old, stretch)

@@ -94,7 +94,6 @@ test "a new opening isn't bridged past a fork, a closed choice, a circle or a pa
   expect bridged(direct, later, []).stops_at_once()
 }
 
-// See the open question in NOTES.md.
 test "a paired passage that's moved to the front isn't bridged" {
   (gate, hall) = (":: A / Gate. / [[Go -> B]]", ":: B / Hall. / [[Back -> A]]")
   expect bridged("{gate} / {hall}", "{hall} / {gate}", ["Go"]).stops_at_once()

@@ -73,7 +73,7 @@ fn drafts_to_bridge(edit rng: Rng) -> Both<Story> {
   Both { old: with_additions(edit rng, story, "x"), new: with_additions(edit rng, new_story, "y") }
 }
 
-// A plain model of bridges, which tries every way through the new draft against the ticket's words.
+// A plain model of bridges, which tries every way through the new draft against README.md's rules.
 fn Revision.is_unpaired(self, side: Side, place: Int) -> Bool {
   @matching.pairs.partner(side, place) is none
 }

@@ -242,7 +242,7 @@ test "whatever pairs are named, links single out each twin without its own help"
   }
 }
 
-// Whether the ticket forbids the pair, since it takes an unchanged passage from its partner.
+// Whether the pair takes an unchanged passage from its partner.
 fn parts_unchanged(drafts: Both<Story>, from: Int, to: Int) -> Bool {
   both = [drafts.old.passages[from].prose.key, drafts.new.passages[to].prose.key]
   both[0] != both[1]

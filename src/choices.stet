@@ -1,7 +1,7 @@
 // Works out which choice of a passage is which choice of its partner in the new draft.
+import unicode
 import ./pairs { Both, Pairs }
 import ./story { Choice, Passage, Place }
-import ./wording
 
 // The rules for a map from an old passage's labels to its partner's.
 pub spec fn are_choices_paired(
@@ -129,9 +129,23 @@ spec fn is_named_by_labels(links: [Link]) -> Bool {
 
 // A label that's only punctuation stands for itself, or any two of those would count as the same.
 fn label_words(label: Str) -> List<Text> {
-  words = wording.words_and_symbols(label)
+  words = words_and_symbols(label)
   if words.is_empty() { [label] } else { words }
 }
+
+// All that a label says, in order, without its case and punctuation. It goes by the characters that
+// a person sees, so that an emoji such as ‼️ isn't taken for punctuation.
+fn words_and_symbols(label: Str) -> List<Text> {
+  folded = unicode.fold_full(label)
+  var spaced = ""
+  for seen in unicode.graphemes(folded) {
+    spaced.add(if seen.chars.all(c => is_punctuation(c)) { " " } else { seen })
+  }
+
+  unicode.words(spaced).map(word => Text(word))
+}
+
+fn is_punctuation(c: Char) -> Bool { unicode.category(c).label.starts_with("P") }
 
 // The choices that are the only way from their passage to their target.
 fn sole_links(links: [Link]) -> List<Link> {

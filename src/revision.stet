@@ -1,5 +1,5 @@
 // Replays a recorded path in the new draft.
-part bridged, proofs/bridged
+part bridged_path_claims, proofs/bridged_path_claims
 
 import ./bridges {
   Bridge, are_all_forced, are_others_forced, can_bridge, can_bridge_opening, is_bridge,

@@ -134,17 +134,3 @@ fn is_between_words(c: Char) -> Bool { c.is_space() or unicode.is_punctuation_or
 fn is_unspaced(c: Char) -> Bool {
   unicode.script(c) is :han | :hiragana | :katakana | :khmer | :lao | :myanmar | :thai
 }
-
-// All that a text says, in order, without its case and punctuation. It goes by the characters that
-// a person sees, so that an emoji such as ‼️ isn't taken for punctuation.
-pub fn words_and_symbols(text: Str) -> List<Text> {
-  folded = unicode.fold_full(text)
-  var spaced = ""
-  for seen in unicode.graphemes(folded) {
-    spaced.add(if seen.chars.all(c => is_punctuation(c)) { " " } else { seen })
-  }
-
-  unicode.words(spaced).map(word => Text(word))
-}
-
-fn is_punctuation(c: Char) -> Bool { unicode.category(c).label.starts_with("P") }

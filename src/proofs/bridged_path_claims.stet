@@ -1,4 +1,4 @@
-// The lemmas for bridged.stet.
+// The lemmas for bridged_path_claims.stet.
 part of revision
 
 proof fn route_is_extended(story: Story, route: [Step], way: [Step]) {

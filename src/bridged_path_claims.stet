@@ -1,4 +1,5 @@
-// What's claimed of a path that's replayed with bridges.
+// What's claimed of a whole path that's replayed with bridges. None of this runs: bridges.stet
+// finds each bridge, and revision.stet crosses it.
 part of revision
 
 // Whether `given`, in the new draft, is the counterpart of a recorded step.
@@ -97,8 +98,8 @@ pub spec fn bridges_only_breaks(revision: Revision, steps: [Step], update: Updat
   stops_at_last_valid(revision, steps, update) or reaches_break(revision, steps, update.save.path)
 }
 
-// The ticket's harm: the updated path begins with the one that the reader would have without
-// bridges, and is the same if that one is whole.
+// Bridges never cost a reader anything: the updated path begins with the one that the reader would
+// have without bridges, and is the same if that one is whole.
 pub spec fn costs_nothing(revision: Revision, steps: [Step], update: Update) -> Bool {
   opaque
 
@@ -140,7 +141,7 @@ spec fn differs_by_forced(revision: Revision, recorded: [Step], way: [Step]) -> 
       and differs_by_forced(revision, recorded[..recorded.size - 1], way[..way.size - 1]))
 }
 
-// The ticket's other harm: no decision is made for the reader, or taken from them. What they got
+// No decision is made for the reader, or taken from them. What they got
 // past differs only by forced choices from the updated path, with any forced ones that lie ahead.
 pub spec fn keeps_decisions(revision: Revision, steps: [Step], update: Update) -> Bool {
   opaque
