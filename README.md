@@ -156,7 +156,8 @@ all three passages unpaired, since one half has most of the text and the other h
 
 Name one half as the partner of the whole, and a bridge carries readers through the other:
 
-    tmp/main old.txt new.txt saves.json --bridge --pair Yard=Yard
+    tmp/main example/split/old.txt example/split/new.txt example/split/saves.json \
+      --bridge --pair Yard=Yard
 
 The report then has these lines:
 

@@ -1,0 +1,1 @@
+{"saves": [{"reader": "Ann", "path": ["Climb"]}]}
