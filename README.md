@@ -185,32 +185,41 @@ That happens if:
 - You only renamed or reordered passages, and it would break a path.
 
 ## Limits
-[REVIEWS.md](REVIEWS.md) has inputs for most of these.
-
-A reader can be moved wrongly, though their path counts as whole, so read the report:
-- Renumbering short links can give a reader the other of two identical endings, with its flags.
-  `--pair` is refused there.
+In these cases a reader can be moved wrongly, though their path counts as whole, so read the report:
+- Renumbering short links can give a reader the other of two identical endings. Say that
+  `[[1]] sets good` and `[[2]] sets bad` both lead to "The end.", and those passages swap names. A
+  reader who took "1" now has `bad`, and `--pair` is refused.
 - A minus sign counts as punctuation, so "Set it to -5" matches "Set it to 5", whatever it sets.
 - A replaced choice passes for a reworded one, if it leads to the same passage with the same flags.
-- A replaced passage passes for a rewritten one, "0% alike", if the same choice leads to it. So does
-  one that's inserted before a passage whose text recurs and that has no other link. `--pair` has no
-  way to say that a passage has no partner.
+- A replaced passage passes for a rewritten one, "0% alike", if the same choice leads to it.
+  `--pair` has no way to say that a passage has no partner.
+- An inserted passage passes for a rewrite of the one after it, if that one's text recurs, and it
+  has no other link or leads on only to other identical passages. The pairs can then slip by one.
+  Say that two identical halls each lead to "You die.", and you insert a storm before one hall. The
+  storm is taken for that hall, and the hall for its ending, so a reader who had died is now in the
+  hall.
 
-Readers can be stopped by a small change around identical passages, and `--pair` is often refused:
-- Changing a link in a scene that nobody can reach, if it leads to one of them.
-- Moving a landmark, such as the one room of a maze that has its own text. The rooms around it are
-  paired as if they had moved too, which stops readers who never came near it.
-- Changing a label that tells two of them apart, even by a full stop.
-- Giving one of them a choice that only the other had.
-- Merging two identical endings into one, if one choice led to each.
+A small change around identical passages can stop readers, and `--pair` is often refused there:
+- A link in a scene that nobody can reach still counts. If it led to one of two identical endings
+  and now leads to the other, it can leave both unpaired.
+- If you move a landmark, such as the one room of a maze that has its own text, the rooms around it
+  are paired as if they had moved too. That stops readers who never came near it.
+- A label that tells two identical passages apart can't change, even by a full stop. If "Left" and
+  "Right" each lead to a "You die.", then changing "Right" to "Right." stops those who took it.
+- If only one of two identical halls has the choice "On", and you give it to the other too, that
+  can stop the other's readers.
+- If you merge two identical endings into one, and one choice led to each, the readers of both stop.
 
 Readers are also stopped in these cases:
 - A placeholder follows its text. If the only "TODO" is written at last, and a new branch gets the
   only "TODO", those two are paired, and `--pair` can't part them.
-- A continued ending stays unpaired if its new copy shares a link with it, such as "Start over". The
-  report then says that its links don't single it out, as it does of every unpaired passage whose
-  text recurs and is in both drafts. That can be wrong, so try `--pair`, which mends this.
-- A join stops the readers who were saved in its unpaired half, whichever half is named.
+- If you continue one of several identical endings, and end the new chapter the same way, the old
+  ending stays unpaired if it shares a link with that new copy. Even a link that every ending has,
+  such as "Start over", counts as shared. The remedy is to pair the old ending with the new chapter
+  by `--pair`. The report says that the ending's links don't single it out, but it says that of
+  every unpaired passage whose text recurs and is in both drafts, and it can be wrong.
+- When two passages are joined, only one of them is paired with the result. Readers who were saved
+  in the other stop, whichever one `--pair` names.
 
 If a chapter file doesn't end its last line, it hides the heading that's joined on after it. If
 nothing links to that heading, there's no error, and its text and choices go to the passage before.
@@ -218,8 +227,8 @@ nothing links to that heading, there's no error, and its text and choices go to 
 Time mostly grows with the square of the number of passages that changed. With every passage edited,
 3,000 take about a second and 10,000 about five. A maze of 10,000 identical or nearly identical ones
 takes about ten. But the search starts over whenever later links contradict the pairs of identical
-passages, so in a maze time can grow with the cube. Moving one room's text has taken 10 to 20
-seconds in a maze of 1,000, and seven minutes in one of 3,000.
+passages, so in a maze time can grow with the cube. Moving the only different text to another room
+has taken 10 to 20 seconds in a maze of 1,000 rooms, and seven minutes in one of 3,000.
 
 A named pair that wouldn't be made anyway takes a second search. Named pairs of identical passages
 take one or two more, and another for each such pair that a link speaks against.
