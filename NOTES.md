@@ -30,8 +30,8 @@ There are none.
 These are the ones that neither SPEC.md nor README.md gives.
 
 Reading drafts and saves:
-- How an accent is encoded doesn't matter in a text, a name, a label or a flag, in a draft or a save.
-  Updated saves have the composed form (NFC), whichever form the new draft uses.
+- How an accent is encoded doesn't matter in a text, a name, a label or a flag, in a draft or a
+  save. Updated saves have the composed form (NFC), whichever form the new draft uses.
 - `[[` within prose is an error in either draft.
 - Each LF, CR LF or CR alone counts as one line end in the line number of an error. A byte-order
   mark in mid-line doesn't begin a new line.

@@ -1,14 +1,17 @@
 # Bookmarks Across Story Drafts
 
-Moves readers' saved places from one draft of a branching story to the next. It pairs the drafts'
-passages by their wording and their links, replays each reader's path in the new draft, writes the
-updated saves, and tells the author where each broken path leaves the story. A passage's name is
-never evidence for a pair, and only `--pair` goes by names.
+This command is for authors who revise a branching story while people are still reading it. It moves
+the readers' saved places from the old draft to the new one.
+
+It first works out which old passage is which new one, by their wording and their links. Then it
+replays each reader's path in the new draft, and writes the updated saves. A path that can no longer
+be followed is *broken*. Its reader stops at its last valid passage, and a report tells you why.
 
 ## Running it
-Build it with `stet build`, which writes tmp/main. Then give it the old draft, the new draft and the
-saves:
+Run these from the project's top folder. The first builds the program as tmp/main, and the second
+gives it an old draft, a new draft and the saves:
 
+    stet build
     tmp/main example/draft1.txt example/draft2.txt example/saves.json --out tmp/updated.json
 
 It prints [a report](example/report.txt) of what was renamed, rewritten or left unpaired, and of
@@ -25,6 +28,8 @@ If you added, cut, split or joined passages, add [`--bridge`](#bridges). If the 
 passage unpaired, or gives it the wrong partner, add [`--pair`](#pairing-by-hand).
 
 ## Drafts
+A draft is a text file like this:
+
     :: Door
     The lighthouse door is iron, and it is locked.
     [[Unlock it -> Top]] needs key; unless hurt; sets welcome, warm
@@ -41,23 +46,46 @@ label that's unique in its passage and the passage that it leads to, which has t
 is short for `[[Jetty -> Jetty]]`. A choice is legal if all the flags that it `needs` are set, and
 none of those after `unless`. A flag is one word. Every other line is the passage's text.
 
+## Saves
+The saves are one JSON file like this:
+
+    {"saves": [{"reader": "Ann", "path": ["Climb to the cottage", "Take the key"]}]}
+
+A path is the labels of the choices that the reader took. An updated save also has its `passage` and
+`flags`, and can be the input for the next revision.
+
+## How far you can trust it
+It's proved that every updated save can be reached by legal choices in the new draft, with exactly
+the flags that they set. It's also proved that no save is lost, that a broken path stops at its last
+valid passage, and that a text that appears exactly once in each draft is always paired, unless it's
+empty. That identical passages are told apart by their links or left unpaired is checked on every
+run.
+
+Reading the files and wording the report are only tested. So is whether a rewritten passage gets the
+partner that you meant. That's a judgment, so read the report, and see the [limits](#limits). The
+full lists of [what's proved](#whats-proved) and [what's only tested](#whats-only-tested) are at the
+end.
+
+That's all that a first run needs. The rest of this page has the fine points.
+
+## How the files are read
 Two texts are identical if they're the same with all spacing and line breaks taken out, so
 rewrapping a passage is no change, in any script. Nor is "now here" becoming "nowhere".
 
 Lines may end in LF, CR LF or CR, in any mix. A byte-order mark at the start of any line is ignored,
 so a draft can be joined from chapter files, as long as each ends its last line.
 
-## Saves
-    {"saves": [{"reader": "Ann", "path": ["Climb to the cottage", "Take the key"]}]}
+A reader may have several saves. If a recorded save has a `passage` or `flags`, they must agree with
+its path. One save that doesn't fit the old draft refuses the whole run, and nothing is written.
 
-A path is the labels of the choices that the reader took. An updated save also has its `passage` and
-`flags`, and can be the input for the next revision. If a recorded save has those, they must agree
-with its path. Any other field is bad input, and so is half of an escaped pair, such as the
-`\ud83d` of a name that was cut in the middle of an emoji. The message says where it is, and
-gives the field's name. A reader may have several saves. One save that doesn't fit the old draft
-refuses the whole run, and nothing is written.
+A field that the saves don't define is bad input. So is half of an escaped pair anywhere in them,
+such as the `\ud83d` of a name that was cut in the middle of an emoji. The message says where the
+mistake is, and names the field.
 
 ## Revising without stopping readers
+You can rename and reorder passages freely if you keep the labels. A passage's name is never
+evidence for a pair, and only `--pair` goes by names.
+
 A choice that keeps its label, or changes only its case and punctuation, may set other flags. A
 choice whose words have changed must lead to the same passage and set exactly the same flags, in any
 order. Otherwise it has no match, and its readers stop before it. They also stop if two choices with
@@ -113,7 +141,7 @@ stretch through unpaired passages. It has the label of one choice on that stretc
 others there were forced. An unpaired old opening's forced choices are dropped likewise, if they led
 through unpaired passages to the new opening's partner.
 
-The limits:
+Bridges have these limits:
 - The label must be exactly the same, even in case and punctuation. To reword it too, make two
   revisions.
 - No bridge both adds and cuts. To replace passages, cut them in one revision and add the new ones
@@ -154,7 +182,8 @@ all three passages unpaired, since one half has most of the text and the other h
                                             [[Climb -> Stair]]
                                             [[Look down -> Well]]
 
-Name one half as the partner of the whole, and a bridge carries readers through the other:
+Those drafts are in example/split. Name one half as the partner of the whole, and a bridge carries
+readers through the other:
 
     tmp/main example/split/old.txt example/split/new.txt example/split/saves.json \
       --bridge --pair Yard=Yard
@@ -238,7 +267,7 @@ The proofs begin with the drafts and saves as they were read. They cover every r
 and don't rule out a panic. Two labels have the *same words* if they differ only in case and
 punctuation, which includes a minus sign.
 
-Saves:
+These hold of the saves:
 - Every updated save is reachable by legal choices in the new draft, and has exactly the flags that
   those choices set.
 - Each choice in an updated save has the same words as the one that the reader took, or sets the
@@ -248,7 +277,7 @@ Saves:
   whole or broken. They're in order, for the same readers, and in JSON that reads back the same.
 - Only the `--out` file is written, and only after the system says that it's none of the inputs.
 
-Paths:
+These hold of the paths:
 - Without `--bridge`, a path is kept up to its last valid passage and no further. A step is valid if
   its choice has a legal match, which leads to the partner of the passage that the reader went to.
   The path is marked as broken exactly when it's cut short, or the openings aren't partners.
@@ -257,7 +286,7 @@ Paths:
 - A path is kept whole if its labels are still legal and still lead through the same texts, each of
   which appears once in each draft and isn't empty. Names, order and other passages don't matter.
 
-With `--bridge`:
+These hold with `--bridge`:
 - An updated path is made of valid steps and legal bridges as they're described above, and is broken
   only where there's neither. A reader whose path ends with a bridge is left where it says above.
 - No decision is made for a reader or taken from them. Every choice that a bridge adds, drops or
@@ -265,7 +294,7 @@ With `--bridge`:
 - An updated path begins with the one that the reader would have without `--bridge`, and is the same
   if that one is whole.
 
-Pairs:
+These hold of the pairs:
 - No passage is paired with two others.
 - Every pair that `--pair` names is used, or the run is refused. Without `--pair`, the pairing never
   refuses a run. All the proofs cover named pairs.
@@ -289,26 +318,39 @@ matched label, what each kind of link weighs, splitting a label into words, and 
 Each draft has an opening, every choice leads to a passage, and no label is repeated in a passage.
 
 ## What's only tested
-- That any other passages are paired, and that the pairing is the one that the author meant. It's a
-  judgment, so read the report. On random stories, likeness and link weights agree with plain
-  models, names and order have no say, every pair that wasn't named rests on the evidence that
-  NOTES.md asks for, and no clear match between texts that don't recur is missed.
-- That a named pair is refused only for the reasons above, and that the order of the pairs has no
-  say in the pairing. This is tried on random drafts, and so is the rule that no accepted pair
-  breaks a path of a story that was only renamed or reordered.
-- That every pair of identical passages can be traced to links that don't follow from it, whatever
-  pairs are named. This is tried on random stories that have two copies of each branch.
-- That continuing an ending that recurs moves no passage, and that spacing has no say in which texts
-  are identical. Both are tried on random stories.
-- That a reworded choice is matched when it should be, and with the right one. This is compared with
-  a plain model on random choices.
-- Which choice a bridge that cuts takes if several would do, and the report's `unread` and `cut`.
-  These and the bridged paths are compared with a plain model on random drafts.
-- That renaming and reordering passages, with the labels kept, keeps a path through identical or
-  empty texts. So does renaming the targets of `[[Jetty]]` links, but for the two cases above.
-- That a draft reads the same, with errors on the same lines, whichever line ends it has and
-  whichever lines begin with a byte-order mark. This is tried on random drafts.
-- That a reader's name is read from the saves exactly as it was recorded, or refused.
-- The rest of reading drafts and saves, the report, the messages and the exit codes.
-- That an input is recognized under another name, and that a crash leaves the output file old or
-  new, never a part.
+- No proof says that any other passages are paired, or that the pairing is the one that the author
+  meant. On random stories, tests check that likeness and link weights agree with plain models, that
+  names and order have no say, that every pair that wasn't named rests on the evidence that NOTES.md
+  asks for, and that no clear match between texts that don't recur is missed.
+- A named pair is refused only for the reasons above, and the order of the pairs has no say in the
+  pairing. No accepted pair breaks a path of a story that was only renamed or reordered. These are
+  tried on random drafts.
+- Every pair of identical passages can be traced to links that don't follow from it, whatever pairs
+  are named. This is tried on random stories that have two copies of each branch.
+- Continuing an ending that recurs moves no passage, and spacing has no say in which texts are
+  identical. Both are tried on random stories.
+- A reworded choice is matched when it should be, and with the right one. This is compared with a
+  plain model on random choices.
+- Bridged paths are compared with a plain model on random drafts. No proof covers which choice a
+  bridge that cuts takes if several would do, or the report's `unread` and `cut`.
+- Renaming and reordering passages, with the labels kept, keeps a path through identical or empty
+  texts. So does renaming the targets of `[[Jetty]]` links, but for the two cases
+  [above](#revising-without-stopping-readers).
+- A draft reads the same, with errors on the same lines, whichever line ends it has and whichever
+  lines begin with a byte-order mark. This is tried on random drafts.
+- A reader's name is read from the saves exactly as it was recorded, or refused.
+- An input is recognized under another name, and a crash leaves the output file old or new, never a
+  part.
+- The rest of reading drafts and saves is only tested too, as are the report, the messages and the
+  exit codes.
+
+## Checking it yourself
+The first of these proves the claims, and the second runs the tests:
+
+    stet prove --thorough
+    stet test --thorough --scripts
+
+Each subject's tests are in a file of src that's named for it, such as twins.tests for identical
+passages, by_hand.tests for `--pair` and bridges.tests for `--bridge`. What they share is in
+helpers.tests, random_stories.tests and models.tests, and main.tests has the helpers that run the
+command. The scripts in test run the built program on this page's examples and on large stories.
